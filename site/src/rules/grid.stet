@@ -91,3 +91,9 @@ pub fn clash(a: Mark, b: Mark) -> Bool {
 
   if a.digit == b.digit { sees(a.square, b.square) } else { a.square == b.square }
 }
+
+pub proof fn has_a_home(solution: Solution, house: House, digit: Digit) {
+  claim any place in 0..9 { solution.digits[house.square(place)] == digit }
+
+  prove has_every_digit(solution.digits, house) by { cases house }
+}

@@ -1,0 +1,109 @@
+// A puzzle partway through: the digits that are written, and the marks that are still possible.
+import ./grid {
+  Digit, House, Mark, Ninth, PartGrid, Solution, Square, all_digits, all_houses, all_squares, clash,
+  has_a_home, ninths,
+}
+
+// Something that every solution has: a digit for a square, or a home for a digit in a house. Each
+// technique is an argument about the few ways that are left to meet some needs.
+pub type Need = digit_for(Square) | home_in(House, Digit)
+
+pub const square_needs: List<Need> = all_squares.map(square => Need.digit_for(square))
+pub const house_needs: List<Need> = all_houses.flat_map(house => needs_of(house))
+
+pub fn needs_of(house: House) -> List<Need> { all_digits.map(digit => Need.home_in(house, digit)) }
+
+// One of the nine marks that would meet this need.
+pub fn Need.mark(self, slot: Ninth) -> Mark {
+  match self {
+    :digit_for(square) => Mark { square, digit: slot + 1 }
+    :home_in(house, digit) => Mark { square: house.square(slot), digit }
+  }
+}
+
+pub fn Need.marks(self) -> List<Mark> {
+  claim every solution: Solution {
+    any mark in result { solution.has(mark) }
+  }
+
+  marks = List.filled_by(9, slot => @mark(slot))
+  prove every solution: Solution {
+    any slot in 0..9 { solution.has(marks[slot]) }
+  } by {
+    match self {
+      :digit_for(square) => prove solution.has(marks[solution.digits[square] - 1])
+      :home_in(house, digit) => {
+        has_a_home(solution, house, digit)
+        prove every slot in 0..9 { marks[slot] == Mark { square: house.square(slot), digit } }
+      }
+    }
+  }
+
+  marks
+}
+
+pub type Board { pub readonly digits: PartGrid, possible: [[Bool; 9]; 81] }
+
+// Writes the digits, and pencils in every mark that doesn't clash with one of them.
+pub fn Board.new(digits: PartGrid) -> Board {
+  claim every solution: Solution {
+    if solution.completes(digits) { result.allows(solution) }
+  }
+
+  var board = Board { digits: [none; 81], possible: [[true; 9]; 81] }
+  for square in 0..81 {
+    if digits[square] is some(digit) { board.place(Mark { square, digit }) }
+  }
+
+  board
+}
+
+// Whether the mark is still possible. A written digit counts as possible.
+pub fn Board.has(self, mark: Mark) -> Bool { @possible[mark.square][mark.digit - 1] }
+
+pub fn Board.is_open(self, square: Square) -> Bool { @digits[square] is none }
+
+pub fn Board.is_penciled(self, mark: Mark) -> Bool { @is_open(mark.square) and @has(mark) }
+
+pub fn Board.is_full(self) -> Bool {
+  every square in 0..81 { not @is_open(square) }
+}
+
+// None of the solution's digits has been crossed out, and no other digit has been written.
+pub fn Board.allows(self, solution: Solution) -> Bool {
+  solution.completes(@digits)
+    and every square in 0..81 { @has(Mark { square, digit: solution.digits[square] }) }
+}
+
+// The ways that are left to meet a need.
+pub fn Board.options(self, need: Need) -> List<Mark> { need.marks().filter(mark => @has(mark)) }
+
+pub fn Board.option_count(self, need: Need) -> Int { ninths.count(slot => @has(need.mark(slot))) }
+
+pub fn Board.cross_out(edit self, mark: Mark) {
+  claim @digits == old @digits
+  claim every other: Mark { @has(other) == (other != mark and (old self).has(other)) }
+
+  @possible[mark.square][mark.digit - 1] = false
+}
+
+pub fn Board.write(edit self, mark: Mark) { @digits[mark.square] = mark.digit }
+
+// Writes a digit, and crosses out the marks that clash with it.
+pub fn Board.place(edit self, mark: Mark) {
+  claim every solution: Solution {
+    if (old self).allows(solution) and solution.has(mark) { @allows(solution) }
+  }
+
+  @write(mark)
+  for digit in 1..10 { @cross_out_rival(mark, Mark { ..mark, digit }) }
+  for square in 0..81 { @cross_out_rival(mark, Mark { ..mark, square }) }
+}
+
+fn Board.cross_out_rival(edit self, placed: Mark, other: Mark) {
+  claim every solution: Solution {
+    if (old self).allows(solution) and solution.has(placed) { @allows(solution) }
+  }
+
+  if clash(placed, other) { @cross_out(other) }
+}

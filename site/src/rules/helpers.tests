@@ -1,0 +1,19 @@
+import ./board { Board }
+import ./grid { Digit, Mark, PartGrid, Square, all_digits }
+
+// Reads digits in reading order, with a dot for a blank. Spaces are ignored, and any squares that
+// are left over are blank.
+pub fn grid_of(text: Str) -> PartGrid {
+  var digits: PartGrid = [none; 81]
+  for square, byte in text.replace(" ", "").bytes { digits[square] = Digit.of(Int(byte) - 48) }
+  digits
+}
+
+// Reads a name such as "C2", which is in the third column and the second row.
+pub fn at(name: Str) -> Square { (Int(name[1]) - 49) * 9 + Int(name[0]) - 65 }
+
+pub fn mark(name: Str, digit: Digit) -> Mark { Mark { square: at(name), digit } }
+
+pub fn pencil_marks(board: Board, name: Str) -> List<Digit> {
+  all_digits.filter(digit => board.is_penciled(mark(name, digit)))
+}
