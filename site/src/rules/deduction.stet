@@ -1,0 +1,120 @@
+// The one argument behind every technique. Take a few needs, and list the ways in which they can
+// all be met at once. One of those ways is right, so a mark that clashes with each of them is
+// wrong.
+//
+// A technique only chooses which needs to look at. It can't make a deduction false.
+import ./board { Board, Need }
+import ./grid { Mark, Solution, all_marks, clash }
+
+// A need, and the options that were left for it.
+pub data Reason { need: Need, options: List<Mark> }
+
+pub type Deduction {
+  pub readonly reasons: List<Reason>,
+  // The reasons' other options, which have to be crossed out already for the argument to work.
+  pub readonly relies_on: List<Mark>,
+  // This includes marks that were already crossed out, since a trimmed replay may still have them.
+  pub readonly rules_out: List<Mark>,
+  pub readonly placed: Mark?,
+}
+  // A deduction is never a guess. What it relies on forces what it concludes, in any sudoku at all.
+  claim every solution: Solution {
+    if has_none_of(solution, @relies_on) {
+      has_none_of(solution, @rules_out) and if @placed is some(mark) { solution.has(mark) }
+    }
+  }
+
+spec fn has_none_of(solution: Solution, marks: [Mark]) -> Bool {
+  every mark in marks { not solution.has(mark) }
+}
+
+spec fn has_all_of(solution: Solution, marks: [Mark]) -> Bool {
+  every mark in marks { solution.has(mark) }
+}
+
+spec fn meets(solution: Solution, reasons: [Reason]) -> Bool {
+  every reason in reasons {
+    any mark in reason.options { solution.has(mark) }
+  }
+}
+
+// Works out all that follows from these needs.
+pub fn Deduction.new(board: Board, needs: [Need]) -> Deduction {
+  claim result.follows_from(board)
+
+  reasons = needs.map(need => Reason { need, options: board.options(need) })
+  relies_on = needs.flat_map(need => need.marks().filter(mark => not board.has(mark)))
+  Deduction { rules_out: ruled_out_by(reasons), placed: only_option(reasons), reasons, relies_on }
+}
+
+// Every way to choose an option for each reason, with no two of them clashing.
+pub fn ways_to_meet(reasons: [Reason]) -> List<List<Mark>> {
+  claim every solution: Solution {
+    if meets(solution, reasons) {
+      any way in result { has_all_of(solution, way) }
+    }
+  }
+
+  last = reasons.last() else return [[]]
+  ways_to_meet(reasons[..reasons.size - 1]).flat_map(way => ways_to_extend(way, last.options))
+}
+
+fn ways_to_extend(way: List<Mark>, options: [Mark]) -> List<List<Mark>> {
+  claim every solution: Solution {
+    if has_all_of(solution, way) and any mark in options { solution.has(mark) } {
+      any longer in result { has_all_of(solution, longer) }
+    }
+  }
+
+  options.filter(option => not clashes_with(way, option)).map(option => way + [option])
+}
+
+fn clashes_with(way: [Mark], mark: Mark) -> Bool { way.any(chosen => clash(chosen, mark)) }
+
+fn ruled_out_by(reasons: [Reason]) -> List<Mark> {
+  claim every solution: Solution {
+    if meets(solution, reasons) { has_none_of(solution, result) }
+  }
+
+  ways = ways_to_meet(reasons)
+  all_marks.filter(mark => ways.all(way => clashes_with(way, mark)))
+}
+
+fn only_option(reasons: [Reason]) -> Mark? {
+  [reason] = reasons else return none
+  [mark] = reason.options else return none
+  mark
+}
+
+// Whether all of its evidence is there to be seen on this board.
+pub fn Deduction.follows_from(self, board: Board) -> Bool {
+  @relies_on.all(mark => not board.has(mark))
+}
+
+// The pencil marks that it takes off this board.
+pub fn Deduction.crossed_out(self, board: Board) -> List<Mark> {
+  @rules_out.filter(mark => board.is_penciled(mark))
+}
+
+pub fn Deduction.is_news(self, board: Board) -> Bool {
+  if @placed is some(mark) {
+    board.is_open(mark.square)
+  } else {
+    not @crossed_out(board).is_empty()
+  }
+}
+
+pub fn Deduction.applied_to(self, board: Board) -> Board {
+  claim every mark: Mark {
+    result.has(mark) == (board.has(mark) and not @rules_out.has(mark))
+  }
+
+  claim every solution: Solution {
+    if @follows_from(board) and board.allows(solution) { result.allows(solution) }
+  }
+
+  var after = copy board
+  for mark in @rules_out { after.cross_out(mark) }
+  if @placed is some(mark) { after.write(mark) }
+  after
+}

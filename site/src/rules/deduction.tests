@@ -1,0 +1,37 @@
+import ./helpers { at, grid_of, mark, pencil_marks }
+
+test "a need with one option places it, and crosses it out of the squares that see it" {
+  board = Board(grid_of("12345678."))
+  deduction = Deduction(board, [:digit_for(at("I1"))])
+  expect deduction.placed == mark("I1", 9)
+  expect deduction.relies_on.map(gone => gone.digit) == [1, 2, 3, 4, 5, 6, 7, 8]
+  expect deduction.crossed_out(board).size == 12
+
+  after = deduction.applied_to(board)
+  expect after.digits == grid_of("123456789")
+  expect pencil_marks(after, "I9") == [1, 2, 3, 4, 5, 6, 7, 8]
+  expect deduction.is_news(board) and not deduction.is_news(after)
+}
+
+test "a pair can go two ways, and rules out only what both ways do" {
+  board = Board(grid_of("1234567.."))
+  deduction = Deduction(board, [:digit_for(at("H1")), :digit_for(at("I1"))])
+  expect ways_to_meet(deduction.reasons)
+    == [[mark("H1", 8), mark("I1", 9)], [mark("H1", 9), mark("I1", 8)]]
+
+  after = deduction.applied_to(board)
+  expect after.digits == board.digits
+  expect pencil_marks(after, "H1") == [8, 9]
+  expect pencil_marks(after, "H2") == [1, 2, 3, 4, 5, 6]
+  expect pencil_marks(after, "H4") == [1, 2, 3, 4, 5, 6, 7, 8, 9]
+}
+
+test "needs that have nothing to do with each other give no news" {
+  board = Board(grid_of("1234567.."))
+  expect not Deduction(board, [:digit_for(at("H1")), :digit_for(at("A9"))]).is_news(board)
+}
+
+test "a deduction doesn't follow from a board that lacks its evidence" {
+  deduction = Deduction(Board(grid_of("12345678.")), [:digit_for(at("I1"))])
+  expect not deduction.follows_from(Board(grid_of("1234567..")))
+}
