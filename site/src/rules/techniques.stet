@@ -1,0 +1,51 @@
+// The techniques, and the rule for choosing among them.
+import ./board { Board, house_needs, square_needs }
+import ./deduction { Deduction }
+import ./patterns { Pattern, is_single }
+
+// From the easiest to the hardest.
+pub table Technique | title: Str {
+  naked_single      | "Naked single"
+  hidden_single     | "Hidden single"
+}
+
+pub data Step { technique: Technique, deduction: Deduction }
+
+pub fn Technique.patterns(self, board: Board) -> List<Pattern> {
+  match self {
+    :naked_single => patterns.naked_singles(board)
+    :hidden_single => patterns.hidden_singles(board)
+  }
+}
+
+// The first deduction by this technique that would change the board.
+pub fn Technique.find(self, board: Board) -> Deduction? {
+  claim if result is some(found) { found.follows_from(board) and found.is_news(board) }
+
+  for pattern in @patterns(board) {
+    deduction = Deduction(board, pattern)
+    if deduction.is_news(board) { return deduction }
+  }
+
+  none
+}
+
+pub fn next_step(board: Board) -> Step? {
+  // A harder technique is used only when every easier one finds nothing.
+  claim if result is some(step) {
+    step.technique.find(board) == step.deduction and every easier: Technique {
+      if Int(easier) < Int(step.technique) { easier.find(board) is none }
+    }
+  }
+
+  // It gives up only when they all find nothing.
+  claim if result is none {
+    every technique: Technique { technique.find(board) is none }
+  }
+
+  for technique in Technique.all {
+    if technique.find(board) is some(deduction) { return Step { technique, deduction } }
+  }
+
+  none
+}
