@@ -1,0 +1,35 @@
+// Puzzles for tests. Their solutions were worked out by a separate program.
+
+pub data Known { clues: Text, solution: Text }
+
+// It needs only singles.
+pub const singles_only = Known {
+  clues: "..25.46...46....1..8..1324.4.7.9....8..4.6..1....3.9.4.2374..9..7....15...83.94..",
+  solution: "192574638346982715785613249467195382839426571251837964523741896974268153618359427",
+}
+
+// It needs a hidden triple.
+pub const with_triples = Known {
+  clues: "6.....5.....5.26.3...1.6..7.23..5.4.9.6...3.2.7.2..86.2..6.8...4.53.7.....9.....8",
+  solution: "648973521791542683532186497823765149956814372174239865217658934485397216369421758",
+}
+
+// It needs a naked triple, two X-wings and a Y-wing.
+pub const with_wings = Known {
+  clues: "....9.3.4..2...18....13...9.542..9.3.........1.7..326.5...86....63...7..2.8.7....",
+  solution: "716892354932654187845137629654218973329765841187943265571386492463529718298471536",
+}
+
+// It needs a swordfish.
+pub const with_swordfish = Known {
+  clues: ".18...9.......62.4.....3...19..5.8.....2.1.....5.4..27...5.....8.41.......1...59.",
+  solution: "718425936539716284246893715192657843487231659365948127973582461854169372621374598",
+}
+
+// The techniques run out with 35 squares empty.
+pub const too_hard = Known {
+  clues: "..3..719..6.8..4....9.5..2..46.1......5...3......4.65..5..8.2....8..5.3..249..5..",
+  solution: "583427196261839475479156823746513982815692347932748651657384219198265734324971568",
+}
+
+pub const all: List<Known> = [singles_only, with_triples, with_wings, with_swordfish, too_hard]

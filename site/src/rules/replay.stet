@@ -1,0 +1,43 @@
+// A run of steps, with the board as it stood before and after each. Going back is only a matter of
+// showing an earlier board, so there's no undoing to get wrong.
+import ./board { Board }
+import ./grid { Solution }
+import ./techniques { Step, next_step }
+
+pub type Replay { pub readonly steps: List<Step>, pub readonly boards: List<Board> }
+  claim @boards.size == @steps.size + 1
+  // Each step's evidence is on the board before it, and nothing else changes the board.
+  claim every i in 0..@steps.size {
+    @steps[i].deduction.follows_from(@boards[i])
+      and @boards[i + 1] == @steps[i].deduction.applied_to(@boards[i])
+  }
+  // No step ever crosses out one of the solution's digits, or writes any other.
+  claim every solution: Solution {
+    if @boards[0].allows(solution) {
+      every board in @boards { board.allows(solution) }
+    }
+  }
+
+pub fn Replay.new(start: Board) -> Replay { Replay { steps: [], boards: [start] } }
+
+pub fn Replay.start(self) -> read Board { @boards[0] }
+pub fn Replay.end(self) -> read Board { @boards[@steps.size] }
+
+pub fn Replay.add(edit self, take step: Step) {
+  proved require step.deduction.follows_from(@end())
+
+  after = step.deduction.applied_to(@end())
+  @boards.push(after)
+  @steps.push(step)
+}
+
+// Reasons until the board is full, or the techniques run out.
+pub fn solve(start: Board) -> Replay {
+  claim result.start() == start
+  claim every i in 0..result.steps.size { next_step(result.boards[i]) == result.steps[i] }
+  claim next_step(result.end()) is none
+
+  var replay = Replay(start)
+  while next_step(replay.end()) is some(step) { replay.add(step) }
+  replay
+}

@@ -1,0 +1,24 @@
+import ./grid { Mark }
+import ./helpers { grid_of }
+import ./puzzles
+
+test "an easy puzzle is solved with one step for each blank" {
+  replay = solve(Board(grid_of(puzzles.singles_only.clues)))
+  expect replay.steps.size == 47
+  expect replay.end().digits == grid_of(puzzles.singles_only.solution)
+}
+
+test "every board of a replay still has the solution's digits" {
+  for puzzle in puzzles.all {
+    solution = grid_of(puzzle.solution)
+    for board in solve(Board(grid_of(puzzle.clues))).boards {
+      for square in 0..81 {
+        expect board.has(Mark { square, digit: solution[square] else panic("it's full") })
+      }
+    }
+  }
+}
+
+test "a board with nothing to deduce has no steps" {
+  expect solve(Board(grid_of(each("", puzzles.too_hard.solution)))).steps.is_empty()
+}
