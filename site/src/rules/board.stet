@@ -42,6 +42,13 @@ pub fn Need.marks(self) -> List<Mark> {
   marks
 }
 
+pub fn Need.is_met_by(self, mark: Mark) -> Bool {
+  match self {
+    :digit_for(square) => mark.square == square
+    :home_in(house, digit) => mark.digit == digit and house.has(mark.square)
+  }
+}
+
 pub type Board { pub readonly digits: PartGrid, possible: [[Bool; 9]; 81] }
 
 // Writes the digits, and pencils in every mark that doesn't clash with one of them.
@@ -64,6 +71,10 @@ pub fn Board.has(self, mark: Mark) -> Bool { @possible[mark.square][mark.digit -
 pub fn Board.is_open(self, square: Square) -> Bool { @digits[square] is none }
 
 pub fn Board.is_penciled(self, mark: Mark) -> Bool { @is_open(mark.square) and @has(mark) }
+
+pub fn Board.candidates(self, square: Square) -> List<Digit> {
+  all_digits.filter(digit => @is_penciled(Mark { square, digit }))
+}
 
 pub fn Board.is_full(self) -> Bool {
   every square in 0..81 { not @is_open(square) }

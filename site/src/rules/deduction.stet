@@ -6,11 +6,23 @@
 import ./board { Board, Need }
 import ./grid { Mark, Solution, all_marks, clash }
 
+// What a technique notices: meeting these needs uses up the targets, whose other marks can then go.
+pub data Pattern { needs: List<Need>, targets: List<Need> }
+
+// The targets' other marks. The argument sometimes rules out more than these, but the technique's
+// explanation wouldn't cover that.
+fn Pattern.suspects(self) -> List<Mark> {
+  all_marks.filter(
+    mark => @targets.any(it => it.is_met_by(mark)) and not @needs.any(it => it.is_met_by(mark))
+  )
+}
+
 // A need, and the options that were left for it.
 pub data Reason { need: Need, options: List<Mark> }
 
 pub type Deduction {
   pub readonly reasons: List<Reason>,
+  pub readonly targets: List<Need>,
   // The reasons' other options, which have to be crossed out already for the argument to work.
   pub readonly relies_on: List<Mark>,
   // This includes marks that were already crossed out, since a trimmed replay may still have them.
@@ -38,13 +50,14 @@ spec fn meets(solution: Solution, reasons: [Reason]) -> Bool {
   }
 }
 
-// Works out all that follows from these needs.
-pub fn Deduction.new(board: Board, needs: [Need]) -> Deduction {
+pub fn Deduction.new(board: Board, pattern: Pattern) -> Deduction {
   claim result.follows_from(board)
 
+  Pattern { needs, targets } = pattern
   reasons = needs.map(need => Reason { need, options: board.options(need) })
   relies_on = needs.flat_map(need => need.marks().filter(mark => not board.has(mark)))
-  Deduction { rules_out: ruled_out_by(reasons), placed: only_option(reasons), reasons, relies_on }
+  rules_out = ruled_out_by(reasons, pattern.suspects())
+  Deduction { placed: only_option(reasons), reasons, targets, relies_on, rules_out }
 }
 
 // Every way to choose an option for each reason, with no two of them clashing.
@@ -71,13 +84,13 @@ fn ways_to_extend(way: List<Mark>, options: [Mark]) -> List<List<Mark>> {
 
 fn clashes_with(way: [Mark], mark: Mark) -> Bool { way.any(chosen => clash(chosen, mark)) }
 
-fn ruled_out_by(reasons: [Reason]) -> List<Mark> {
+fn ruled_out_by(reasons: [Reason], suspects: [Mark]) -> List<Mark> {
   claim every solution: Solution {
     if meets(solution, reasons) { has_none_of(solution, result) }
   }
 
   ways = ways_to_meet(reasons)
-  all_marks.filter(mark => ways.all(way => clashes_with(way, mark)))
+  suspects.filter(mark => ways.all(way => clashes_with(way, mark)))
 }
 
 fn only_option(reasons: [Reason]) -> Mark? {

@@ -1,8 +1,14 @@
+import ./board { square_needs }
 import ./helpers { at, grid_of, mark, pencil_marks }
+
+// All that follows from the needs, anywhere on the board.
+fn deduce(board: Board, needs: List<Need>) -> Deduction {
+  Deduction(board, Pattern { needs, targets: square_needs })
+}
 
 test "a need with one option places it, and crosses it out of the squares that see it" {
   board = Board(grid_of("12345678."))
-  deduction = Deduction(board, [:digit_for(at("I1"))])
+  deduction = deduce(board, [:digit_for(at("I1"))])
   expect deduction.placed == mark("I1", 9)
   expect deduction.relies_on.map(gone => gone.digit) == [1, 2, 3, 4, 5, 6, 7, 8]
   expect deduction.crossed_out(board).size == 12
@@ -15,7 +21,7 @@ test "a need with one option places it, and crosses it out of the squares that s
 
 test "a pair can go two ways, and rules out only what both ways do" {
   board = Board(grid_of("1234567.."))
-  deduction = Deduction(board, [:digit_for(at("H1")), :digit_for(at("I1"))])
+  deduction = deduce(board, [:digit_for(at("H1")), :digit_for(at("I1"))])
   expect ways_to_meet(deduction.reasons)
     == [[mark("H1", 8), mark("I1", 9)], [mark("H1", 9), mark("I1", 8)]]
 
@@ -28,10 +34,17 @@ test "a pair can go two ways, and rules out only what both ways do" {
 
 test "needs that have nothing to do with each other give no news" {
   board = Board(grid_of("1234567.."))
-  expect not Deduction(board, [:digit_for(at("H1")), :digit_for(at("A9"))]).is_news(board)
+  expect not deduce(board, [:digit_for(at("H1")), :digit_for(at("A9"))]).is_news(board)
 }
 
 test "a deduction doesn't follow from a board that lacks its evidence" {
-  deduction = Deduction(Board(grid_of("12345678.")), [:digit_for(at("I1"))])
+  deduction = deduce(Board(grid_of("12345678.")), [:digit_for(at("I1"))])
   expect not deduction.follows_from(Board(grid_of("1234567..")))
+}
+
+test "only the targets lose marks" {
+  board = Board(grid_of("1234567.."))
+  needs: List<Need> = [:digit_for(at("H1")), :digit_for(at("I1"))]
+  deduction = Deduction(board, Pattern { needs, targets: [:digit_for(at("G3"))] })
+  expect deduction.crossed_out(board) == [mark("G3", 8), mark("G3", 9)]
 }

@@ -22,13 +22,20 @@ pub const all_squares: List<Square> = List.filled_by(81, square => Square(square
 pub const all_marks: List<Mark> =
   all_squares.flat_map(square => all_digits.map(digit => Mark { square, digit }))
 
+pub const rows: List<House> = ninths.map(n => House.row(n))
+pub const columns: List<House> = ninths.map(n => House.column(n))
+pub const boxes: List<House> = ninths.map(n => House.box(n))
+
 // Boxes come first, since that's where a person finds a pattern most easily.
-pub const all_houses: List<House> =
-  ninths.map(n => House.box(n)) + ninths.map(n => House.row(n)) + ninths.map(n => House.column(n))
+pub const all_houses: List<House> = boxes + rows + columns
 
 pub fn row_of(square: Square) -> Ninth { square / 9 }
 pub fn column_of(square: Square) -> Ninth { square % 9 }
 pub fn box_of(square: Square) -> Ninth { row_of(square) / 3 * 3 + column_of(square) / 3 }
+
+pub fn houses_of(square: Square) -> List<House> {
+  [:box(box_of(square)), :row(row_of(square)), :column(column_of(square))]
+}
 
 pub fn House.has(self, square: Square) -> Bool {
   match self {

@@ -14,6 +14,4 @@ pub fn at(name: Str) -> Square { (Int(name[1]) - 49) * 9 + Int(name[0]) - 65 }
 
 pub fn mark(name: Str, digit: Digit) -> Mark { Mark { square: at(name), digit } }
 
-pub fn pencil_marks(board: Board, name: Str) -> List<Digit> {
-  all_digits.filter(digit => board.is_penciled(mark(name, digit)))
-}
+pub fn pencil_marks(board: Board, name: Str) -> List<Digit> { board.candidates(at(name)) }

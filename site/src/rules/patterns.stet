@@ -1,18 +1,118 @@
-// Where each technique's pattern appears on a board. A pattern is just a list of needs, and may
-// well have nothing left to cross out.
-import ./board { Board, Need, house_needs, square_needs }
-
-pub type Pattern = List<Need>
+// Where each technique's pattern appears on a board, whether or not it has anything to cross out.
+import ./board { Board, Need, house_needs, needs_of, square_needs }
+import ./deduction { Pattern }
+import ./grid {
+  Digit, House, Mark, Ninth, Square, all_digits, all_houses, all_squares, boxes, columns, houses_of,
+  ninths, rows, sees,
+}
 
 pub fn naked_singles(board: Board) -> List<Pattern> { singles(board, square_needs) }
 pub fn hidden_singles(board: Board) -> List<Pattern> { singles(board, house_needs) }
 
 fn singles(board: Board, needs: [Need]) -> List<Pattern> {
-  needs.filter(need => is_single(board, need)).map(need => [need])
+  needs.filter_map(need => single(board, need))
 }
 
-// The need has just one option, which hasn't been written in yet.
-pub fn is_single(board: Board, need: Need) -> Bool {
-  [mark] = board.options(need) else return false
-  board.is_open(mark.square)
+fn single(board: Board, need: Need) -> Pattern? {
+  [mark] = board.options(need) else return none
+  if not board.is_open(mark.square) { return none }
+  Pattern { needs: [need], targets: [Need.digit_for(mark.square)] + homes_around(mark) }
 }
+
+fn homes_around(mark: Mark) -> List<Need> {
+  houses_of(mark.square).map(house => Need.home_in(house, mark.digit))
+}
+
+pub fn pointing(board: Board) -> List<Pattern> { locked(board, boxes, rows + columns) }
+pub fn claiming(board: Board) -> List<Pattern> { locked(board, rows + columns, boxes) }
+
+// All of a digit's places in one house are where it crosses another.
+fn locked(board: Board, houses: [House], crossing: [House]) -> List<Pattern> {
+  var found = List<Pattern>()
+  for house in houses {
+    for digit in all_digits {
+      places = board.options(:home_in(house, digit))
+      if places.size < 2 { continue }
+      other = crossing.first_where(it => places.all(mark => it.has(mark.square))) else continue
+      found.push(Pattern { needs: [:home_in(house, digit)], targets: [:home_in(other, digit)] })
+    }
+  }
+
+  found
+}
+
+// Some squares of a house have only that many digits between them.
+pub fn naked_sets(board: Board, size: Int) -> List<Pattern> {
+  all_houses.flat_map(house => sets(board, squares_of(house), needs_of(house), size))
+}
+
+// Some digits have only that many squares of a house between them.
+pub fn hidden_sets(board: Board, size: Int) -> List<Pattern> {
+  all_houses.flat_map(house => sets(board, needs_of(house), squares_of(house), size))
+}
+
+// In some rows, a digit has only that many columns between them, or the other way round.
+pub fn fish(board: Board, size: Int) -> List<Pattern> {
+  all_digits.flat_map(digit => {
+    across = rows.map(row => Need.home_in(row, digit))
+    down = columns.map(column => Need.home_in(column, digit))
+    sets(board, across, down, size) + sets(board, down, across, size)
+  })
+}
+
+fn squares_of(house: House) -> List<Need> {
+  ninths.map(place => Need.digit_for(house.square(place)))
+}
+
+// The nine needs and the nine targets are the two sides of a table, in which a need's mark in some
+// slot also meets the target in that slot. If `size` of the needs have only `size` slots between
+// them, they use up those targets.
+fn sets(board: Board, needs: [Need], targets: [Need], size: Int) -> List<Pattern> {
+  narrow = needs.filter(need => 2 <= board.option_count(need) <= size)
+  choices(narrow, size).filter_map(chosen => {
+    slots = ninths.filter(slot => chosen.any(need => board.has(need.mark(slot))))
+    if slots.size != size { return none }
+    some(Pattern { needs: chosen, targets: slots.map(slot => targets[slot]) })
+  })
+}
+
+// A pivot with candidates x and y sees one wing with x and z, and another with y and z.
+pub fn y_wings(board: Board) -> List<Pattern> {
+  pairs = all_squares.filter(square => board.option_count(:digit_for(square)) == 2)
+  pairs.flat_map(pivot => {
+    seen = pairs.filter(square => sees(pivot, square))
+    choices(seen, 2).filter_map(wings => y_wing(board, pivot, wings[0], wings[1]))
+  })
+}
+
+fn y_wing(board: Board, pivot: Square, first: Square, second: Square) -> Pattern? {
+  // Wings that see each other make a naked triple instead.
+  if sees(first, second) { return none }
+  x = try shared_digit(board, pivot, first)
+  y = try shared_digit(board, pivot, second)
+  z = try shared_digit(board, first, second)
+  if x == y { return none }
+  Pattern {
+    needs: [:digit_for(pivot), :digit_for(first), :digit_for(second)],
+    targets: homes_around(Mark { square: first, digit: z }),
+  }
+}
+
+// This is none unless the squares have exactly one candidate in common.
+fn shared_digit(board: Board, a: Square, b: Square) -> Digit? {
+  [digit] = board.candidates(a).filter(it => board.candidates(b).has(it)) else return none
+  digit
+}
+
+// Every way to choose `size` of the items, each in the items' own order.
+fn choices<T: Copy>(items: [T], size: Int) -> List<List<T>> {
+  if size == 0 { return [[]] }
+  var found = List<List<T>>()
+  for i, item in items {
+    for earlier in choices(items[..i], size - 1) { found.push(earlier + [item]) }
+  }
+
+  found
+}
+
+expect choices([1, 2, 3], 2) == [[1, 2], [1, 3], [2, 3]]

@@ -22,3 +22,13 @@ test "every board of a replay still has the solution's digits" {
 test "a board with nothing to deduce has no steps" {
   expect solve(Board(grid_of(each("", puzzles.too_hard.solution)))).steps.is_empty()
 }
+
+test "hard puzzles are solved" {
+  puzzle = each(puzzles.with_triples, puzzles.with_wings, puzzles.with_swordfish)
+  expect solve(Board(grid_of(puzzle.clues))).end().digits == grid_of(puzzle.solution)
+}
+
+test "when the techniques run out, the rest stays empty" {
+  replay = solve(Board(grid_of(puzzles.too_hard.clues)))
+  expect replay.end().digits.count(digit => digit is none) == 35
+}

@@ -1,12 +1,21 @@
 // The techniques, and the rule for choosing among them.
-import ./board { Board, house_needs, square_needs }
-import ./deduction { Deduction }
-import ./patterns { Pattern, is_single }
+import ./board { Board }
+import ./deduction { Deduction, Pattern }
+import ./patterns
 
 // From the easiest to the hardest.
 pub table Technique | title: Str {
   naked_single      | "Naked single"
   hidden_single     | "Hidden single"
+  pointing          | "Pointing"
+  claiming          | "Claiming"
+  naked_pair        | "Naked pair"
+  hidden_pair       | "Hidden pair"
+  naked_triple      | "Naked triple"
+  hidden_triple     | "Hidden triple"
+  x_wing            | "X-wing"
+  y_wing            | "Y-wing"
+  swordfish         | "Swordfish"
 }
 
 pub data Step { technique: Technique, deduction: Deduction }
@@ -15,6 +24,15 @@ pub fn Technique.patterns(self, board: Board) -> List<Pattern> {
   match self {
     :naked_single => patterns.naked_singles(board)
     :hidden_single => patterns.hidden_singles(board)
+    :pointing => patterns.pointing(board)
+    :claiming => patterns.claiming(board)
+    :naked_pair => patterns.naked_sets(board, 2)
+    :hidden_pair => patterns.hidden_sets(board, 2)
+    :naked_triple => patterns.naked_sets(board, 3)
+    :hidden_triple => patterns.hidden_sets(board, 3)
+    :x_wing => patterns.fish(board, 2)
+    :y_wing => patterns.y_wings(board)
+    :swordfish => patterns.fish(board, 3)
   }
 }
 
