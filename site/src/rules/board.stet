@@ -87,9 +87,21 @@ pub fn Board.allows(self, solution: Solution) -> Bool {
 }
 
 // The ways that are left to meet a need.
-pub fn Board.options(self, need: Need) -> List<Mark> { need.marks().filter(mark => @has(mark)) }
+pub fn Board.options(self, need: Need) -> List<Mark> {
+  claim every solution: Solution {
+    if @allows(solution) {
+      any mark in result { solution.has(mark) }
+    }
+  }
+
+  need.marks().filter(mark => @has(mark))
+}
 
 pub fn Board.option_count(self, need: Need) -> Int { ninths.count(slot => @has(need.mark(slot))) }
+
+pub fn Board.has_met(self, need: Need) -> Bool { ninths.any(slot => @has_written(need.mark(slot))) }
+
+fn Board.has_written(self, mark: Mark) -> Bool { @digits[mark.square] == mark.digit }
 
 pub fn Board.cross_out(edit self, mark: Mark) {
   claim @digits == old @digits

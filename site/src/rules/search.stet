@@ -1,0 +1,83 @@
+// Counts a puzzle's solutions by trial and error. This is guessing, so it's only used to check what
+// was typed in. No technique sees its answer.
+import ./board { Board, Need, house_needs, square_needs }
+import ./grid { FullGrid, PartGrid, Solution, is_solved }
+
+// Famously hard puzzles take a few thousand trials. A sparse grid with no solution can take far
+// more, and this stops it from freezing the page.
+const max_trials = 50_000
+
+const all_needs: List<Need> = square_needs + house_needs
+
+pub type Solutions = zero | one(Solution) | several | unknown
+
+pub fn solutions_of(clues: PartGrid, trials: Int = max_trials) -> Solutions {
+  claim if result is :zero {
+    every solution: Solution { not solution.completes(clues) }
+  }
+
+  claim if result is :one(only) {
+    every solution: Solution {
+      if solution.completes(clues) { solution == only }
+    }
+  }
+
+  var found = List<Solution>(), trials_left = trials
+  is_complete = search(Board(clues), edit found, edit trials_left)
+  if found.size > 1 { return :several }
+  if not is_complete { return :unknown }
+  if found.first() is some(only) { :one(only) } else { :zero }
+}
+
+// Returns false if it stopped early, at a second solution or for lack of trials.
+fn search(board: Board, edit found: List<Solution>, edit trials_left: Int) -> Bool {
+  claim every solution in old found { found.has(solution) }
+  claim every solution: Solution {
+    if result and board.allows(solution) { found.has(solution) }
+  }
+
+  if board.is_full() {
+    if solution_on(board) is some(solution) { found.push(solution) }
+    return found.size < 2
+  }
+
+  options = board.options(tightest_need(board))
+  for i, mark in options {
+    invariant every solution: Solution {
+      if board.allows(solution) and not found.has(solution) {
+        every tried in options[..i] { not solution.has(tried) }
+      }
+    }
+
+    if trials_left <= 0 { return false }
+    trials_left -= 1
+    var trial = copy board
+    trial.place(mark)
+    if not search(trial, edit found, edit trials_left) { return false }
+  }
+
+  true
+}
+
+fn solution_on(board: Board) -> Solution? {
+  claim every solution: Solution {
+    if board.is_full() and board.allows(solution) { result == solution }
+  }
+
+  var digits: FullGrid = [1; 81]
+  for square in 0..81 { digits[square] = try board.digits[square] }
+  if is_solved(digits) { Solution { digits } } else { none }
+}
+
+// Of the needs that no written digit meets yet, one with the fewest options.
+fn tightest_need(board: Board) -> Need {
+  var tightest = all_needs[0], fewest = 10
+  for need in all_needs {
+    count = board.option_count(need)
+    if count >= fewest or board.has_met(need) { continue }
+    if count <= 1 { return need }
+    (tightest, fewest) = (need, count)
+  }
+
+  tightest
+}
