@@ -1,5 +1,6 @@
 import ./board { Board }
 import ./grid { Digit, Mark, PartGrid, Square, all_digits }
+import ./puzzle { Puzzle, parse_puzzle }
 
 // Reads digits in reading order, with a dot for a blank. Spaces are ignored, and any squares that
 // are left over are blank.
@@ -15,3 +16,9 @@ pub fn at(name: Str) -> Square { (Int(name[1]) - 49) * 9 + Int(name[0]) - 65 }
 pub fn mark(name: Str, digit: Digit) -> Mark { Mark { square: at(name), digit } }
 
 pub fn pencil_marks(board: Board, name: Str) -> List<Digit> { board.candidates(at(name)) }
+
+// Reads the start of a puzzle, whose other squares are blank.
+pub fn puzzle_of(text: Str) -> Puzzle {
+  squares = text.replace(" ", "").replace("+", "").size
+  parse_puzzle(text + ".".repeat(81 - squares)) catch _ { panic("it has 81 squares") }
+}

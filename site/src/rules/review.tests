@@ -1,0 +1,39 @@
+import ./grid { Digit }
+import ./helpers { at, grid_of, puzzle_of }
+import ./puzzles
+
+const easy = puzzles.singles_only
+
+expect review(puzzle_of("")).verdict == :too_few_clues
+expect review(puzzle_of("1.1")).verdict == :clashing([0, 2])
+
+test "clues that can't be completed get no replay" {
+  expect review(puzzle_of("9{easy.clues[1..]}")) == Review { verdict: :unsolvable }
+}
+
+test "nor do clues that the search can't settle" {
+  freak = ".....5.8....6.1.43..........1.5........1.6...3.......553.....61........4........."
+  expect review(puzzle_of(freak)) == Review { verdict: :undecided }
+}
+
+test "a wrong entry is named and left out, and a right one is kept" {
+  found = review(puzzle_of("+3+9{easy.clues[2..]}"))
+  expect found.verdict == :proper([at("A1")])
+  expect found.replay?.start().digits == grid_of(".9{easy.clues[2..]}")
+}
+
+test "with several solutions, no entry is trusted" {
+  clues = puzzles.with_wings.clues[1..63]
+  found = review(puzzle_of("+7{clues}"))
+  expect found.verdict == :ambiguous
+  expect found.replay?.start().digits == grid_of(".{clues}")
+}
+
+test "any entries at all still lead to the solution" (entries: List<(Square, Digit)>) {
+  var puzzle = puzzle_of(easy.clues)
+  for (square, digit) in entries {
+    if puzzle.cells[square] is :blank { puzzle.cells[square] = :entry(digit) }
+  }
+
+  expect review(puzzle).replay?.end().digits == grid_of(easy.solution)
+}
