@@ -2,6 +2,7 @@
 import ./board { Board }
 import ./deduction { Deduction, Pattern }
 import ./patterns
+import ./grid { Square }
 
 // From the easiest to the hardest.
 pub table Technique | title: Str {
@@ -19,6 +20,8 @@ pub table Technique | title: Str {
 }
 
 pub data Step { technique: Technique, deduction: Deduction }
+
+pub fn Step.fills(self, square: Square) -> Bool { @deduction.placed?.square == square }
 
 pub fn Technique.patterns(self, board: Board) -> List<Pattern> {
   match self {
