@@ -1,0 +1,58 @@
+.frame {
+  display: grid;
+  grid-template: ". letters" 1.25rem "numbers board" auto / 1.25rem minmax(0, 1fr);
+  user-select: none;
+}
+
+.letters,
+.numbers {
+  display: grid;
+  place-items: center;
+  color: var(--muted-foreground);
+  font-size: 0.75rem;
+  font-weight: 600;
+}
+
+.letters { grid-area: letters; grid-template-columns: repeat(9, 1fr); }
+.numbers { grid-area: numbers; justify-items: start; }
+
+/* Everything on the board is sized in cqw, so that it scales as one drawing. */
+.board {
+  grid-area: board;
+  container-type: inline-size;
+  position: relative;
+  display: grid;
+  grid-template: repeat(9, minmax(0, 1fr)) / repeat(9, minmax(0, 1fr));
+  aspect-ratio: 1;
+  background: var(--sheet);
+  outline: 3px solid var(--heavy-rule);
+  box-shadow: 0 14px 34px -14px rgb(40 30 10 / 0.45);
+}
+
+.square {
+  all: unset;
+  position: relative;
+  display: grid;
+  place-items: center;
+  cursor: pointer;
+  touch-action: manipulation;
+  transition: background-color 160ms;
+  /* The rules are shadows, so that every square is the same size. */
+  box-shadow: var(--right, 0 0), var(--below, 0 0), inset -1px -1px var(--light-rule);
+}
+
+.square:is(:nth-child(9n + 3), :nth-child(9n + 6)) { --right: inset -2px 0 var(--heavy-rule); }
+
+.square:is(:nth-child(n + 19):nth-child(-n + 27), :nth-child(n + 46):nth-child(-n + 54)) {
+  --below: inset 0 -2px var(--heavy-rule);
+}
+
+.square.wrong { background-color: var(--red-wash); }
+.square.cursor { outline: 3px solid var(--pen); outline-offset: -3px; }
+
+@media (hover: hover) {
+  .square:hover { background-image: linear-gradient(#8882, #8882); }
+}
+
+.digit { font-size: 6.4cqw; line-height: 1; }
+.wrong .digit { color: var(--red); text-decoration: underline wavy 0.3cqw; text-underline-offset: 0.7cqw; }
