@@ -28,6 +28,7 @@ main {
 }
 
 .board-area { grid-area: board; }
+.panel { grid-area: panel; display: flex; flex-direction: column; gap: 0.9rem; padding-top: 1rem; }
 
 @media (max-width: 52rem) {
   .page { max-width: 36rem; padding-inline: 0.75rem; }

@@ -1,0 +1,85 @@
+// The puzzle that's been typed in, which is kept in the browser.
+import storage
+import extra/undo
+import widgets/toasts
+import ../examples { Example }
+import ../explain/names { square_name }
+import ../rules/grid { Digit, Square, column_of, row_of }
+import ../rules/puzzle { Cell, Puzzle, parse_puzzle }
+import ../rules/review { review }
+
+pub type Pen = clue | entry
+
+// Undo would otherwise wipe out what another tab has typed.
+live saved = storage.slot("puzzle", Text(), on.outside_change: @history.clear())
+var history = undo.History<Puzzle>.new()
+
+pub var pen = Pen.clue
+pub var cursor: Square = 0
+
+// Until a puzzle has been saved, there's an example to look at.
+pub live puzzle = parse_puzzle(@saved.value) catch _ { Example.half_done.puzzle() }
+pub live reviewed = review(@puzzle)
+pub live can_undo = @history.can_undo()
+pub live can_redo = @history.can_redo()
+
+pub fn use_pen(chosen: Pen) { @pen = chosen }
+pub fn move_to(square: Square) { @cursor = square }
+
+pub fn move_by(across: Int, down: Int) {
+  @cursor = (row_of(@cursor) + down).floor_mod(9) * 9 + (column_of(@cursor) + across).floor_mod(9)
+}
+
+pub fn move_on() { @cursor = min(@cursor + 1, 80) }
+
+// Clues are copied in reading order, so the cursor moves on after each.
+pub fn write(digit: Digit?) {
+  set_cell(match (digit, @pen) {
+    (none, _) => :blank
+    (some(it), :clue) => :clue(it)
+    (some(it), :entry) => :entry(it)
+  })
+
+  if @pen == :clue { move_on() }
+}
+
+// Among clues, erasing a blank erases the square before it, which takes back what was just typed.
+pub fn erase() {
+  if @pen == :clue and @puzzle.cells[@cursor] is :blank { @cursor = max(@cursor - 1, 0) }
+  erase_here()
+}
+
+pub fn erase_here() { set_cell(:blank) }
+
+fn set_cell(cell: Cell) {
+  if @pen == :entry and @puzzle.cells[@cursor] is :clue(_) {
+    toasts.show("{square_name(@cursor)} is a clue. Switch to Clues to change it.")
+    return
+  }
+
+  var changed = copy @puzzle
+  changed.cells[@cursor] = cell
+  change_to(changed)
+}
+
+pub fn open(other: Puzzle) {
+  change_to(other)
+  @cursor = 0
+  @pen = if other.clue_count() == 0 { :clue } else { :entry }
+}
+
+fn change_to(changed: Puzzle) {
+  if changed == @puzzle { return }
+  @history.record(@puzzle)
+  @saved.set(changed.to_text())
+}
+
+pub fn undo_change() {
+  var current = copy @puzzle
+  if @history.undo(edit current) { @saved.set(current.to_text()) }
+}
+
+pub fn redo_change() {
+  var current = copy @puzzle
+  if @history.redo(edit current) { @saved.set(current.to_text()) }
+}

@@ -1,0 +1,19 @@
+.pens { display: flex; width: 100%; }
+.pens button { flex: 1; height: 2.4rem; }
+
+.keypad,
+.tools {
+  display: grid;
+  grid-auto-columns: minmax(0, 1fr);
+  grid-auto-flow: column;
+  gap: 0.3rem;
+}
+
+.tools { margin-top: -0.5rem; }
+.tools button { height: 2.5rem; padding: 0; }
+.digit-key { height: 3.25rem; padding: 0; font-size: 1.5rem; }
+
+.finding { padding: 0.7rem 1rem; border-radius: var(--radius); background: #8882; }
+.finding[data-tone="success"] { background: var(--green-wash); }
+.finding[data-tone="warning"] { background: var(--highlighter); }
+.finding[data-tone="danger"] { background: var(--red-wash); }

@@ -1,0 +1,90 @@
+import test_tabs { open_tab }
+import ../page_helpers { click_square, digits_shown, enter, squares_with, text_of, typed }
+import ../rules/puzzles
+
+with test_tabs
+
+const easy = puzzles.singles_only
+
+test "clues are typed straight through, and are still there after a reload" {
+  tab = typed(easy.clues)
+  expect text_of(tab, ".finding strong") == "This puzzle has one solution"
+  expect text_of(tab, ".finding p").starts_with("It has 34 clues.")
+  tab.reload()
+  expect digits_shown(tab) == easy.clues
+}
+
+test "Backspace takes back the last clue, and Undo and Redo go through the changes" {
+  tab = typed("12")
+  tab.press("backspace")
+  tab.press("3")
+  expect digits_shown(tab).starts_with("13.")
+  tab.press("ctrl+z")
+  tab.click("Undo")
+  expect digits_shown(tab).starts_with("12.")
+  tab.click("Redo")
+  expect digits_shown(tab).starts_with("1..")
+  expect text_of(tab, ".finding p") == "A sudoku has at least 17, and this has 1 so far."
+}
+
+test "the arrows move the cursor, and wrap round" {
+  tab = typed("")
+  for key in ["left", "down", "down", "up"] { tab.press(key) }
+  expect squares_with(tab, ".cursor") == "I2" and tab.is_focused("I2")
+}
+
+test "a zero blanks a square, and Space leaves it alone" {
+  tab = typed("123")
+  click_square(tab, "A1")
+  for key in ["space", "0", "ctrl+5"] { tab.press(key) }
+  expect digits_shown(tab).starts_with("1.3.")
+}
+
+test "clues that clash are marked" {
+  tab = typed("5.3.5")
+  expect squares_with(tab, ".wrong") == "A1 E1"
+  expect text_of(tab, ".finding p") == "A1 and E1 repeat a digit in a row, a column or a box."
+}
+
+test "a mistyped clue or a missing one is reported" {
+  tab = typed("9{easy.clues[1..]}")
+  expect text_of(tab, ".finding strong") == "These clues have no solution"
+  expect text_of(typed(easy.clues[..54]), ".finding strong")
+    == "These clues have more than one solution"
+}
+
+test "a wrong entry is marked until it's mended" {
+  tab = typed(easy.clues)
+  enter(tab, "A1", 3)
+  enter(tab, "B1", 9)
+  expect squares_with(tab, ".wrong") == "A1"
+  expect text_of(tab, ".finding strong") == "Your entry in A1 is wrong"
+  enter(tab, "A1", 1)
+  expect squares_with(tab, ".wrong") == ""
+  expect text_of(tab, ".finding p") == "It has 34 clues, and your 2 entries are right."
+}
+
+test "an entry can't replace or erase a clue" {
+  tab = typed("5")
+  enter(tab, "A1", 3)
+  expect tab.is_visible("A1 is a clue. Switch to Clues to change it.")
+  tab.click("Erase")
+  expect tab.is_visible("A1, clue 5")
+}
+
+test "starting a new puzzle by mistake can be undone" {
+  tab = typed("123")
+  tab.click("New puzzle")
+  tab.click("New puzzle")
+  tab.click("Undo")
+  expect digits_shown(tab).starts_with("123.")
+}
+
+test "two tabs share the puzzle, and one can't undo the other's typing" {
+  first = typed("1")
+  second = open_tab("/")
+  enter(second, "C1", 3)
+  expect first.is_disabled("Undo")
+  first.press("2")
+  expect digits_shown(second).starts_with("123.")
+}
