@@ -23,6 +23,16 @@ pub fn house_name(house: House) -> Text {
   }
 }
 
+// Houses of one kind, as in "rows 2 and 5".
+pub fn house_names(houses: [House]) -> Text {
+  names = listed(houses.map(house_name))
+  match houses {
+    [:row(_), _, ..] => "rows {names.replace("row ", "")}"
+    [:column(_), _, ..] => "columns {names.replace("column ", "")}"
+    else => names
+  }
+}
+
 pub fn listed(items: [Text], last_word: Str = "and") -> Text {
   if items.size < 2 { return items.join("") }
   "{items[..items.size - 1].join(", ")} {last_word} {items[items.size - 1]}"

@@ -32,7 +32,8 @@ pub fn finding(verdict: Verdict, puzzle: Puzzle) -> Finding {
     :ambiguous => Finding {
       tone: :warning,
       headline: "These clues have more than one solution",
-      detail: "A clue is probably missing. Until it's in, entries can't be checked, so the replay uses only the clues.",
+      detail: "A clue is probably missing. Until it's in, entries can't be checked, so the "
+        + "replay uses only the clues.",
     }
     :proper([]) => Finding {
       tone: :success,

@@ -4,7 +4,7 @@
 //
 // A technique only chooses which needs to look at. It can't make a deduction false.
 import ./board { Board, Need }
-import ./grid { Mark, Solution, all_marks, clash }
+import ./grid { House, Mark, Solution, all_marks, clash }
 
 // What a technique notices: meeting these needs uses up the targets, whose other marks can then go.
 pub data Pattern { needs: List<Need>, targets: List<Need> }
@@ -97,6 +97,19 @@ fn only_option(reasons: [Reason]) -> Mark? {
   [reason] = reasons else return none
   [mark] = reason.options else return none
   mark
+}
+
+pub fn Deduction.options(self) -> List<Mark> { @reasons.flat_map(reason => reason.options) }
+pub fn Deduction.houses(self) -> List<House> { houses_in(@reasons.map(reason => reason.need)) }
+pub fn Deduction.target_houses(self) -> List<House> { houses_in(@targets) }
+
+fn houses_in(needs: [Need]) -> List<House> {
+  var houses = List<House>()
+  for need in needs {
+    if need is :home_in(house, _) { houses.push_unique(house) }
+  }
+
+  houses
 }
 
 // Whether all of its evidence is there to be seen on this board.
