@@ -24,7 +24,7 @@ pub fn digits_shown(tab: BrowserTab) -> Text {
   all_names().map(name => tab.texts(css("[data-square={name}] .digit")).first() else ".").join("")
 }
 
-// The names of the squares that match the rest of a selector, such as ".wrong".
+// The names of the squares that match the rest of a selector, such as ".cursor".
 pub fn squares_with(tab: BrowserTab, selector: Str) -> Text {
   all_names().filter(name => tab.count(css("[data-square={name}]{selector}")) > 0).join(" ")
 }

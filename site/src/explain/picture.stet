@@ -1,5 +1,6 @@
 // What the board shows, as plain data. The board's view only has to loop over it.
-import ../rules/grid { Digit, Square, all_squares }
+import ../rules/replay { Replay }
+import ../rules/grid { Digit, House, Square, all_squares }
 import ../rules/puzzle { Cell, Puzzle }
 import ./names { square_name }
 
@@ -12,16 +13,52 @@ pub table Ink | label: Str {
 
 pub data Written { digit: Digit, ink: Ink }
 
-pub data SquarePicture { key square: Square, written: Written? = none, is_wrong: Bool = false }
+// A pencil mark's part in the step. One that's `erased` was crossed out by an earlier step.
+pub type Role = bystander | option | crossed_out | erased
+pub data Penciled { key digit: Digit, role: Role = :bystander }
 
-pub data Picture { squares: List<SquarePicture> }
+pub type Light = unlit | house | pattern | witness | answer | wrong
+
+pub data SquarePicture {
+  key square: Square,
+  written: Written? = none,
+  marks: List<Penciled> = [],
+  light: Light = :unlit,
+}
+
+// A line from a digit through the squares that it blocks.
+pub data Beam { from: Square, to: Square }
+
+pub data Picture {
+  squares: List<SquarePicture>,
+  // The houses that the step looks at, and those that it crosses marks out of.
+  searched: List<House> = [],
+  cleared: List<House> = [],
+  beams: List<Beam> = [],
+}
 
 pub fn typed_picture(puzzle: Puzzle, wrong: [Square]) -> Picture {
   Picture {
     squares: all_squares.map(square => SquarePicture {
       square,
       written: as_typed(puzzle.cells[square]),
-      is_wrong: wrong.has(square),
+      light: if wrong.has(square) { :wrong } else { :unlit },
+    }),
+  }
+}
+
+// The board and its pencil marks after some of a replay's steps.
+pub fn board_picture(puzzle: Puzzle, replay: Replay, steps_done: Int) -> Picture {
+  board = replay.boards[steps_done]
+  Picture {
+    squares: all_squares.map(square => SquarePicture {
+      square,
+      written: if replay.start().is_open(square) {
+        board.digits[square].map(digit => Written { digit, ink: :deduced })
+      } else {
+        as_typed(puzzle.cells[square])
+      },
+      marks: board.candidates(square).map(digit => Penciled { digit }),
     }),
   }
 }
@@ -38,6 +75,13 @@ fn as_typed(cell: Cell) -> Written? {
 pub fn SquarePicture.label(self) -> Text {
   var parts: List<Text> = [square_name(@square)]
   if @written is some(written) { parts.push("{written.ink.label} {written.digit}") }
-  if @is_wrong { parts.push("wrong") }
+  if @digits_with([:bystander, :option]) is some(digits) { parts.push("candidates {digits}") }
+  if @digits_with([:crossed_out]) is some(digits) { parts.push("crossing out {digits}") }
+  if @light == :wrong { parts.push("wrong") }
   parts.join(", ")
+}
+
+fn SquarePicture.digits_with(self, roles: [Role]) -> Text? {
+  marks = @marks.filter(mark => roles.has(mark.role))
+  if marks.is_empty() { none } else { marks.map(mark => "{mark.digit}").join(" ") }
 }

@@ -47,7 +47,7 @@
   --below: inset 0 -2px var(--heavy-rule);
 }
 
-.square.wrong { background-color: var(--red-wash); }
+[data-light="wrong"] { background-color: var(--red-wash); }
 .square.cursor { outline: 3px solid var(--pen); outline-offset: -3px; }
 
 @media (hover: hover) {
@@ -55,4 +55,4 @@
 }
 
 .digit { font-size: 6.4cqw; line-height: 1; }
-.wrong .digit { color: var(--red); text-decoration: underline wavy 0.3cqw; text-underline-offset: 0.7cqw; }
+[data-light="wrong"] .digit { color: var(--red); text-decoration: underline wavy 0.3cqw; text-underline-offset: 0.7cqw; }

@@ -28,7 +28,7 @@ view SquareView(shown: SquarePicture, has_cursor: Bool, on.click) {
     id="square-{shown.square}"
     class="square"
     class.cursor={has_cursor}
-    class.wrong={shown.is_wrong}
+    data-light={shown.light.name}
     data-square={square_name(shown.square)}
     aria-label={shown.label()}
     tabindex={if has_cursor { 0 } else { -1 }}

@@ -42,7 +42,7 @@ test "a zero blanks a square, and Space leaves it alone" {
 
 test "clues that clash are marked" {
   tab = typed("5.3.5")
-  expect squares_with(tab, ".wrong") == "A1 E1"
+  expect squares_with(tab, "[data-light=wrong]") == "A1 E1"
   expect text_of(tab, ".finding p") == "A1 and E1 repeat a digit in a row, a column or a box."
 }
 
@@ -57,10 +57,10 @@ test "a wrong entry is marked until it's mended" {
   tab = typed(easy.clues)
   enter(tab, "A1", 3)
   enter(tab, "B1", 9)
-  expect squares_with(tab, ".wrong") == "A1"
+  expect squares_with(tab, "[data-light=wrong]") == "A1"
   expect text_of(tab, ".finding strong") == "Your entry in A1 is wrong"
   enter(tab, "A1", 1)
-  expect squares_with(tab, ".wrong") == ""
+  expect squares_with(tab, "[data-light=wrong]") == ""
   expect text_of(tab, ".finding p") == "It has 34 clues, and your 2 entries are right."
 }
 

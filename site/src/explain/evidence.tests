@@ -1,0 +1,22 @@
+import ../rules/helpers { at, grid_of }
+import ../rules/puzzles
+import ../rules/replay { solve }
+
+test "a hidden single's witnesses are the digits that corner it" {
+  cornered = "......... ...1..... ......1.. .1....... ......... .......1. ..1......"
+  evidence = evidence_for(solve(Board(grid_of(cornered))), 0)
+  expect evidence.witnesses.map(it => it.square).sorted()
+    == ["D2", "G3", "B4", "C7"].map(name => at(name))
+  expect evidence.erased.is_empty() and evidence.builds_on.is_empty()
+}
+
+test "every option that a step lacks is accounted for by something on the board" {
+  replay = solve(Board(grid_of(puzzles.all[each(0..5)].clues)))
+  for i, step in replay.steps {
+    (board, evidence) = (replay.boards[i], evidence_for(replay, i))
+    for mark in step.deduction.relies_on {
+      is_blocked = evidence.witnesses.any(it => witness_at(board, it.square, [mark]) is not none)
+      expect is_blocked or evidence.erased.has(mark) or not board.is_open(mark.square)
+    }
+  }
+}
