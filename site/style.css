@@ -8,6 +8,8 @@
   --font-size: 15px;
   --radius: 8px;
 
+  --secondary: light-dark(#ebe5d7, #302e2a);
+
   --paper: light-dark(#f7f3ea, #191816);
   --sheet: light-dark(#fffefa, #23221f);
   --heavy-rule: light-dark(#26231e, #9c968a);
@@ -19,6 +21,7 @@
   --green-wash: light-dark(#c9ecd9, #1d4a3b);
   --red: light-dark(#c4261d, #ff8d82);
   --red-wash: light-dark(#fde4df, #4a2623);
+  --witness: light-dark(#7a3fc0, #c5a0f5);
   --amber: light-dark(#b97a00, #dfae42);
   --highlighter: light-dark(#ffe382, #5f4d15);
   --highlighter-wash: light-dark(#fff6d3, #342f1d);
@@ -27,6 +30,20 @@
 html,
 body { background: var(--paper); }
 
+p,
+h2 { margin: 0; }
+
 .clue { color: var(--print); font-weight: 700; }
 .entry { color: var(--pen); font-style: italic; }
 .deduced { color: var(--green); }
+
+/* A pencil mark, in each of the parts that it can play in a step. */
+.mark { display: grid; place-content: center; border-radius: 50%; color: var(--pencil); line-height: 1; }
+.mark.option { background: var(--green); color: var(--sheet); font-weight: 700; }
+
+.mark:is(.crossed_out, .erased) {
+  background-image: linear-gradient(135deg, transparent 47%, currentColor 48% 52%, transparent 53%);
+}
+
+.mark.crossed_out { background-color: var(--red-wash); box-shadow: 0 0 0 1px; color: var(--red); font-weight: 700; }
+.mark.erased { outline: 1px dashed; color: var(--witness); }

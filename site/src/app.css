@@ -27,6 +27,8 @@ main {
   gap: 0 2.5rem;
 }
 
+.tabs { grid-area: tabs; }
+.tabs :global([role="tab"]) { flex: 1; justify-content: center; font-size: 1rem; }
 .board-area { grid-area: board; }
 .panel { grid-area: panel; display: flex; flex-direction: column; gap: 0.9rem; padding-top: 1rem; }
 

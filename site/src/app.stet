@@ -1,37 +1,74 @@
-import icons { Icon }
+import widgets/tabs
 import widgets/toasts
-import ./explain/picture { typed_picture }
-import ./explain/verdicts { squares_at_fault }
-import ./rules/puzzle { Puzzle }
+import widgets/tooltips
 import ./state/editor
 import ./state/keys
+import ./state/player { Mode }
 import ./views/board_view { BoardView }
-import ./views/typing { TypingPanel }
+import ./views/replay_panel { ReplayPanel }
+import ./views/toolbar { Toolbar }
+import ./views/typing { FindingView, TypingPanel }
 
 view Page() {
-  live picture = typed_picture(editor.puzzle, squares_at_fault(editor.reviewed.verdict))
-
   <div class="page" on.keydown={keys.press(event)}>
     <header class="masthead">
       <div>
         <h1>"Sudoku Reasoning Replay"</h1>
         <p>"Get unstuck one deduction at a time, with no guessing."</p>
       </div>
-      <button
-        on.click={
-          editor.open(Puzzle {})
-          keys.focus_cursor()
-        }
-      >
-        <Icon name={icons.plus}/>"New puzzle"
-      </button>
+      <Toolbar/>
     </header>
     <main>
-      <div class="board-area" on.keydown={keys.press_on_grid(event)}>
-        <BoardView picture={@picture} cursor={editor.cursor} on.pick={editor.move_to(value)}/>
-      </div>
-      <div class="panel"><TypingPanel/></div>
+      <ModeTabs/>
+      <BoardArea/>
+      <tabs.Panel id="modes" class="panel"><PanelContent/></tabs.Panel>
     </main>
     <toasts.ToastList/>
+    <tooltips.Tooltips/>
   </div>
+}
+
+// The arrows go from tab to tab while one has the focus, so a click hands the focus on.
+view ModeTabs() {
+  var is_clicking = false
+
+  fn select(mode: Mode) {
+    if @is_clicking { keys.switch_to(mode) } else { player.show(mode) }
+    @is_clicking = false
+  }
+
+  <div class="tabs" on.keydown={keys.press_on_control(event)} on.pointerdown={@is_clicking = true}>
+    <tabs.Tabs
+      id="modes"
+      aria-label="What to do"
+      items={Mode.all}
+      selected={player.mode}
+      on.select={select(value)}
+    >
+      view label(mode) { {mode.title} }
+    </tabs.Tabs>
+  </div>
+}
+
+view BoardArea() {
+  <div class="board-area" on.keydown={keys.press_on_grid(event)}>
+    <BoardView
+      picture={player.picture}
+      cursor={if player.mode == :typing { editor.cursor } else { none }}
+      on.pick={editor.move_to(value)}
+    />
+  </div>
+}
+
+view PanelContent() {
+  if player.mode == :typing {
+    <TypingPanel/>
+  } else {
+    if editor.reviewed.verdict is not :proper([]) { <FindingView/> }
+    if player.replay is some(replay) {
+      <ReplayPanel replay={replay}/>
+    } else {
+      <button on.click={keys.switch_to(:typing)}>"Go back to the clues"</button>
+    }
+  }
 }

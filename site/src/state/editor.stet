@@ -19,6 +19,7 @@ pub var cursor: Square = 0
 
 // Until a puzzle has been saved, there's an example to look at.
 pub live puzzle = parse_puzzle(@saved.value) catch _ { Example.half_done.puzzle() }
+pub live is_first_visit = @saved.value.is_empty()
 pub live reviewed = review(@puzzle)
 pub live can_undo = @history.can_undo()
 pub live can_redo = @history.can_redo()

@@ -2,8 +2,19 @@
 import widgets/shortcuts { Command }
 import ../rules/grid { Digit }
 import ./editor
+import ./player { Mode }
 
-pub type Move = cursor(across: Int, down: Int) | erase | erase_here | undo | redo
+pub type Move =
+  | cursor(across: Int, down: Int)
+  | erase
+  | erase_here
+  | undo
+  | redo
+  | next
+  | back
+  | start
+  | end
+  | play
 
 const typing: List<Command<Move>> = [
   Command { id: :cursor(-1, 0), label: "Move left", keys: "left" },
@@ -16,10 +27,24 @@ const typing: List<Command<Move>> = [
   Command { id: :redo, label: "Redo", keys: "mod+shift+z" },
 ]
 
+const replaying: List<Command<Move>> = [
+  Command { id: :next, label: "Next step", keys: "right" },
+  Command { id: :back, label: "Step back", keys: "left" },
+  Command { id: :start, label: "Go to the start", keys: "home" },
+  Command { id: :end, label: "Go to the end", keys: "end" },
+  Command { id: :play, label: "Play or pause", keys: "p" },
+]
+
+pub live commands = if player.mode == :typing { typing } else { replaying }
+
 var listener = shortcuts.Listener()
 
 pub fn press(key: KeyEvent) {
-  if @listener.press(key, typing) is some(move) { make(move) } else { type_in(key) }
+  if @listener.press(key, @commands) is some(move) {
+    make(move)
+  } else if player.mode == :typing {
+    type_in(key)
+  }
 }
 
 fn make(move: Move) {
@@ -29,9 +54,14 @@ fn make(move: Move) {
     :erase_here => editor.erase_here()
     :undo => editor.undo_change()
     :redo => editor.redo_change()
+    :next => player.go_to(player.position + 1)
+    :back => player.go_to(player.position - 1)
+    :start => player.go_to(0)
+    :end => player.go_to(player.last_position)
+    :play => player.toggle_playing()
   }
 
-  focus_cursor()
+  focus_mode()
 }
 
 // A zero or a dot is a blank, as it is in a puzzle's text.
@@ -45,10 +75,24 @@ fn type_in(key: KeyEvent) {
 
 // Space is only heard on the grid, since anywhere else it presses a button.
 pub fn press_on_grid(key: KeyEvent) {
-  if key.key != " " { return }
+  if key.key != " " or player.mode != :typing { return }
   key.prevent_default()
   editor.move_on()
   focus_cursor()
+}
+
+// The tabs and the slider have their own use for these keys.
+pub fn press_on_control(key: KeyEvent) {
+  if key.key is "ArrowLeft" | "ArrowRight" | "Home" | "End" { key.stop_propagation() }
+}
+
+pub fn switch_to(mode: Mode) {
+  player.show(mode)
+  focus_mode()
+}
+
+pub fn focus_mode() {
+  if player.mode == :typing { focus_cursor() } else { Window.focus("grid") }
 }
 
 pub fn focus_cursor() { Window.focus("square-{editor.cursor}") }

@@ -47,6 +47,9 @@
   --below: inset 0 -2px var(--heavy-rule);
 }
 
+[data-light="house"] { background-color: var(--highlighter-wash); }
+[data-light="pattern"] { background-color: var(--highlighter); }
+[data-light="answer"] { background-color: var(--green); }
 [data-light="wrong"] { background-color: var(--red-wash); }
 .square.cursor { outline: 3px solid var(--pen); outline-offset: -3px; }
 
@@ -56,3 +59,29 @@
 
 .digit { font-size: 6.4cqw; line-height: 1; }
 [data-light="wrong"] .digit { color: var(--red); text-decoration: underline wavy 0.3cqw; text-underline-offset: 0.7cqw; }
+
+[data-light="answer"] .digit { color: var(--sheet); font-weight: 700; }
+
+[data-light="witness"]::after {
+  content: "";
+  position: absolute;
+  inset: 11%;
+  border: 0.4cqw solid var(--witness);
+  border-radius: 50%;
+}
+
+.marks {
+  position: absolute;
+  inset: 6%;
+  display: grid;
+  grid-template: repeat(3, minmax(0, 1fr)) / repeat(3, minmax(0, 1fr));
+  font-size: max(2.35cqw, 10px);
+}
+
+@media (prefers-reduced-motion: no-preference) {
+  [data-light="answer"] .digit { animation: arrive 260ms ease-out; }
+}
+
+@keyframes arrive {
+  from { scale: 0.35; }
+}

@@ -1,6 +1,7 @@
 import ../explain/names { column_letter, square_name }
-import ../explain/picture { Picture, SquarePicture }
+import ../explain/picture { Penciled, Picture, SquarePicture }
 import ../rules/grid { Square, ninths }
+import ./overlay { Overlay }
 
 // Only the cursor's square is a stop for the Tab key.
 pub view BoardView(picture: Picture, cursor: Square?, on.pick: Square) {
@@ -11,7 +12,7 @@ pub view BoardView(picture: Picture, cursor: Square?, on.pick: Square) {
     <div class="numbers" aria-hidden="true">
       for row in ninths { <span>{row + 1}</span> }
     </div>
-    <div class="board" role="group" aria-label="Sudoku grid">
+    <div id="grid" class="board" tabindex="-1" role="group" aria-label="Sudoku grid">
       for shown in picture.squares {
         <SquareView
           shown={shown}
@@ -19,6 +20,7 @@ pub view BoardView(picture: Picture, cursor: Square?, on.pick: Square) {
           on.click={on.pick(shown.square)}
         />
       }
+      <Overlay picture={picture}/>
     </div>
   </div>
 }
@@ -37,5 +39,21 @@ view SquareView(shown: SquarePicture, has_cursor: Bool, on.click) {
     if shown.written is some(written) {
       <span class="digit {written.ink.name}">{written.digit}</span>
     }
+    if not shown.marks.is_empty() { <Marks marks={shown.marks}/> }
   </button>
+}
+
+// Each digit has its own place in the square, as on a phone's keypad.
+view Marks(marks: [Penciled]) {
+  <span class="marks">
+    for mark in marks {
+      <span
+        class="mark {mark.role.name}"
+        style.grid-row="{(mark.digit + 2) / 3}"
+        style.grid-column="{(mark.digit + 2) % 3 + 1}"
+      >
+        {mark.digit}
+      </span>
+    }
+  </span>
 }

@@ -1,0 +1,83 @@
+import icons { Icon }
+import ../rules/replay { Replay }
+import ../state/keys
+import ../state/player
+import ./scenes { Ending, Opening, StepCard }
+
+pub view ReplayPanel(replay: Replay) {
+  if not replay.steps.is_empty() {
+    <Controls/>
+    <Timeline replay={replay}/>
+  }
+  <section class="scene" aria-live="polite">
+    match player.scene {
+      :opening => <Opening replay={replay}/>
+      :step(i) => <StepCard replay={replay} position={i}/>
+      :ending => <Ending replay={replay}/>
+    }
+  </section>
+}
+
+view Controls() {
+  live is_at_start = player.position == 0
+  live is_at_end = player.position == player.last_position
+
+  <div class="controls">
+    <button
+      aria-label="Go to the start"
+      data-tip="Go to the start"
+      disabled={@is_at_start}
+      on.click={player.go_to(0)}
+    >
+      <Icon name={icons.chevron_first}/>
+    </button>
+    <button disabled={@is_at_start} on.click={player.go_to(player.position - 1)}>
+      <Icon name={icons.arrow_left}/>"Back"
+    </button>
+    <button class="primary" disabled={@is_at_end} on.click={player.go_to(player.position + 1)}>
+      "Next"<Icon name={icons.arrow_right}/>
+    </button>
+    <button
+      aria-label="Go to the end"
+      data-tip="Go to the end"
+      disabled={@is_at_end}
+      on.click={player.go_to(player.last_position)}
+    >
+      <Icon name={icons.chevron_last}/>
+    </button>
+    <button on.click={player.toggle_playing()}>
+      if player.is_playing {
+        <Icon name={icons.pause}/>"Pause"
+      } else {
+        <Icon name={icons.play}/>"Play"
+      }
+    </button>
+  </div>
+}
+
+// There's a bar for each scene, as tall as its technique is hard. An unseen slider lies over them.
+view Timeline(replay: Replay) {
+  <div class="timeline">
+    <span class="bookend" class.current={player.scene == :opening}></span>
+    for i, step in replay.steps key i {
+      <span
+        class="bar"
+        class.pattern={step.deduction.placed is none}
+        class.done={i < player.position}
+        class.current={player.scene == :step(i)}
+        style.height="{25 + Int(step.technique) * 7}%"
+      ></span>
+    }
+    <span class="bookend" class.current={player.scene == :ending}></span>
+    <input
+      type="range"
+      aria-label="Step"
+      min="0"
+      max={player.last_position}
+      value={player.position}
+      on.input={player.go_to(value)}
+      on.keydown={keys.press_on_control(event)}
+      style.--scenes="{player.last_position + 1}"
+    />
+  </div>
+}

@@ -1,0 +1,105 @@
+// The words beside the board, for each scene of a replay.
+import ../explain/evidence { evidence_for }
+import ../explain/words { argument, outcome }
+import ../rules/replay { Replay }
+import ../rules/techniques { Technique }
+import ../state/player
+
+pub view Opening(replay: Replay) {
+  live steps = replay.steps.size.with_noun("step", "steps")
+
+  <p class="kicker">"Before the first step"</p>
+  if replay.end().is_full() {
+    <h2>"{@steps} to the solution"</h2>
+  } else {
+    <h2>"{@steps}, and then the techniques run out"</h2>
+  }
+  <p class="argument">"Each empty square has its candidates penciled in. Press Next to begin."</p>
+  <ul class="chips tally">
+    for technique in Technique.all {
+      uses = replay.steps.count(step => step.technique == technique)
+      if uses > 0 { <li>"{technique.title} × {uses}"</li> }
+    }
+  </ul>
+}
+
+pub view StepCard(replay: Replay, position: Int) {
+  live step = replay.steps[position]
+  live builds_on = evidence_for(replay, position).builds_on
+
+  <p class="kicker">
+    "Step {position + 1} of {replay.steps.size} · " <b>{@step.technique.title}</b>
+  </p>
+  <h2>{outcome(@step, replay.boards[position])}</h2>
+  <p class="argument">{argument(@step)}</p>
+  if not @builds_on.is_empty() {
+    <p class="chips builds-on">
+      <span class="muted">"Builds on"</span>
+      for i in @builds_on {
+        <button
+          class="small"
+          data-tip={outcome(replay.steps[i], replay.boards[i])}
+          on.click={player.go_to(i + 1)}
+        >
+          "step {i + 1}"
+        </button>
+      }
+    </p>
+  }
+  <Ladder found={@step.technique}/>
+}
+
+pub view Ending(replay: Replay) {
+  live empty = replay.end().digits.count(digit => digit is none)
+
+  <p class="kicker">"The end"</p>
+  if @empty > 0 {
+    <h2>"The techniques have run out"</h2>
+    <p class="argument">
+      "None of them finds anything more, and {@empty} squares are still empty. Going on would take "
+      "a technique that this page doesn't know, or a guess, so it stops here."
+    </p>
+    <Ladder found={none}/>
+  } else if replay.steps.is_empty() {
+    <h2>"Nothing is left to solve"</h2>
+    <p class="argument">"Every square is filled in, and they're all right."</p>
+  } else {
+    <h2>"Solved, with no guessing"</h2>
+    <Recap replay={replay}/>
+  }
+}
+
+// The techniques in the order that they were tried, up to the one that found something.
+view Ladder(found: Technique?) {
+  live tried = Technique.all.filter(it => found.map(used => Int(it) < Int(used)) else true)
+
+  <div class="ladder">
+    <p class="muted">
+      if found is none {
+        "All of these were tried, and found nothing."
+      } else if @tried.is_empty() {
+        "This is the easiest technique there is."
+      } else {
+        "Every easier technique was tried first, and found nothing."
+      }
+    </p>
+    <ol class="chips">
+      for technique in @tried { <li class="tried">{technique.title}</li> }
+      if found is some(used) { <li class="found">{used.title}</li> }
+    </ol>
+  </div>
+}
+
+view Recap(replay: Replay) {
+  <ol class="recap" aria-live="off">
+    for i, step in replay.steps key i {
+      <li>
+        <button class="plain" on.click={player.go_to(i + 1)}>
+          <small>{i + 1}</small>
+          <span>{outcome(step, replay.boards[i])}</span>
+          <small>{step.technique.title}</small>
+        </button>
+      </li>
+    }
+  </ol>
+}
