@@ -23,6 +23,7 @@
   --red-wash: light-dark(#fde4df, #4a2623);
   --witness: light-dark(#7a3fc0, #c5a0f5);
   --amber: light-dark(#b97a00, #dfae42);
+  --glow-color: light-dark(#ffc400, #96720a);
   --highlighter: light-dark(#ffe382, #5f4d15);
   --highlighter-wash: light-dark(#fff6d3, #342f1d);
 }
@@ -47,3 +48,27 @@ h2 { margin: 0; }
 
 .mark.crossed_out { background-color: var(--red-wash); box-shadow: 0 0 0 1px; color: var(--red); font-weight: 700; }
 .mark.erased { outline: 1px dashed; color: var(--witness); }
+
+/* The card of words beside the board. */
+.scene {
+  display: flex;
+  flex-direction: column;
+  gap: 0.7rem;
+  padding: 1.1rem 1.25rem 1.25rem;
+  border: 1px solid var(--light-rule);
+  border-radius: var(--radius);
+  background: var(--sheet);
+}
+
+.scene h2 { font-family: var(--font-heading); font-size: 1.75rem; font-weight: 700; line-height: 1.15; letter-spacing: 0; }
+.argument { font-size: 1.03rem; line-height: 1.5; }
+
+.chips {
+  display: flex;
+  flex-wrap: wrap;
+  align-items: center;
+  gap: 0.35rem;
+  margin: 0;
+  padding: 0;
+  list-style: none;
+}

@@ -5,6 +5,7 @@ import ./state/editor
 import ./state/keys
 import ./state/player { Mode }
 import ./views/board_view { BoardView }
+import ./views/choosing { ChoosingPanel }
 import ./views/replay_panel { ReplayPanel }
 import ./views/toolbar { Toolbar }
 import ./views/typing { FindingView, TypingPanel }
@@ -52,11 +53,7 @@ view ModeTabs() {
 
 view BoardArea() {
   <div class="board-area" on.keydown={keys.press_on_grid(event)}>
-    <BoardView
-      picture={player.picture}
-      cursor={if player.mode == :typing { editor.cursor } else { none }}
-      on.pick={editor.move_to(value)}
-    />
+    <BoardView picture={player.picture} cursor={player.cursor} on.pick={player.pick(value)}/>
   </div>
 }
 
@@ -65,8 +62,13 @@ view PanelContent() {
     <TypingPanel/>
   } else {
     if editor.reviewed.verdict is not :proper([]) { <FindingView/> }
-    if player.replay is some(replay) {
-      <ReplayPanel replay={replay}/>
+    if player.is_choosing {
+      <ChoosingPanel/>
+    } else if player.replay is some(replay) {
+      <ReplayPanel
+        replay={replay}
+        target={if player.mode == :one_square { player.target } else { none }}
+      />
     } else {
       <button on.click={keys.switch_to(:typing)}>"Go back to the clues"</button>
     }

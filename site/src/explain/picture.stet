@@ -19,11 +19,15 @@ pub data Penciled { key digit: Digit, role: Role = :bystander }
 
 pub type Light = unlit | house | pattern | witness | answer | wrong
 
+// How many steps it takes to fill a square.
+pub type Reach = steps(Int) | beyond
+
 pub data SquarePicture {
   key square: Square,
   written: Written? = none,
   marks: List<Penciled> = [],
   light: Light = :unlit,
+  reach: Reach? = none,
 }
 
 // A line from a digit through the squares that it blocks.
@@ -78,10 +82,18 @@ pub fn SquarePicture.label(self) -> Text {
   if @digits_with([:bystander, :option]) is some(digits) { parts.push("candidates {digits}") }
   if @digits_with([:crossed_out]) is some(digits) { parts.push("crossing out {digits}") }
   if @light == :wrong { parts.push("wrong") }
+  if @reach is some(reach) { parts.push(reach.label()) }
   parts.join(", ")
 }
 
 fn SquarePicture.digits_with(self, roles: [Role]) -> Text? {
   marks = @marks.filter(mark => roles.has(mark.role))
   if marks.is_empty() { none } else { marks.map(mark => "{mark.digit}").join(" ") }
+}
+
+pub fn Reach.label(self) -> Text {
+  match self {
+    :steps(count) => count.with_noun("step", "steps")
+    :beyond => "out of reach"
+  }
 }

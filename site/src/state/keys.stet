@@ -15,12 +15,16 @@ pub type Move =
   | start
   | end
   | play
+  | choose
 
-const typing: List<Command<Move>> = [
+const moving: List<Command<Move>> = [
   Command { id: :cursor(-1, 0), label: "Move left", keys: "left" },
   Command { id: :cursor(1, 0), label: "Move right", keys: "right" },
   Command { id: :cursor(0, -1), label: "Move up", keys: "up" },
   Command { id: :cursor(0, 1), label: "Move down", keys: "down" },
+]
+
+const typing: List<Command<Move>> = [
   Command { id: :erase, label: "Erase, going back if need be", keys: "backspace" },
   Command { id: :erase_here, label: "Erase this square", keys: "delete" },
   Command { id: :undo, label: "Undo", keys: "mod+z" },
@@ -33,9 +37,16 @@ const replaying: List<Command<Move>> = [
   Command { id: :start, label: "Go to the start", keys: "home" },
   Command { id: :end, label: "Go to the end", keys: "end" },
   Command { id: :play, label: "Play or pause", keys: "p" },
+  Command { id: :choose, label: "Choose a square", keys: "c" },
 ]
 
-pub live commands = if player.mode == :typing { typing } else { replaying }
+pub live commands = if player.mode == :typing {
+  moving + typing
+} else if player.is_choosing {
+  moving
+} else {
+  replaying
+}
 
 var listener = shortcuts.Listener()
 
@@ -47,7 +58,7 @@ pub fn press(key: KeyEvent) {
   }
 }
 
-fn make(move: Move) {
+pub fn make(move: Move) {
   match move {
     :cursor(across, down) => editor.move_by(across, down)
     :erase => editor.erase()
@@ -59,6 +70,7 @@ fn make(move: Move) {
     :start => player.go_to(0)
     :end => player.go_to(player.last_position)
     :play => player.toggle_playing()
+    :choose => player.choose_again()
   }
 
   focus_mode()
@@ -92,7 +104,7 @@ pub fn switch_to(mode: Mode) {
 }
 
 pub fn focus_mode() {
-  if player.mode == :typing { focus_cursor() } else { Window.focus("grid") }
+  if player.mode == :typing or player.is_choosing { focus_cursor() } else { Window.focus("grid") }
 }
 
 pub fn focus_cursor() { Window.focus("square-{editor.cursor}") }

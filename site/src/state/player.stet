@@ -1,11 +1,15 @@
 // Which replay is showing, and how far it has got.
+import ../explain/distances { Distance, distance_picture, distances }
 import ../explain/lighting { step_picture }
 import ../explain/picture { Picture, board_picture, typed_picture }
 import ../explain/verdicts { squares_at_fault }
+import ../rules/grid { Square }
+import ../rules/trim { trim }
 import ./editor
 
 pub table Mode | title: Str {
   typing       | "Type it in"
+  one_square   | "One square"
   whole        | "Whole puzzle"
 }
 
@@ -14,19 +18,50 @@ pub type Scene = opening | step(Int) | ending
 
 // A newcomer sees the example at its first step. Anyone else sees their puzzle as they left it.
 pub var mode = if editor.is_first_visit { Mode.whole } else { Mode.typing }
-pub var position = if editor.is_first_visit { 1 } else { 0 }
+var whole_position = if editor.is_first_visit { 1 } else { 0 }
+var trimmed_position = 0
+pub var target: Square? = none
 pub var is_playing = false
 
-pub live replay = if @mode == :whole { editor.reviewed.replay } else { none }
+pub live whole = editor.reviewed.replay
+
+pub live trimmed = if @mode == :one_square and @whole is some(whole) and @target is some(square) {
+  trim(whole, square)
+} else {
+  none
+}
+
+pub live is_choosing = @mode == :one_square and @whole is not none and @trimmed is none
+
+pub live reached = if @is_choosing and @whole is some(whole) {
+  distances(whole)
+} else {
+  List<Distance>()
+}
+
+pub live replay = if @mode == :whole { @whole } else { @trimmed?.replay }
+pub live position = if @mode == :whole { @whole_position } else { @trimmed_position }
 pub live last_position = (@replay?.steps.size else 0) + 1
 pub live scene = scene_at(@position, @last_position)
 pub live picture = current_picture()
 
+// The square that has a ring round it.
+pub live cursor = match @mode {
+  :typing => some(editor.cursor)
+  :one_square => if @is_choosing { some(editor.cursor) } else { @target }
+  :whole => none
+}
+
+// A replay with no steps has only an ending.
 fn scene_at(at: Int, last: Int) -> Scene {
   if at >= last or last == 1 { :ending } else if at == 0 { :opening } else { :step(at - 1) }
 }
 
 fn current_picture() -> Picture {
+  if @is_choosing and @whole is some(whole) {
+    return distance_picture(editor.puzzle, whole, @reached)
+  }
+
   shown =
     @replay else return typed_picture(editor.puzzle, squares_at_fault(editor.reviewed.verdict))
   match @scene {
@@ -41,21 +76,42 @@ pub fn show(chosen: Mode) {
   @is_playing = false
 }
 
+// Except while typing, picking a square that the replay starts without asks for its own replay.
+pub fn pick(square: Square) {
+  editor.move_to(square)
+  if @mode == :typing or @whole?.start().is_open(square) != true { return }
+  if @target != square { @trimmed_position = 0 }
+  @target = square
+  show(:one_square)
+}
+
+pub fn choose_again() {
+  @target = none
+  show(:one_square)
+}
+
 // Any move by hand stops the playing.
 pub fn go_to(wanted: Int) {
-  @position = wanted.clamp(0, @last_position)
+  move_to(wanted.clamp(0, @last_position))
   @is_playing = false
+}
+
+fn move_to(wanted: Int) {
+  if @mode == :whole { @whole_position = wanted } else { @trimmed_position = wanted }
 }
 
 // Picking up partway through another puzzle's replay would give its digits away.
 task start_over {
   restart on editor.puzzle
 
-  if not editor.is_first_visit { go_to(0) }
+  if editor.is_first_visit { return }
+  (@whole_position, @trimmed_position) = (0, 0)
+  @target = none
+  @is_playing = false
 }
 
 pub fn toggle_playing() {
-  if @position == @last_position { @position = 0 }
+  if @scene == :ending { move_to(0) }
   @is_playing = not @is_playing
 }
 
@@ -63,8 +119,8 @@ task play {
   run while @is_playing
 
   loop {
-    @position += 1
-    if @position >= @last_position { break }
+    move_to(@position + 1)
+    if @scene == :ending { break }
     await sleep(reading_time())
   }
 

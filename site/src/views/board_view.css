@@ -78,6 +78,23 @@
   font-size: max(2.35cqw, 10px);
 }
 
+.reach {
+  position: absolute;
+  inset: 6% 8% 8% 6%;
+  display: grid;
+  place-content: center;
+  border-radius: 1cqw;
+  background: color-mix(in srgb, var(--glow-color) var(--glow), transparent);
+  font-size: max(2cqw, 9px);
+  line-height: 1.15;
+  text-align: center;
+}
+
+.reach.beyond {
+  background: repeating-linear-gradient(135deg, #8882 0 2px, transparent 2px 7px);
+  color: var(--pencil);
+}
+
 @media (prefers-reduced-motion: no-preference) {
   [data-light="answer"] .digit { animation: arrive 260ms ease-out; }
 }

@@ -1,5 +1,5 @@
 import ../explain/names { column_letter, square_name }
-import ../explain/picture { Penciled, Picture, SquarePicture }
+import ../explain/picture { Penciled, Picture, Reach, SquarePicture }
 import ../rules/grid { Square, ninths }
 import ./overlay { Overlay }
 
@@ -40,7 +40,15 @@ view SquareView(shown: SquarePicture, has_cursor: Bool, on.click) {
       <span class="digit {written.ink.name}">{written.digit}</span>
     }
     if not shown.marks.is_empty() { <Marks marks={shown.marks}/> }
+    if shown.reach is some(reach) { <ReachView reach={reach}/> }
   </button>
+}
+
+// The fewer steps a square needs, the brighter it is.
+view ReachView(reach: Reach) {
+  glow = if reach is :steps(count) { 300 / (count + 2) } else { 0 }
+
+  <span class="reach" class.beyond={reach == :beyond} style.--glow="{glow}%">{reach.label()}</span>
 }
 
 // Each digit has its own place in the square, as on a phone's keypad.

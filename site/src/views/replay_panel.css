@@ -21,13 +21,3 @@
   opacity: 0;
   cursor: pointer;
 }
-
-.scene {
-  display: flex;
-  flex-direction: column;
-  gap: 0.7rem;
-  padding: 1.1rem 1.25rem 1.25rem;
-  border: 1px solid var(--light-rule);
-  border-radius: var(--radius);
-  background: var(--sheet);
-}

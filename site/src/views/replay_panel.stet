@@ -1,21 +1,30 @@
 import icons { Icon }
+import ../rules/grid { Square }
 import ../rules/replay { Replay }
 import ../state/keys
 import ../state/player
-import ./scenes { Ending, Opening, StepCard }
+import ./choosing { TargetBar }
+import ./scenes { Ending, Opening, StepCard, TrimmedEnding, TrimmedOpening }
 
-pub view ReplayPanel(replay: Replay) {
+// `target` is the square that the replay has been trimmed for, if any.
+pub view ReplayPanel(replay: Replay, target: Square?) {
+  if target is some(square) { <TargetBar square={square}/> }
   if not replay.steps.is_empty() {
     <Controls/>
     <Timeline replay={replay}/>
   }
   <section class="scene" aria-live="polite">
-    match player.scene {
-      :opening => <Opening replay={replay}/>
-      :step(i) => <StepCard replay={replay} position={i}/>
-      :ending => <Ending replay={replay}/>
+    match (player.scene, target) {
+      (:opening, none) => <Opening replay={replay}/>
+      (:opening, some(square)) => <TrimmedOpening replay={replay} square={square}/>
+      (:step(i), _) => <StepCard replay={replay} position={i}/>
+      (:ending, none) => <Ending replay={replay}/>
+      (:ending, some(square)) => <TrimmedEnding replay={replay} square={square}/>
     }
   </section>
+  if target is none and not replay.steps.is_empty() {
+    <p class="muted">"Only want a hint? Choose an empty square to see just the steps behind it."</p>
+  }
 }
 
 view Controls() {

@@ -1,17 +1,5 @@
 .kicker { color: var(--muted-foreground); font-size: 0.9rem; }
 .kicker b { color: var(--green); }
-h2 { font-family: var(--font-heading); font-size: 1.75rem; font-weight: 700; line-height: 1.15; letter-spacing: 0; }
-.argument { font-size: 1.03rem; line-height: 1.5; }
-
-.chips {
-  display: flex;
-  flex-wrap: wrap;
-  align-items: center;
-  gap: 0.35rem;
-  margin: 0;
-  padding: 0;
-  list-style: none;
-}
 
 .chips li { margin: 0; padding: 0.1rem 0.6rem; border-radius: 1rem; background: #8882; font-size: 0.85rem; }
 .chips .tried { color: var(--muted-foreground); text-decoration: line-through; }

@@ -1,6 +1,8 @@
 // The words beside the board, for each scene of a replay.
 import ../explain/evidence { evidence_for }
+import ../explain/names { square_name }
 import ../explain/words { argument, outcome }
+import ../rules/grid { Square }
 import ../rules/replay { Replay }
 import ../rules/techniques { Technique }
 import ../state/player
@@ -15,6 +17,25 @@ pub view Opening(replay: Replay) {
     <h2>"{@steps}, and then the techniques run out"</h2>
   }
   <p class="argument">"Each empty square has its candidates penciled in. Press Next to begin."</p>
+  <Tally replay={replay}/>
+}
+
+pub view TrimmedOpening(replay: Replay, square: Square) {
+  <p class="kicker">"Before the first step"</p>
+  <h2>"{square_name(square)} needs {replay.steps.size.with_noun("step", "steps")}"</h2>
+  <p class="argument">
+    "The whole replay has {player.whole?.steps.size else 0}. This one fills in "
+    "{others_filled(replay)}. Press Next to begin."
+  </p>
+  <Tally replay={replay}/>
+}
+
+fn others_filled(replay: Replay) -> Text {
+  others = replay.steps.count(step => step.deduction.placed is not none) - 1
+  if others == 0 { "no other square" } else { others.with_noun("other square", "other squares") }
+}
+
+view Tally(replay: Replay) {
   <ul class="chips tally">
     for technique in Technique.all {
       uses = replay.steps.count(step => step.technique == technique)
@@ -46,7 +67,7 @@ pub view StepCard(replay: Replay, position: Int) {
       }
     </p>
   }
-  <Ladder found={@step.technique}/>
+  <Ladder found={@step.technique} origin={player.trimmed?.origins[position]}/>
 }
 
 pub view Ending(replay: Replay) {
@@ -69,8 +90,18 @@ pub view Ending(replay: Replay) {
   }
 }
 
+pub view TrimmedEnding(replay: Replay, square: Square) {
+  digit = replay.end().digits[square] else panic("a trimmed replay ends by filling its square")
+
+  <p class="kicker">"The end"</p>
+  <h2>"That's why {square_name(square)} is {digit}"</h2>
+  <p class="argument">"It filled in {others_filled(replay)} on the way."</p>
+  <Recap replay={replay}/>
+}
+
 // The techniques in the order that they were tried, up to the one that found something.
-view Ladder(found: Technique?) {
+// In a trimmed replay, that happened at the step `origin` of the whole one.
+view Ladder(found: Technique?, origin: Int? = none) {
   live tried = Technique.all.filter(it => found.map(used => Int(it) < Int(used)) else true)
 
   <div class="ladder">
@@ -79,6 +110,8 @@ view Ladder(found: Technique?) {
         "All of these were tried, and found nothing."
       } else if @tried.is_empty() {
         "This is the easiest technique there is."
+      } else if origin is some(i) {
+        "At step {i + 1} of the whole replay, every easier technique found nothing."
       } else {
         "Every easier technique was tried first, and found nothing."
       }

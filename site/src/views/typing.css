@@ -2,7 +2,8 @@
 .pens button { flex: 1; height: 2.4rem; }
 
 .keypad,
-.tools {
+.tools,
+.onward {
   display: grid;
   grid-auto-columns: minmax(0, 1fr);
   grid-auto-flow: column;
@@ -10,7 +11,7 @@
 }
 
 .tools { margin-top: -0.5rem; }
-.tools button { height: 2.5rem; padding: 0; }
+:is(.tools, .onward) button { height: 2.5rem; padding: 0; }
 .digit-key { height: 3.25rem; padding: 0; font-size: 1.5rem; }
 
 .finding { padding: 0.7rem 1rem; border-radius: var(--radius); background: #8882; }

@@ -20,6 +20,12 @@ pub view TypingPanel() {
   </div>
   <Keypad/>
   <FindingView/>
+  if editor.reviewed.replay is not none {
+    <div class="onward">
+      <button class="primary" on.click={keys.make(:choose)}>"Explain one square"</button>
+      <button on.click={keys.switch_to(:whole)}>"Replay it all"</button>
+    </div>
+  }
 }
 
 view Keypad() {
