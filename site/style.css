@@ -37,6 +37,7 @@ h2 { margin: 0; }
 .clue { color: var(--print); font-weight: 700; }
 .entry { color: var(--pen); font-style: italic; }
 .deduced { color: var(--green); }
+.supposed { color: var(--sheet); font-weight: 700; -webkit-text-stroke: 0.035em var(--print); }
 
 /* A pencil mark, in each of the parts that it can play in a step. */
 .mark { display: grid; place-content: center; border-radius: 50%; color: var(--pencil); line-height: 1; }

@@ -1,6 +1,6 @@
 // What the board shows, as plain data. The board's view only has to loop over it.
 import ../rules/replay { Replay }
-import ../rules/grid { Digit, House, Square, all_squares }
+import ../rules/grid { Digit, House, Mark, Square, all_squares }
 import ../rules/puzzle { Cell, Puzzle }
 import ./names { square_name }
 
@@ -9,6 +9,7 @@ pub table Ink | label: Str {
   clue        | "clue"
   entry       | "your entry"
   deduced     | "deduced"
+  supposed    | "supposing"
 }
 
 pub data Written { digit: Digit, ink: Ink }
@@ -33,12 +34,16 @@ pub data SquarePicture {
 // A line from a digit through the squares that it blocks.
 pub data Beam { from: Square, to: Square }
 
+// A line from a supposed digit to a mark that it would rule out.
+pub data Link { from: Square, to: Mark }
+
 pub data Picture {
   squares: List<SquarePicture>,
   // The houses that the step looks at, and those that it crosses marks out of.
   searched: List<House> = [],
   cleared: List<House> = [],
   beams: List<Beam> = [],
+  links: List<Link> = [],
 }
 
 pub fn typed_picture(puzzle: Puzzle, wrong: [Square]) -> Picture {

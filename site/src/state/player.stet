@@ -1,9 +1,10 @@
 // Which replay is showing, and how far it has got.
+import ../explain/cases { case_picture, cases_of }
 import ../explain/distances { Distance, distance_picture, distances }
 import ../explain/lighting { step_picture }
 import ../explain/picture { Picture, board_picture, typed_picture }
 import ../explain/verdicts { squares_at_fault }
-import ../rules/grid { Square }
+import ../rules/grid { Mark, Square }
 import ../rules/trim { trim }
 import ./editor
 
@@ -22,6 +23,9 @@ var whole_position = if editor.is_first_visit { 1 } else { 0 }
 var trimmed_position = 0
 pub var target: Square? = none
 pub var is_playing = false
+
+// The case of the current step that's being tried out.
+pub var supposed: List<Mark> = []
 
 pub live whole = editor.reviewed.replay
 
@@ -66,6 +70,8 @@ fn current_picture() -> Picture {
     @replay else return typed_picture(editor.puzzle, squares_at_fault(editor.reviewed.verdict))
   match @scene {
     :opening => board_picture(editor.puzzle, shown, 0)
+    :step(i) if cases_of(shown.steps[i]).has(@supposed) =>
+      case_picture(editor.puzzle, shown, i, @supposed)
     :step(i) => step_picture(editor.puzzle, shown, i)
     :ending => board_picture(editor.puzzle, shown, shown.steps.size)
   }
@@ -73,6 +79,7 @@ fn current_picture() -> Picture {
 
 pub fn show(chosen: Mode) {
   @mode = chosen
+  @supposed = []
   @is_playing = false
 }
 
@@ -96,7 +103,14 @@ pub fn go_to(wanted: Int) {
   @is_playing = false
 }
 
+// Choosing the same case again puts it away.
+pub fn suppose(marks: List<Mark>) {
+  @supposed = if @supposed == marks { [] } else { marks }
+  @is_playing = false
+}
+
 fn move_to(wanted: Int) {
+  @supposed = []
   if @mode == :whole { @whole_position = wanted } else { @trimmed_position = wanted }
 }
 
@@ -107,6 +121,7 @@ task start_over {
   if editor.is_first_visit { return }
   (@whole_position, @trimmed_position) = (0, 0)
   @target = none
+  @supposed = []
   @is_playing = false
 }
 

@@ -1,6 +1,6 @@
 // The lines that are drawn over the grid. Each square is 100 units wide.
-import ../explain/picture { Beam, Picture }
-import ../rules/grid { House, Square, column_of, row_of }
+import ../explain/picture { Beam, Link, Picture }
+import ../rules/grid { Digit, House, Square, column_of, row_of }
 
 pub view Overlay(picture: Picture) {
   <svg viewBox="0 0 900 900" aria-hidden="true">
@@ -12,6 +12,9 @@ pub view Overlay(picture: Picture) {
     </g>
     <g class="beams">
       for i, beam in picture.beams key i { <BeamView beam={beam}/> }
+    </g>
+    <g class="links">
+      for i, link in picture.links key i { <LinkView link={link}/> }
     </g>
   </svg>
 }
@@ -34,6 +37,22 @@ view BeamView(beam: Beam) {
   (x2, y2) = corner(beam.to)
 
   <line x1={x1 + 50} y1={y1 + 50} x2={x2 + 50} y2={y2 + 50}/>
+}
+
+// It stops short at both ends, so that the digit and the mark can still be read.
+view LinkView(link: Link) {
+  (x, y) = spot(link.from, 5)
+  (to_x, to_y) = spot(link.to.square, link.to.digit)
+  length = (to_x - x).hypot(to_y - y)
+  (dx, dy) = ((to_x - x) / length, (to_y - y) / length)
+
+  <line x1={x + 32.0 * dx} y1={y + 32.0 * dy} x2={to_x - 16.0 * dx} y2={to_y - 16.0 * dy}/>
+}
+
+// Where a digit is penciled in its square. A 5 is in the middle.
+fn spot(square: Square, digit: Digit) -> (F64, F64) {
+  (x, y) = corner(square)
+  (F64(x + 21 + (digit - 1) % 3 * 29), F64(y + 21 + (digit - 1) / 3 * 29))
 }
 
 fn corner(square: Square) -> (Int, Int) { (column_of(square) * 100, row_of(square) * 100) }

@@ -116,3 +116,25 @@ test "typing during a replay changes nothing" {
   for key in ["5", "backspace", "delete"] { tab.press(key) }
   expect tab.screen() == before
 }
+
+test "each case of a pair can be tried, and is never shown as deduced" {
+  tab = open_tab("/")
+  tab.type("Step", "6")
+  before = tab.screen()
+  expect text_of(tab, ".cases button") == "F7 = 4, I7 = 5 | F7 = 5, I7 = 4"
+  tab.click("F7 = 5, I7 = 4")
+  expect tab.is_visible("F7, supposing 5") and tab.is_visible("I7, supposing 4")
+  expect tab.count(css(".links line")) == 4
+  tab.click("F7 = 5, I7 = 4")
+  expect tab.screen() == before
+}
+
+test "a case links its digit to the mark, and goes when the replay moves" {
+  tab = open_tab("/")
+  tab.type("Step", "5")
+  tab.click("C9 = 5")
+  expect numbers(tab, ".links line", ["x1", "y1", "x2", "y2"]) == [250, 818, 250, 766]
+  tab.click("Next")
+  tab.click("Back")
+  expect tab.count(css(".supposed")) == 0
+}

@@ -5,6 +5,8 @@
 .chips .tried { color: var(--muted-foreground); text-decoration: line-through; }
 .chips .found { background: var(--green); color: var(--sheet); font-weight: 600; }
 
+.cases [aria-pressed="true"] { background: var(--highlighter); box-shadow: 0 0 0 2px var(--amber); color: var(--print); }
+
 .ladder { display: grid; gap: 0.4rem; padding-top: 0.7rem; border-top: 1px solid var(--light-rule); }
 .muted { font-size: 0.875rem; }
 

@@ -1,8 +1,9 @@
 // The words beside the board, for each scene of a replay.
+import ../explain/cases { case_name, cases_of }
 import ../explain/evidence { evidence_for }
 import ../explain/names { square_name }
 import ../explain/words { argument, outcome }
-import ../rules/grid { Square }
+import ../rules/grid { Mark, Square }
 import ../rules/replay { Replay }
 import ../rules/techniques { Technique }
 import ../state/player
@@ -53,6 +54,7 @@ pub view StepCard(replay: Replay, position: Int) {
   </p>
   <h2>{outcome(@step, replay.boards[position])}</h2>
   <p class="argument">{argument(@step)}</p>
+  <Cases choices={cases_of(@step)}/>
   if not @builds_on.is_empty() {
     <p class="chips builds-on">
       <span class="muted">"Builds on"</span>
@@ -68,6 +70,22 @@ pub view StepCard(replay: Replay, position: Int) {
     </p>
   }
   <Ladder found={@step.technique} origin={player.trimmed?.origins[position]}/>
+}
+
+view Cases(choices: [List<Mark>]) {
+  if choices.is_empty() { return }
+  <p class="muted">"Try each way that it could turn out. The same marks go every time."</p>
+  <p class="chips cases">
+    for i, marks in choices key i {
+      <button
+        class="small"
+        aria-pressed={player.supposed == marks}
+        on.click={player.suppose(marks)}
+      >
+        {case_name(marks)}
+      </button>
+    }
+  </p>
 }
 
 pub view Ending(replay: Replay) {

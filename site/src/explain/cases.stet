@@ -1,0 +1,34 @@
+// Shows why a pattern works, by trying out each way that it could turn out.
+import ../rules/deduction { ways_to_meet }
+import ../rules/grid { Mark, clash }
+import ../rules/puzzle { Puzzle }
+import ../rules/replay { Replay }
+import ../rules/techniques { Step }
+import ./lighting { step_picture }
+import ./names { square_name }
+import ./picture { Link, Picture, Written }
+
+// A single has only one way to turn out, so there's nothing to try.
+pub fn cases_of(step: Step) -> List<List<Mark>> {
+  if step.deduction.placed is none { ways_to_meet(step.deduction.reasons) } else { [] }
+}
+
+pub fn case_name(marks: [Mark]) -> Text {
+  marks.map(mark => "{square_name(mark.square)} = {mark.digit}").join(", ")
+}
+
+// The step with one case's digits sketched in, each linked to the marks that it would rule out.
+pub fn case_picture(puzzle: Puzzle, replay: Replay, position: Int, supposed: [Mark]) -> Picture {
+  var picture = step_picture(puzzle, replay, position)
+  for mark in supposed {
+    picture.squares[mark.square].written = Written { digit: mark.digit, ink: :supposed }
+    picture.squares[mark.square].marks.retain(it => it.role == :crossed_out)
+  }
+
+  for mark in replay.steps[position].deduction.crossed_out(replay.boards[position]) {
+    rival = supposed.first_where(it => clash(it, mark)) else panic("every case rules it out")
+    if rival.square != mark.square { picture.links.push(Link { from: rival.square, to: mark }) }
+  }
+
+  picture
+}
