@@ -1,17 +1,61 @@
 import icons { Icon }
-import ../rules/puzzle { Puzzle }
-import ../state/editor
-import ../state/keys
+import widgets/dialog
+import widgets/menus
+import ../examples { Example }
+import ../rules/puzzle { Puzzle, parse_puzzle }
+import ../state/opening { open_puzzle }
 
 pub view Toolbar() {
-  <div class="row">
-    <button
-      on.click={
-        editor.open(Puzzle {})
-        keys.switch_to(:typing)
-      }
-    >
+  var is_pasting = false
+
+  <div class="row toolbar">
+    <button on.click={open_puzzle(Puzzle {}, :typing)}>
       <Icon name={icons.plus}/>"New puzzle"
     </button>
+    <menus.Menu class="ghost">
+      view label() { "Open" <Icon name={icons.chevron_down}/> }
+      <menus.MenuItem on.click={@is_pasting = true}>"Paste a puzzle…"</menus.MenuItem>
+      <hr/>
+      for example in Example.all {
+        <menus.MenuItem on.click={open_puzzle(example.puzzle(), :whole)}>
+          {example.title}
+        </menus.MenuItem>
+      }
+    </menus.Menu>
+    <button class="ghost" on.click={opening.copy_link()}>"Copy link"</button>
   </div>
+  if @is_pasting { <PasteDialog on.close={@is_pasting = false}/> }
+}
+
+view PasteDialog(on.close) {
+  var text = ""
+  var problem = ""
+
+  fn submit() {
+    puzzle = parse_puzzle(@text) catch e {
+      @problem = "That has {e.squares.with_noun("square", "squares")}, and a sudoku has 81."
+      return
+    }
+
+    on.close()
+    open_puzzle(puzzle, :typing)
+  }
+
+  <dialog.Dialog aria-label="Paste a puzzle" on.close={on.close()}>
+    <form on.submit={submit()}>
+      <h2>"Paste a puzzle"</h2>
+      <label>
+        "Its 81 squares"
+        <textarea rows="5" spellcheck="false" value={edit @text}></textarea>
+      </label>
+      <p class="muted">
+        "Go row by row, with a dot or a zero for a blank. Put a plus before an entry of your own."
+      </p>
+      if not @problem.is_empty() { <p class="danger" role="alert">{@problem}</p> }
+      <footer>
+        <button type="button" on.click={on.close()}>"Cancel"</button>
+        <button class="primary">"Open it"</button>
+      </footer>
+    </form>
+  </dialog.Dialog>
 }
