@@ -23,13 +23,18 @@ h1 { margin: 0; font-size: 1.9rem; font-weight: 700; line-height: 1.1; }
 
 main {
   display: grid;
-  grid-template: "board tabs" auto "board panel" 1fr / minmax(0, var(--board-size)) minmax(22rem, 1fr);
+  grid-template:
+    "board tabs" 2.5rem
+    "board panel" auto
+    "legend panel" 1fr
+    / minmax(0, var(--board-size)) minmax(22rem, 1fr);
   gap: 0 2.5rem;
 }
 
 .tabs { grid-area: tabs; }
 .tabs :global([role="tab"]) { flex: 1; justify-content: center; font-size: 1rem; }
 .board-area { grid-area: board; }
+.legend-area { grid-area: legend; }
 .panel { grid-area: panel; display: flex; flex-direction: column; gap: 0.9rem; padding-top: 1rem; }
 
 @media (max-width: 52rem) {
@@ -37,5 +42,5 @@ main {
   h1 { font-size: 1.45rem; }
   .masthead { margin-bottom: 0.25rem; }
   .masthead p { display: none; }
-  main { grid-template: "tabs" "board" "panel" / minmax(0, 1fr); gap: 0.4rem; }
+  main { grid-template: "tabs" "board" "panel" "legend" / minmax(0, 1fr); gap: 0.4rem; }
 }

@@ -6,6 +6,7 @@ import ./state/keys
 import ./state/player { Mode }
 import ./views/board_view { BoardView }
 import ./views/choosing { ChoosingPanel }
+import ./views/help { Legend }
 import ./views/replay_panel { ReplayPanel }
 import ./views/toolbar { Toolbar }
 import ./views/typing { FindingView, TypingPanel }
@@ -23,6 +24,7 @@ view Page() {
       <ModeTabs/>
       <BoardArea/>
       <tabs.Panel id="modes" class="panel"><PanelContent/></tabs.Panel>
+      if player.replay is not none { <div class="legend-area"><Legend/></div> }
     </main>
     <toasts.ToastList/>
     <tooltips.Tooltips/>

@@ -7,3 +7,13 @@ test "a first visit shows a half-done puzzle, with its clues and entries told ap
   expect tab.count(css(".board .clue")) == 28 and tab.count(css(".board .entry")) == 19
   expect tab.is_visible("A1, clue 4") and tab.is_visible("E1, your entry 6")
 }
+
+test "the help lists the techniques in order, and its keys don't move the replay" {
+  tab = open_tab("/")
+  tab.click("Help")
+  expect tab.texts(css("dialog li b")).first_items(3)
+    == ["Naked single.", "Hidden single.", "Pointing."]
+  tab.press("right")
+  tab.click("Close")
+  expect tab.texts(css(".kicker")) == ["Step 1 of 37 · Pointing"]
+}

@@ -4,9 +4,11 @@ import widgets/menus
 import ../examples { Example }
 import ../rules/puzzle { Puzzle, parse_puzzle }
 import ../state/opening { open_puzzle }
+import ./help { HelpDialog }
 
 pub view Toolbar() {
   var is_pasting = false
+  var shows_help = false
 
   <div class="row toolbar">
     <button on.click={open_puzzle(Puzzle {}, :typing)}>
@@ -23,7 +25,9 @@ pub view Toolbar() {
       }
     </menus.Menu>
     <button class="ghost" on.click={opening.copy_link()}>"Copy link"</button>
+    <button class="ghost" on.click={@shows_help = true}>"Help"</button>
   </div>
+  if @shows_help { <HelpDialog on.close={@shows_help = false}/> }
   if @is_pasting { <PasteDialog on.close={@is_pasting = false}/> }
 }
 

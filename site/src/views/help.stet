@@ -1,0 +1,58 @@
+import widgets/dialog
+import widgets/shortcuts
+import ../rules/techniques { Technique }
+import ../state/keys
+
+table definition(technique: Technique) -> Str {
+  :naked_single  => "A square has just one candidate."
+  :hidden_single => "A digit has just one place in a row, a column or a box."
+  :pointing      => "A digit's places in a box all lie in one row or column."
+  :claiming      => "A digit's places in a row or a column all lie in one box."
+  :naked_pair    => "Two squares that see each other have the same two candidates."
+  :hidden_pair   => "Two digits have the same two places in a row, a column or a box."
+  :naked_triple  => "Like a naked pair, with three squares and three candidates."
+  :hidden_triple => "Like a hidden pair, with three digits and three places."
+  :x_wing        => "A digit's places in two rows lie in two columns, or the other way round."
+  :y_wing        => "Both of a square's candidates force the same digit into a square that it sees."
+  :swordfish     => "Like an X-wing, with three rows and three columns."
+}
+
+pub view HelpDialog(on.close) {
+  <dialog.Dialog class="help" aria-label="How it works" on.close={on.close()}>
+    <div class="stack">
+      <div class="row">
+        <h2>"How it works"</h2>
+        <button class="end" on.click={on.close()}>"Close"</button>
+      </div>
+      <p>
+        "A square's "
+        <i>"candidates"</i>
+        " are the digits that it could still hold, and are shown in "
+        "pencil. Two squares " <i>"see"</i> " each other if they share a row, a column or a box."
+      </p>
+      <p>
+        "Each step uses the first of these techniques that finds something. If none does, the "
+        "replay stops. Trial and error is only used to check what you've typed."
+      </p>
+      <ol>
+        for technique in Technique.all {
+          <li><b>"{technique.title}. "</b>{definition(technique)}</li>
+        }
+      </ol>
+      <h3>"Keys on this screen"</h3>
+      <shortcuts.Sheet commands={keys.commands}/>
+    </div>
+  </dialog.Dialog>
+}
+
+pub view Legend() {
+  <ul class="legend" aria-label="What the colors mean">
+    <li><span class="clue">"5"</span>"clue"</li>
+    <li><span class="entry">"5"</span>"yours"</li>
+    <li><span class="deduced">"5"</span>"deduced"</li>
+    <li><span class="mark option">"5"</span>"the pattern"</li>
+    <li><span class="mark witness">"5"</span>"blocks a place"</li>
+    <li><span class="mark crossed_out">"5"</span>"goes now"</li>
+    <li><span class="mark erased">"5"</span>"went earlier"</li>
+  </ul>
+}
