@@ -64,6 +64,6 @@ fn beams_from(witness: Witness) -> List<Beam> {
 fn write_answer(edit picture: Picture, mark: Mark) {
   edit square = picture.squares[mark.square]
   square.written = Written { digit: mark.digit, ink: :deduced }
-  square.marks = []
+  square.marks.retain(other => other.role == :erased)
   square.light = :answer
 }

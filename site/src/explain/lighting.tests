@@ -40,3 +40,11 @@ test "a naked pair shows its two squares and their row" {
   expect lit(picture, :pattern) == "F7 and I7" and lit(picture, :witness) == ""
   expect picture.squares[at("H7")].label() == "H7, candidates 8, crossing out 4 5"
 }
+
+test "a naked single accounts for all eight other digits" {
+  picture = picture_of(7)
+  witnesses = picture.squares.filter(it => it.light == :witness)
+  expect witnesses.filter_map(it => it.written?.digit).sorted() == [1, 2, 3, 6, 7, 9]
+  expect picture.squares[at("H7")].marks.map(it => (it.digit, it.role))
+    == [(4, :erased), (5, :erased)]
+}

@@ -78,6 +78,11 @@
   font-size: max(2.35cqw, 10px);
 }
 
+/* Marks that share a square with a digit line up along its foot. */
+.digit:has(+ .marks) { margin-bottom: 2.4cqw; }
+.digit + .marks { display: flex; align-items: end; justify-content: center; }
+.digit + .marks .mark { width: 3.2cqw; height: 3.2cqw; background-color: var(--sheet); }
+
 .reach {
   position: absolute;
   inset: 6% 8% 8% 6%;
