@@ -8,7 +8,7 @@
   --font-size: 15px;
   --radius: 8px;
 
-  --secondary: light-dark(#ebe5d7, #302e2a);
+  --secondary: light-dark(#eee9dc, #302e2a);
 
   --paper: light-dark(#f7f3ea, #191816);
   --sheet: light-dark(#fffefa, #23221f);
@@ -61,7 +61,7 @@ h2 { margin: 0; }
   background: var(--sheet);
 }
 
-.scene h2 { font-family: var(--font-heading); font-size: 1.75rem; font-weight: 700; line-height: 1.15; letter-spacing: 0; }
+.scene h2 { font-family: var(--font-heading); font-size: clamp(1.4rem, 4vw, 1.75rem); font-weight: 700; line-height: 1.15; letter-spacing: 0; }
 .argument { font-size: 1.03rem; line-height: 1.5; }
 
 .chips {

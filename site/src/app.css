@@ -32,6 +32,7 @@ main {
 }
 
 .tabs { grid-area: tabs; }
+.tabs :global([role="tablist"]) { gap: 0; }
 .tabs :global([role="tab"]) { flex: 1; justify-content: center; font-size: 1rem; }
 .board-area { grid-area: board; }
 .legend-area { grid-area: legend; }
@@ -40,7 +41,8 @@ main {
 @media (max-width: 52rem) {
   .page { max-width: 36rem; padding-inline: 0.75rem; }
   h1 { font-size: 1.45rem; }
-  .masthead { margin-bottom: 0.25rem; }
+  .masthead { margin-bottom: 0; padding-block: 0.6rem 0.4rem; }
+  .panel { gap: 0.75rem; padding-top: 0.5rem; }
   .masthead p { display: none; }
   main { grid-template: "tabs" "board" "panel" "legend" / minmax(0, 1fr); gap: 0.4rem; }
 }

@@ -17,3 +17,12 @@ test "the help lists the techniques in order, and its keys don't move the replay
   tab.click("Close")
   expect tab.texts(css(".kicker")) == ["Step 1 of 37 · Pointing"]
 }
+
+test "every screen fits a phone" {
+  tab = open_tab("/")
+  tab.resize(360, 740)
+  for mode in ["Type it in", "One square", "Whole puzzle"] {
+    tab.click(mode)
+    expect not tab.overflows_horizontally(css("html"))
+  }
+}

@@ -26,6 +26,7 @@
   aspect-ratio: 1;
   background: var(--sheet);
   outline: 3px solid var(--heavy-rule);
+  outline-offset: 0;
   box-shadow: 0 14px 34px -14px rgb(40 30 10 / 0.45);
 }
 
@@ -98,6 +99,11 @@
 .reach.beyond {
   background: repeating-linear-gradient(135deg, #8882 0 2px, transparent 2px 7px);
   color: var(--pencil);
+}
+
+/* On a small board, every count gets a line of its own. */
+@container (max-width: 28rem) {
+  .reach:not(.beyond) { word-spacing: 10cqw; }
 }
 
 @media (prefers-reduced-motion: no-preference) {

@@ -21,3 +21,9 @@
   opacity: 0;
   cursor: pointer;
 }
+
+/* A phone should show the board and the step's words together. */
+@media (max-width: 52rem) {
+  .timeline { gap: 1px; height: 1.5rem; margin-top: -0.3rem; }
+  .scene { gap: 0.45rem; padding: 0.75rem 0.9rem; }
+}

@@ -23,7 +23,7 @@ pub view ReplayPanel(replay: Replay, target: Square?) {
     }
   </section>
   if target is none and not replay.steps.is_empty() {
-    <p class="muted">"Only want a hint? Choose an empty square to see just the steps behind it."</p>
+    <p class="muted">"Choose an empty square to see just the steps behind it."</p>
   }
 }
 
