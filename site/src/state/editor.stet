@@ -4,7 +4,7 @@ import extra/undo
 import widgets/toasts
 import ../examples { Example }
 import ../explain/names { square_name }
-import ../rules/grid { Digit, Square, column_of, row_of }
+import ../rules/grid { Digit, Square, all_squares, column_of, row_of }
 import ../rules/puzzle { Cell, Puzzle, parse_puzzle }
 import ../rules/review { review }
 
@@ -14,15 +14,20 @@ pub type Pen = clue | entry
 live saved = storage.slot("puzzle", Text(), on.outside_change: @history.clear())
 var history = undo.History<Puzzle>.new()
 
-pub var pen = Pen.clue
-pub var cursor: Square = 0
-
 // Until a puzzle has been saved, there's an example to look at.
 pub live puzzle = parse_puzzle(@saved.value) catch _ { Example.half_done.puzzle() }
 pub live is_first_visit = @saved.value.is_empty()
 pub live reviewed = review(@puzzle)
 pub live can_undo = @history.can_undo()
 pub live can_redo = @history.can_redo()
+
+pub var pen = likely_pen()
+pub var cursor: Square = 0
+
+// Once the clues are all in, the next digit is probably an entry.
+fn likely_pen() -> Pen {
+  if @reviewed.verdict is :proper(_) { :entry } else { :clue }
+}
 
 pub fn use_pen(chosen: Pen) { @pen = chosen }
 pub fn move_to(square: Square) { @cursor = square }
@@ -66,7 +71,7 @@ fn set_cell(cell: Cell) {
 pub fn open(other: Puzzle) {
   change_to(other)
   @cursor = 0
-  @pen = if other.clue_count() == 0 { :clue } else { :entry }
+  @pen = likely_pen()
 }
 
 fn change_to(changed: Puzzle) {
@@ -77,10 +82,17 @@ fn change_to(changed: Puzzle) {
 
 pub fn undo_change() {
   var current = copy @puzzle
-  if @history.undo(edit current) { @saved.set(current.to_text()) }
+  if @history.undo(edit current) { restore(current) }
 }
 
 pub fn redo_change() {
   var current = copy @puzzle
-  if @history.redo(edit current) { @saved.set(current.to_text()) }
+  if @history.redo(edit current) { restore(current) }
+}
+
+// The cursor goes to the square that changes, so that it can be typed again.
+fn restore(version: Puzzle) {
+  changed = all_squares.filter(square => version.cells[square] != @puzzle.cells[square])
+  if changed is [square] { @cursor = square }
+  @saved.set(version.to_text())
 }

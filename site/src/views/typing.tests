@@ -88,3 +88,17 @@ test "two tabs share the puzzle, and one can't undo the other's typing" {
   first.press("2")
   expect digits_shown(second).starts_with("123.")
 }
+
+test "after Undo, the next digit goes where the mistake was" {
+  tab = typed("1.7.")
+  tab.click("Undo")
+  tab.click("Write 3")
+  expect digits_shown(tab).starts_with("1.3...")
+}
+
+test "someone who comes back to a finished set of clues is typing entries" {
+  tab = typed(easy.clues)
+  tab.reload()
+  tab.press("1")
+  expect tab.is_visible("A1, your entry 1")
+}
