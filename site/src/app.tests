@@ -26,3 +26,17 @@ test "every screen fits a phone" {
     expect not tab.overflows_horizontally(css("html"))
   }
 }
+
+test "clicking about at random never breaks the page" {
+  set_time_limit(120s)
+  tab = open_tab("/")
+  tab.click(each("Type it in", "One square", "Whole puzzle"))
+  tab.run_random_steps(150)
+}
+
+test "saved text that isn't a puzzle gives the example" {
+  tab = open_tab("/")
+  tab.store(:local, "puzzle", each("\"123\"", "nonsense"))
+  tab.reload()
+  expect tab.count(css(".board .clue")) == 28
+}

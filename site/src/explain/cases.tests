@@ -1,0 +1,48 @@
+import ../rules/grid { Square }
+import ../rules/helpers { puzzle_of }
+import ../rules/puzzles
+import ../rules/review { fewest_clues, review }
+import ../rules/trim { trim }
+
+// This looks at the pictures, which is past where the proofs end.
+fn expect_true_pictures(puzzle: Puzzle, replay: Replay, solution: Puzzle) {
+  for i, step in replay.steps {
+    for shown in step_picture(puzzle, replay, i).squares {
+      right = solution.cells[shown.square].digit()
+      standing = shown.marks.filter(mark => mark.role is :bystander | :option)
+      expect shown.written?.digit == right or standing.any(mark => right == mark.digit)
+    }
+
+    if step.deduction.placed is not none { continue }
+    right_cases =
+      cases_of(step).count(marks => marks.all(it => solution.cells[it.square].digit() == it.digit))
+    expect right_cases == 1
+    for marks in cases_of(step) {
+      squares = case_picture(puzzle, replay, i, marks).squares
+      expect squares.count(it => it.written?.ink == :supposed) == marks.size
+    }
+  }
+}
+
+test "with clues added or missing, no picture loses a digit of the solution" (
+  pick: u8,
+  toggled: List<Square>,
+  target: Square,
+) {
+  set_time_limit(120s)
+  known = puzzles.all[Int(pick) % puzzles.all.size]
+  solution = puzzle_of(known.solution)
+  var puzzle = puzzle_of(known.clues)
+  for square in toggled {
+    puzzle.cells[square] = if puzzle.cells[square] is :blank {
+      solution.cells[square]
+    } else {
+      :blank
+    }
+  }
+
+  if puzzle.clue_count() < fewest_clues { return }
+  whole = review(puzzle).replay else panic("it has a solution")
+  expect_true_pictures(puzzle, whole, solution)
+  if trim(whole, target) is some(trimmed) { expect_true_pictures(puzzle, trimmed.replay, solution) }
+}
