@@ -53,6 +53,7 @@ pub type Board { pub readonly digits: PartGrid, possible: [[Bool; 9]; 81] }
 
 // Writes the digits, and pencils in every mark that doesn't clash with one of them.
 pub fn Board.new(digits: PartGrid) -> Board {
+  claim result.digits == digits
   claim every solution: Solution {
     if solution.completes(digits) { result.allows(solution) }
   }

@@ -131,6 +131,11 @@ pub fn Deduction.is_news(self, board: Board) -> Bool {
 }
 
 pub fn Deduction.applied_to(self, board: Board) -> Board {
+  claim every square in 0..81 {
+    result.digits[square]
+      == if @placed?.square == square { @placed?.digit } else { board.digits[square] }
+  }
+
   claim every mark: Mark {
     result.has(mark) == (board.has(mark) and not @rules_out.has(mark))
   }

@@ -28,6 +28,14 @@ pub fn review(puzzle: Puzzle) -> Review {
     }
   }
 
+  // Nothing that the search found is slipped in among what was typed.
+  claim if result.replay is some(replay) {
+    every square in 0..81 {
+      replay.start().is_open(square)
+        or replay.start().digits[square] == puzzle.cells[square].digit()
+    }
+  }
+
   clashing = puzzle.clashing_clues()
   if not clashing.is_empty() { return Review { verdict: :clashing(clashing) } }
   if puzzle.clue_count() < fewest_clues { return Review { verdict: :too_few_clues } }
@@ -51,8 +59,6 @@ fn wrong_entries(puzzle: Puzzle, solution: Solution) -> List<Square> {
 
 fn right_digits(puzzle: Puzzle, solution: Solution) -> PartGrid {
   claim solution.completes(result)
-
-  // Nothing that the search found is slipped in among what was typed.
   claim every square in 0..81 {
     result[square] is none or result[square] == puzzle.cells[square].digit()
   }
