@@ -52,6 +52,7 @@ spec fn meets(solution: Solution, reasons: [Reason]) -> Bool {
 
 pub fn Deduction.new(board: Board, pattern: Pattern) -> Deduction {
   claim result.follows_from(board)
+  claim if pattern.needs is [need] and board.options(need) is [mark] { result.placed == mark }
 
   Pattern { needs, targets } = pattern
   reasons = needs.map(need => Reason { need, options: board.options(need) })

@@ -6,7 +6,23 @@ import ./grid {
   ninths, rows, sees,
 }
 
-pub fn naked_singles(board: Board) -> List<Pattern> { singles(board, square_needs) }
+pub spec fn has_lone_candidate(board: Board) -> Bool {
+  any square in 0..81 { is_forced(board, :digit_for(square)) }
+}
+
+spec fn is_forced(board: Board, need: Need) -> Bool {
+  board.options(need) is [mark] and board.is_open(mark.square)
+}
+
+pub fn naked_singles(board: Board) -> List<Pattern> {
+  claim if has_lone_candidate(board) {
+    any pattern in result { pattern.needs is [need] and is_forced(board, need) }
+  }
+
+  prove every square in 0..81 { square_needs[square] == :digit_for(square) }
+  singles(board, square_needs)
+}
+
 pub fn hidden_singles(board: Board) -> List<Pattern> { singles(board, house_needs) }
 
 fn singles(board: Board, needs: [Need]) -> List<Pattern> {

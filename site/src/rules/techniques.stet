@@ -1,7 +1,7 @@
 // The techniques, and the rule for choosing among them.
 import ./board { Board }
 import ./deduction { Deduction, Pattern }
-import ./patterns
+import ./patterns { has_lone_candidate }
 import ./grid { Square }
 
 // From the easiest to the hardest.
@@ -43,6 +43,8 @@ pub fn Technique.patterns(self, board: Board) -> List<Pattern> {
 pub fn Technique.find(self, board: Board) -> Deduction? {
   claim if result is some(found) { found.follows_from(board) and found.is_news(board) }
 
+  claim if self == :naked_single and has_lone_candidate(board) { result is not none }
+
   for pattern in @patterns(board) {
     deduction = Deduction(board, pattern)
     if deduction.is_news(board) { return deduction }
@@ -63,6 +65,9 @@ pub fn next_step(board: Board) -> Step? {
   claim if result is none {
     every technique: Technique { technique.find(board) is none }
   }
+
+  // Nobody is shown anything harder, or told that it's hopeless, while a square has one candidate.
+  claim if has_lone_candidate(board) { result?.technique == :naked_single }
 
   for technique in Technique.all {
     if technique.find(board) is some(deduction) { return Step { technique, deduction } }
