@@ -20,3 +20,15 @@ test "every option that a step lacks is accounted for by something on the board"
     }
   }
 }
+
+test "the steps that one builds on are all that it needs directly" {
+  replay = solve(Board(grid_of(puzzles.all[each(0..5)].clues)))
+  for i, step in replay.steps {
+    var board = copy replay.start()
+    for earlier in evidence_for(replay, i).builds_on {
+      board = replay.steps[earlier].deduction.applied_to(board)
+    }
+
+    expect step.deduction.follows_from(board)
+  }
+}

@@ -138,3 +138,38 @@ test "a case links its digit to the mark, and goes when the replay moves" {
   tab.click("Back")
   expect tab.count(css(".supposed")) == 0
 }
+
+fn style_of(tab: BrowserTab, selector: Str) -> Text {
+  tab.attribute(css(selector), "style") else ""
+}
+
+test "a pencil mark has its own place in the square" {
+  six = style_of(open_tab("/"), "[data-square=D9] .mark:last-child")
+
+  // Chromium reports the row and the column as one property.
+  expect six.contains("grid-area: 2 / 3")
+}
+
+test "the timeline has a bar for each step, which is taller for a harder technique" {
+  tab = open_tab("/")
+  expect (tab.count(css(".bar")), tab.count(css(".bar.pattern"))) == (37, 3)
+  for (step, height) in [(2, "32%"), (6, "53%"), (7, "25%")] {
+    tab.type("Step", "{step}")
+    expect style_of(tab, ".bar.current").contains(height) and tab.count(css(".bar.done")) == step
+  }
+}
+
+test "a line of the recap goes back to its step" {
+  tab = open_tab("/")
+  tab.click("Go to the end")
+  tab.click(css(".recap span", text: "H7 is 8"))
+  expect kicker(tab) == "Step 7 of 37 · Naked single"
+}
+
+test "an arrow on the tabs changes the tab, and doesn't also take a step" {
+  tab = open_tab("/")
+  tab.press_in("Whole puzzle", "left")
+  expect text_of(tab, "h2") == "Which square are you stuck on?"
+  tab.press("right")
+  expect kicker(tab) == "Step 1 of 37 · Pointing"
+}
