@@ -32,10 +32,7 @@ pub fn Need.marks(self) -> List<Mark> {
   } by {
     match self {
       :digit_for(square) => prove solution.has(marks[solution.digits[square] - 1])
-      :home_in(house, digit) => {
-        has_a_home(solution, house, digit)
-        prove every slot in 0..9 { marks[slot] == Mark { square: house.square(slot), digit } }
-      }
+      :home_in(house, digit) => has_a_home(solution, house, digit)
     }
   }
 

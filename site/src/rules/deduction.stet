@@ -56,9 +56,28 @@ pub fn Deduction.new(board: Board, pattern: Pattern) -> Deduction {
 
   Pattern { needs, targets } = pattern
   reasons = needs.map(need => Reason { need, options: board.options(need) })
-  relies_on = needs.flat_map(need => need.marks().filter(mark => not board.has(mark)))
+  relies_on = needs.flat_map(need => lost_options(board, need))
+
+  // A solution meets every need, so if it has none of the lost options, it has one that's left.
+  prove every solution: Solution {
+    if has_none_of(solution, relies_on) { meets(solution, reasons) }
+  } by {
+    prove every need in needs { has_none_of(solution, lost_options(board, need)) }
+  }
+
   rules_out = ruled_out_by(reasons, pattern.suspects())
   Deduction { placed: only_option(reasons), reasons, targets, relies_on, rules_out }
+}
+
+fn lost_options(board: Board, need: Need) -> List<Mark> {
+  claim every mark in result { not board.has(mark) }
+  claim every solution: Solution {
+    if has_none_of(solution, result) {
+      any mark in board.options(need) { solution.has(mark) }
+    }
+  }
+
+  need.marks().filter(mark => not board.has(mark))
 }
 
 // Every way to choose an option for each reason, with no two of them clashing.
@@ -95,6 +114,10 @@ fn ruled_out_by(reasons: [Reason], suspects: [Mark]) -> List<Mark> {
 }
 
 fn only_option(reasons: [Reason]) -> Mark? {
+  claim every solution: Solution {
+    if meets(solution, reasons) and result is some(mark) { solution.has(mark) }
+  }
+
   [reason] = reasons else return none
   [mark] = reason.options else return none
   mark
