@@ -31,11 +31,16 @@ pub fn Replay.add(edit self, take step: Step) {
   @steps.push(step)
 }
 
+// Each step is the simplest on its board, and there's none left to take at the end.
+pub spec fn is_simplest_first(replay: Replay) -> Bool {
+  next_step(replay.end()) is none
+    and every i in 0..replay.steps.size { next_step(replay.boards[i]) == replay.steps[i] }
+}
+
 // Reasons until the board is full, or the techniques run out.
 pub fn solve(start: Board) -> Replay {
   claim result.start() == start
-  claim every i in 0..result.steps.size { next_step(result.boards[i]) == result.steps[i] }
-  claim next_step(result.end()) is none
+  claim is_simplest_first(result)
 
   var replay = Replay(start)
   while next_step(replay.end()) is some(step) { replay.add(step) }

@@ -3,7 +3,7 @@
 import ./board { Board }
 import ./grid { PartGrid, Solution, Square, all_squares }
 import ./puzzle { Puzzle }
-import ./replay { Replay, solve }
+import ./replay { Replay, is_simplest_first, solve }
 import ./search { solutions_of }
 
 // No sudoku with fewer clues than this has just one solution.
@@ -35,6 +35,8 @@ pub fn review(puzzle: Puzzle) -> Review {
         or replay.start().digits[square] == puzzle.cells[square].digit()
     }
   }
+
+  claim if result.replay is some(replay) { is_simplest_first(replay) }
 
   clashing = puzzle.clashing_clues()
   if not clashing.is_empty() { return Review { verdict: :clashing(clashing) } }
