@@ -1,5 +1,6 @@
-import test_tabs { open_tab, wait }
-import ../page_helpers { click_square, squares_with, text_of, typed }
+import test_tabs { BrowserTab, css, open_tab, wait }
+import ../examples { Example }
+import ../page_helpers { click_square, enter, squares_with, text_of, typed }
 import ../rules/puzzles
 
 with test_tabs
@@ -77,4 +78,83 @@ test "filling in the chosen square by hand drops the choice" {
   tab.press("4")
   tab.click("One square")
   expect text_of(tab, "h2") == "Which square are you stuck on?" and tab.is_visible("H5, 1 step")
+}
+
+fn opened(example: Example) -> BrowserTab {
+  tab = open_tab("/")
+  tab.click("Open")
+  tab.click(example.title)
+  tab
+}
+
+// Chooses the square, and reads its steps from the recap. The grid and the opening have to agree.
+fn steps_for(tab: BrowserTab, name: Str) -> Text {
+  tab.click("One square")
+  on_grid = text_of(tab, "[data-square={name}] .reach")
+  click_square(tab, name)
+  opening = text_of(tab, "h2")
+  tab.click("Go to the end")
+  steps = tab.count(css(".recap li")).with_noun("step", "steps")
+  expect opening == "{name} needs {steps}"
+  expect on_grid.replace(" ", "") == steps.replace(" ", "")
+  text_of(tab, ".recap span")
+}
+
+test "a square that the clues already settle takes one step, and spoils nothing" {
+  (name, digit, house) = each(("I8", 3, "the bottom right box"), ("C6", 1, "column C"))
+  tab = opened(:gentle)
+  expect steps_for(tab, name) == "{name} is {digit}" and squares_with(tab, " .deduced") == name
+  tab.click("Back")
+  expect text_of(tab, ".kicker") == "Step 1 of 1 · Hidden single"
+  expect text_of(tab, ".argument").starts_with("The {digit} has to go somewhere in {house},")
+}
+
+test "a square that's two or three singles away takes the shortest way" {
+  (name, steps) = each(
+    ("E9", "F7 is 1 | E9 is 5"),
+    ("D4", "C6 is 1 | D4 is 1"),
+    ("E8", "F7 is 1 | E9 is 5 | E8 is 6"),
+  )
+
+  expect steps_for(opened(:gentle), name) == steps
+}
+
+test "two unrelated singles can lead to a naked one" {
+  tab = opened(:gentle)
+  expect steps_for(tab, "D6") is "A6 is 2 | C6 is 1 | D6 is 8" | "C6 is 1 | A6 is 2 | D6 is 8"
+  tab.click("Back")
+  expect text_of(tab, ".kicker") == "Step 3 of 3 · Naked single"
+}
+
+test "a right entry shortens a square's replay, and a wrong one doesn't" {
+  (digit, steps) = each((1, "E9 is 5"), (5, "F7 is 1 | E9 is 5"))
+  tab = opened(:gentle)
+  tab.click("Type it in")
+  enter(tab, "F7", digit)
+  expect steps_for(tab, "E9") == steps
+  expect tab.is_visible("Your entry in F7 is wrong") == (digit == 5)
+}
+
+test "a replay with harder steps also stops as soon as a single fills its square" {
+  tab = opened(:half_done)
+  expect steps_for(tab, "H6")
+    == "Cross out 4 in D2 and E2 | E5 is 4 | F4 is 1 | "
+      + "Cross out 4 in D7, G7 and H7; 5 in H7 | H6 is 4"
+  expect squares_with(tab, " .deduced") == "F4 E5 H6"
+  tab.click("Back")
+  expect text_of(tab, ".argument").starts_with("The 4 has to go somewhere in column H,")
+}
+
+test "a long replay can end with another single than the whole replay uses" {
+  tab = opened(:half_done)
+  expect steps_for(tab, "B2").ends_with("B2 is 5")
+  tab.click("Back")
+  expect text_of(tab, ".kicker") == "Step 8 of 8 · Hidden single"
+}
+
+test "the hardest example has 28 steps, and leaves 35 squares out of reach" {
+  tab = opened(:too_hard)
+  expect text_of(tab, "h2") == "28 steps, and then the techniques run out"
+  click_square(tab, "A1")
+  expect text_of(tab, "h2") == "A1 is out of reach" and tab.count(css(".board .beyond")) == 35
 }
