@@ -25,6 +25,16 @@ pub fn finds(technique: Technique, board: Board) -> List<Mark> {
   }
 }
 
+// The digit that a naked or a hidden single would put in this square.
+pub fn single_for(board: Board, square: Square) -> Mark? {
+  marks = board.candidates(square).map(digit => Mark { square, digit })
+  if marks is [only] { return only }
+  marks.first_where(mark => {
+    others = all_squares.filter(it => it != square and board.is_penciled(Mark { ..mark, square: it }))
+    all_houses.any(house => house.has(square) and not others.any(it => house.has(it)))
+  })
+}
+
 fn inside(house: House, marks: [Mark]) -> List<Mark> { marks.filter(it => house.has(it.square)) }
 fn of_digit(digit: Digit, marks: [Mark]) -> List<Mark> { marks.filter(it => it.digit == digit) }
 

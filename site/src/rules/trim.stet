@@ -1,4 +1,5 @@
 // Cuts a replay down to the steps that one square needs.
+import ./board { Need }
 import ./grid { Mark, Square }
 import ./replay { Replay }
 import ./techniques { Step }
@@ -14,6 +15,14 @@ pub fn trim(whole: Replay, square: Square) -> Trimmed? {
       and is_excerpt(replay.steps, whole.steps, origins)
       and replay.steps.last() is some(last)
       and last.fills(square)
+  }
+
+  // It never goes on once a single of any kind could fill the square.
+  claim if result?.replay is some(replay)
+      and replay.steps.last()?.deduction.placed is some(answer) {
+    every i in 0..replay.steps.size - 1 {
+      every need: Need { replay.boards[i].options(need) != [answer] }
+    }
   }
 
   goal = try whole.steps.find_where(step => step.fills(square))
