@@ -2,7 +2,7 @@
 import ../rules/grid { Square, all_squares }
 import ../rules/puzzle { Puzzle }
 import ../rules/replay { Replay }
-import ../rules/trim { steps_behind }
+import ../rules/trim { route_to }
 import ./picture { Picture, board_picture }
 
 pub data Distance { key square: Square, steps: Int }
@@ -12,7 +12,7 @@ pub fn distances(whole: Replay) -> List<Distance> {
   var found = List<Distance>()
   for i, step in whole.steps {
     placed = step.deduction.placed else continue
-    found.push(Distance { square: placed.square, steps: steps_behind(whole, i).size })
+    found.push(Distance { square: placed.square, steps: route_to(whole, i).size })
   }
 
   found.sorted_by(distance => (distance.steps, distance.square))

@@ -1,7 +1,7 @@
 // A puzzle partway through: the digits that are written, and the marks that are still possible.
 import ./grid {
   Digit, House, Mark, Ninth, PartGrid, Solution, Square, all_digits, all_houses, all_squares, clash,
-  has_a_home, ninths,
+  has_a_home, houses_of, ninths,
 }
 
 // Something that every solution has: a digit for a square, or a home for a digit in a house. Each
@@ -12,6 +12,12 @@ pub const square_needs: List<Need> = all_squares.map(square => Need.digit_for(sq
 pub const house_needs: List<Need> = all_houses.flat_map(house => needs_of(house))
 
 pub fn needs_of(house: House) -> List<Need> { all_digits.map(digit => Need.home_in(house, digit)) }
+
+pub fn homes_around(mark: Mark) -> List<Need> {
+  houses_of(mark.square).map(house => Need.home_in(house, mark.digit))
+}
+
+pub fn needs_met_by(mark: Mark) -> List<Need> { [Need.digit_for(mark.square)] + homes_around(mark) }
 
 // One of the nine marks that would meet this need.
 pub fn Need.mark(self, slot: Ninth) -> Mark {
@@ -96,6 +102,15 @@ pub fn Board.options(self, need: Need) -> List<Mark> {
 }
 
 pub fn Board.option_count(self, need: Need) -> Int { ninths.count(slot => @has(need.mark(slot))) }
+
+// A need that has no other option left, which makes the mark a single. The square's own comes first.
+pub fn Board.need_forcing(self, mark: Mark) -> Need? {
+  needs_met_by(mark).first_where(need => @leaves_only(mark, need))
+}
+
+pub fn Board.leaves_only(self, mark: Mark, need: Need) -> Bool {
+  every slot in 0..9 { need.mark(slot) == mark or not @has(need.mark(slot)) }
+}
 
 pub fn Board.has_met(self, need: Need) -> Bool { ninths.any(slot => @has_written(need.mark(slot))) }
 

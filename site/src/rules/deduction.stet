@@ -3,7 +3,7 @@
 // wrong.
 //
 // A technique only chooses which needs to look at. It can't make a deduction false.
-import ./board { Board, Need }
+import ./board { Board, Need, needs_met_by }
 import ./grid { House, Mark, Solution, all_marks, clash }
 
 // What a technique notices: meeting these needs uses up the targets, whose other marks can then go.
@@ -67,6 +67,17 @@ pub fn Deduction.new(board: Board, pattern: Pattern) -> Deduction {
 
   rules_out = ruled_out_by(reasons, pattern.suspects())
   Deduction { placed: only_option(reasons), reasons, targets, relies_on, rules_out }
+}
+
+// The single that places this mark, on any board where it's the need's last option.
+pub fn Deduction.single(need: Need, mark: Mark) -> Deduction {
+  Deduction {
+    reasons: [Reason { need, options: [mark] }],
+    targets: needs_met_by(mark),
+    relies_on: need.marks().filter(other => other != mark),
+    rules_out: all_marks.filter(other => clash(mark, other)),
+    placed: mark,
+  }
 }
 
 fn lost_options(board: Board, need: Need) -> List<Mark> {

@@ -1,8 +1,8 @@
 // Where each technique's pattern appears on a board, whether or not it has anything to cross out.
-import ./board { Board, Need, house_needs, needs_of, square_needs }
+import ./board { Board, Need, homes_around, house_needs, needs_met_by, needs_of, square_needs }
 import ./deduction { Pattern }
 import ./grid {
-  Digit, House, Mark, Ninth, Square, all_digits, all_houses, all_squares, boxes, columns, houses_of,
+  Digit, House, Mark, Ninth, Square, all_digits, all_houses, all_squares, boxes, columns,
   ninths, rows, sees,
 }
 
@@ -32,11 +32,7 @@ fn singles(board: Board, needs: [Need]) -> List<Pattern> {
 fn single(board: Board, need: Need) -> Pattern? {
   [mark] = board.options(need) else return none
   if not board.is_open(mark.square) { return none }
-  Pattern { needs: [need], targets: [Need.digit_for(mark.square)] + homes_around(mark) }
-}
-
-fn homes_around(mark: Mark) -> List<Need> {
-  houses_of(mark.square).map(house => Need.home_in(house, mark.digit))
+  Pattern { needs: [need], targets: needs_met_by(mark) }
 }
 
 pub fn pointing(board: Board) -> List<Pattern> { locked(board, boxes, rows + columns) }

@@ -1,10 +1,12 @@
 // Cuts a replay down to the steps that one square needs.
-import ./board { Need }
+import ./board { Board, Need }
 import ./grid { Mark, Square }
 import ./replay { Replay }
 import ./techniques { Step }
+import ./deduction { Deduction }
 
-// `origins` has each step's position in the whole replay.
+// `origins` has each step's position in the whole replay, or for a single, that of the step that
+// fills the same square.
 pub data Trimmed { replay: Replay, origins: List<Int> }
 
 // The result is a Replay like any other, so each of its steps has its evidence on its own boards.
@@ -26,25 +28,60 @@ pub fn trim(whole: Replay, square: Square) -> Trimmed? {
   }
 
   goal = try whole.steps.find_where(step => step.fills(square))
-  origins = steps_behind(whole, goal)
+  origins = route_to(whole, goal)
   var replay = Replay(whole.start())
-  for i, origin in origins {
-    invariant every mark: Mark {
-      if rely_on(whole.steps, origins[i..], mark) { not replay.end().has(mark) }
-    }
-
-    invariant replay.steps.size == i
-      and every k in 0..i { replay.steps[k] == whole.steps[origins[k]] }
-
-    replay.add(whole.steps[origin])
-  }
-
+  for origin in origins { replay.add(argued_on(replay.end(), whole.steps[origin])) }
   Trimmed { replay, origins }
+}
+
+// A single is argued afresh, since the whole replay's reason for it may not hold on this board.
+fn argued_on(board: Board, step: Step) -> Step {
+  proved require can_take(board, step)
+
+  mark = step.deduction.placed else return step
+  need = board.need_forcing(mark) else panic("it can be taken")
+  Step {
+    technique: if need is :digit_for(_) { :naked_single } else { :hidden_single },
+    deduction: Deduction.single(need, mark),
+  }
+}
+
+// Which of the whole replay's steps to take, to end with the one at `goal`.
+pub fn route_to(whole: Replay, goal: Int) -> List<Int> {
+  without_spares(whole.start(), whole.steps, steps_behind(whole, goal))
+}
+
+// Leaves out each step that the later ones can do without. They're thinned first, so that no step
+// is kept for the sake of one that goes.
+fn without_spares(board: Board, steps: [Step], route: [Int]) -> List<Int> {
+  if route.size <= 1 { return route }
+  later = without_spares(after(board, steps[route[0]]), steps, route[1..])
+  if can_follow(board, steps, later) { later } else { [route[0]] + later }
+}
+
+fn can_follow(board: Board, steps: [Step], route: [Int]) -> Bool {
+  next = route.first() else return true
+  can_take(board, steps[next]) and can_follow(after(board, steps[next]), steps, route[1..])
+}
+
+// For a step that fills a square, any single that fills it will do.
+fn can_take(board: Board, step: Step) -> Bool {
+  if step.deduction.placed is some(mark) {
+    board.need_forcing(mark) is not none
+  } else {
+    step.deduction.follows_from(board)
+  }
+}
+
+fn after(take board: Board, step: Step) -> Board {
+  mark = step.deduction.placed else return step.deduction.applied_to(board)
+  board.place(mark)
+  board
 }
 
 // The positions of the goal and of the steps that it needs, in order. It works backward, and keeps
 // a step only if that's the earliest to cross out a mark that the kept steps still need gone.
-pub fn steps_behind(whole: Replay, goal: Int) -> List<Int> {
+fn steps_behind(whole: Replay, goal: Int) -> List<Int> {
   require 0 <= goal < whole.steps.size
   claim result.last() == goal and are_rising(result, 0, goal + 1)
   claim every mark: Mark {
@@ -80,7 +117,11 @@ spec fn rely_on(steps: [Step], positions: [Int], mark: Mark) -> Bool {
 spec fn is_excerpt(part: [Step], whole: [Step], positions: [Int]) -> Bool {
   part.size == positions.size
     and are_rising(positions, 0, whole.size)
-    and every i in 0..part.size { part[i] == whole[positions[i]] }
+    and every i in 0..part.size { stands_for(part[i], whole[positions[i]]) }
+}
+
+spec fn stands_for(step: Step, original: Step) -> Bool {
+  if original.deduction.placed is some(mark) { step.deduction.placed == mark } else { step == original }
 }
 
 spec fn are_rising(positions: [Int], from: Int, to: Int) -> Bool {

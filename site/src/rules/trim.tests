@@ -5,14 +5,15 @@ import ./puzzles
 import ./replay { solve }
 import ./textbook { single_for }
 
-// I1 has to be 9, which leaves I9 an 8. A2 has to be 7, whatever happens to those.
+// The whole replay finds that I1 is 9, that A2 is 7, and only then that I9 is 8. But I9 is the only
+// place for 8 in its column from the start.
 const two_threads =
   "12345678. .89123456 ........1 ........2 ........3 ........4 ........5 ........7"
 
 test "a square's replay leaves out the steps that it doesn't need" {
   whole = solve(Board(grid_of(two_threads)))
   trimmed = trim(whole, at("I9")) else panic("it's reached")
-  expect trimmed.replay.steps.map(step => step.deduction.placed?.square) == [at("I1"), at("I9")]
+  expect trimmed.replay.steps.map(step => step.deduction.placed?.square) == [at("I9")]
   expect trimmed.replay.end().is_open(at("A2")) and not whole.end().is_open(at("A2"))
 }
 

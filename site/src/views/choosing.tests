@@ -10,7 +10,7 @@ test "each empty square says how far off it is, and gives no digit away" {
   tab.click("Go to the end")
   tab.click("One square")
   expect text_of(tab, ".nearest button")
-    == "E5 · 2 steps | F4 · 3 steps | H5 · 3 steps | H7 · 6 steps | H1 · 7 steps"
+    == "E5 · 2 steps | F4 · 3 steps | H5 · 3 steps | H6 · 5 steps | C4 · 6 steps"
   expect tab.is_visible("H5, 3 steps") and squares_with(tab, " .deduced") == ""
 }
 
