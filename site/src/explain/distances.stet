@@ -2,17 +2,18 @@
 import ../rules/grid { Square, all_squares }
 import ../rules/puzzle { Puzzle }
 import ../rules/replay { Replay }
-import ../rules/trim { route_to }
+import ../rules/trim { openings_of, route_to }
 import ./picture { Picture, board_picture }
 
 pub data Distance { key square: Square, steps: Int }
 
 // The squares that the replay fills, with the nearest first.
 pub fn distances(whole: Replay) -> List<Distance> {
+  openings = openings_of(whole)
   var found = List<Distance>()
   for i, step in whole.steps {
     placed = step.deduction.placed else continue
-    found.push(Distance { square: placed.square, steps: route_to(whole, i).size })
+    found.push(Distance { square: placed.square, steps: route_to(whole, i, openings).size })
   }
 
   found.sorted_by(distance => (distance.steps, distance.square))

@@ -28,7 +28,7 @@ pub fn trim(whole: Replay, square: Square) -> Trimmed? {
   }
 
   goal = try whole.steps.find_where(step => step.fills(square))
-  origins = route_to(whole, goal)
+  origins = route_to(whole, goal, openings_of(whole))
   var replay = Replay(whole.start())
   for origin in origins { replay.add(argued_on(replay.end(), whole.steps[origin])) }
   Trimmed { replay, origins }
@@ -47,8 +47,36 @@ fn argued_on(board: Board, step: Step) -> Step {
 }
 
 // Which of the whole replay's steps to take, to end with the one at `goal`.
-pub fn route_to(whole: Replay, goal: Int) -> List<Int> {
-  without_spares(whole.start(), whole.steps, steps_behind(whole, goal))
+pub fn route_to(whole: Replay, goal: Int, openings: [Opening]) -> List<Int> {
+  route = match openings.first_where(opening => can_take(opening.board, whole.steps[goal])) {
+    some(opening) => opening.route + [goal]
+    none => steps_behind(whole, goal)
+  }
+
+  without_spares(whole.start(), whole.steps, route)
+}
+
+// Some singles that a replay could begin with, and the board after them.
+pub type Opening { route: List<Int>, board: Board }
+
+// Every opening of up to two singles, with the shortest first. All of the squares can share these.
+pub fn openings_of(whole: Replay) -> List<Opening> {
+  empty = Opening { route: [], board: whole.start() }
+  ones = with_one_more(whole.steps, empty)
+  twos = ones.flat_map(opening => with_one_more(whole.steps, opening))
+  [empty] + ones + twos
+}
+
+fn with_one_more(steps: [Step], opening: Opening) -> List<Opening> {
+  var longer = List<Opening>()
+  for i, step in steps {
+    mark = step.deduction.placed else continue
+    if opening.board.is_open(mark.square) and can_take(opening.board, step) {
+      longer.push(Opening { route: opening.route + [i], board: after(opening.board, step) })
+    }
+  }
+
+  longer
 }
 
 // Leaves out each step that the later ones can do without. They're thinned first, so that no step
@@ -116,7 +144,7 @@ spec fn rely_on(steps: [Step], positions: [Int], mark: Mark) -> Bool {
 
 spec fn is_excerpt(part: [Step], whole: [Step], positions: [Int]) -> Bool {
   part.size == positions.size
-    and are_rising(positions, 0, whole.size)
+    and (are_rising(positions, 0, whole.size) or part.all(step => step.deduction.placed is not none))
     and every i in 0..part.size { stands_for(part[i], whole[positions[i]]) }
 }
 
