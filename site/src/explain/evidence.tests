@@ -1,6 +1,7 @@
 import ../rules/helpers { at, grid_of }
 import ../rules/puzzles
 import ../rules/replay { solve }
+import ../rules/trim { trim }
 
 test "a hidden single's witnesses are the digits that corner it" {
   cornered = "......... ...1..... ......1.. .1....... ......... .......1. ..1......"
@@ -10,14 +11,22 @@ test "a hidden single's witnesses are the digits that corner it" {
   expect evidence.erased.is_empty() and evidence.builds_on.is_empty()
 }
 
-test "every option that a step lacks is accounted for by something on the board" {
-  replay = solve(Board(grid_of(puzzles.all[each(0..5)].clues)))
+fn expect_accounted_for(replay: Replay) {
   for i, step in replay.steps {
     (board, evidence) = (replay.boards[i], evidence_for(replay, i))
     for mark in step.deduction.relies_on {
       is_blocked = evidence.witnesses.any(it => witness_at(board, it.square, [mark]) is not none)
       expect is_blocked or evidence.erased.has(mark) or not board.is_open(mark.square)
     }
+  }
+}
+
+test "every option that a step lacks is accounted for by something on the board" {
+  set_time_limit(120s)
+  whole = solve(Board(grid_of(puzzles.all[each(0..5)].clues)))
+  expect_accounted_for(whole)
+  for square in all_squares {
+    if trim(whole, square) is some(trimmed) { expect_accounted_for(trimmed.replay) }
   }
 }
 

@@ -103,7 +103,8 @@ pub fn Board.options(self, need: Need) -> List<Mark> {
 
 pub fn Board.option_count(self, need: Need) -> Int { ninths.count(slot => @has(need.mark(slot))) }
 
-// A need that has no other option left, which makes the mark a single. The square's own comes first.
+// A need that has no other option left, which makes the mark a single. The square's own comes
+// first.
 pub fn Board.need_forcing(self, mark: Mark) -> Need? {
   needs_met_by(mark).first_where(need => @leaves_only(mark, need))
 }

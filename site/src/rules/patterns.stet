@@ -2,8 +2,8 @@
 import ./board { Board, Need, homes_around, house_needs, needs_met_by, needs_of, square_needs }
 import ./deduction { Pattern }
 import ./grid {
-  Digit, House, Mark, Ninth, Square, all_digits, all_houses, all_squares, boxes, columns,
-  ninths, rows, sees,
+  Digit, House, Mark, Ninth, Square, all_digits, all_houses, all_squares, boxes, columns, ninths,
+  rows, sees,
 }
 
 pub spec fn has_lone_candidate(board: Board) -> Bool {

@@ -30,7 +30,8 @@ pub fn single_for(board: Board, square: Square) -> Mark? {
   marks = board.candidates(square).map(digit => Mark { square, digit })
   if marks is [only] { return only }
   marks.first_where(mark => {
-    others = all_squares.filter(it => it != square and board.is_penciled(Mark { ..mark, square: it }))
+    others =
+      all_squares.filter(it => it != square and board.is_penciled(Mark { ..mark, square: it }))
     all_houses.any(house => house.has(square) and not others.any(it => house.has(it)))
   })
 }

@@ -144,12 +144,17 @@ spec fn rely_on(steps: [Step], positions: [Int], mark: Mark) -> Bool {
 
 spec fn is_excerpt(part: [Step], whole: [Step], positions: [Int]) -> Bool {
   part.size == positions.size
-    and (are_rising(positions, 0, whole.size) or part.all(step => step.deduction.placed is not none))
+    and (are_rising(positions, 0, whole.size)
+      or part.all(step => step.deduction.placed is not none))
     and every i in 0..part.size { stands_for(part[i], whole[positions[i]]) }
 }
 
 spec fn stands_for(step: Step, original: Step) -> Bool {
-  if original.deduction.placed is some(mark) { step.deduction.placed == mark } else { step == original }
+  if original.deduction.placed is some(mark) {
+    step.deduction.placed == mark
+  } else {
+    step == original
+  }
 }
 
 spec fn are_rising(positions: [Int], from: Int, to: Int) -> Bool {

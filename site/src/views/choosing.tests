@@ -109,6 +109,24 @@ test "a square that the clues already settle takes one step, and spoils nothing"
   expect text_of(tab, ".argument").starts_with("The {digit} has to go somewhere in {house},")
 }
 
+test "a hidden single doesn't say that naked singles found nothing, when one was passed over" {
+  tab = opened(:gentle)
+  click_square(tab, each("I8", "C6"))
+  tab.click("Next")
+  expect tab.is_visible("G7, candidates 8") and tab.count(css(".tried")) == 0
+  expect text_of(tab, ".ladder p")
+    == "This square still has several candidates, so it takes a hidden single."
+}
+
+test "a hidden single of the whole replay does say so" {
+  tab = open_tab("/")
+  click_square(tab, "E5")
+  tab.click("Whole puzzle")
+  tab.click("Next")
+  expect text_of(tab, ".tried") == "Naked single"
+  expect text_of(tab, ".ladder p") == "Every easier technique was tried first, and found nothing."
+}
+
 test "a square that's two or three singles away takes the shortest way" {
   (name, steps) = each(
     ("E9", "F7 is 1 | E9 is 5"),

@@ -31,8 +31,9 @@ pub view HelpDialog(on.close) {
         "pencil. Two squares " <i>"see"</i> " each other if they share a row, a column or a box."
       </p>
       <p>
-        "Each step uses the first of these techniques that finds something. If none does, the "
-        "replay stops. Trial and error is only used to check what you've typed."
+        "Each step of the whole replay uses the first of these techniques that finds something. "
+        "If none does, the replay stops. One square's replay takes the singles that it needs in "
+        "any order. Trial and error is only used to check what you've typed."
       </p>
       <ol>
         for technique in Technique.all {

@@ -69,7 +69,11 @@ pub view StepCard(replay: Replay, position: Int) {
       }
     </p>
   }
-  <Ladder found={@step.technique} origin={player.trimmed?.origins[position]}/>
+  if player.trimmed is not none and @step.technique == :hidden_single {
+    <HiddenSingleNote/>
+  } else {
+    <Ladder found={@step.technique} origin={player.trimmed?.origins[position]}/>
+  }
 }
 
 view Cases(choices: [List<Mark>]) {
@@ -138,6 +142,14 @@ view Ladder(found: Technique?, origin: Int? = none) {
       for technique in @tried { <li class="tried">{technique.title}</li> }
       if found is some(used) { <li class="found">{used.title}</li> }
     </ol>
+  </div>
+}
+
+// A trimmed replay takes singles in any order, so there may be a naked one elsewhere on the board.
+view HiddenSingleNote() {
+  <div class="ladder">
+    <p class="muted">"This square still has several candidates, so it takes a hidden single."</p>
+    <ol class="chips"><li class="found">{Technique.hidden_single.title}</li></ol>
   </div>
 }
 
