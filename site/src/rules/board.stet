@@ -21,6 +21,8 @@ pub fn needs_met_by(mark: Mark) -> List<Need> { [Need.digit_for(mark.square)] + 
 
 // One of the nine marks that would meet this need.
 pub fn Need.mark(self, slot: Ninth) -> Mark {
+  claim @is_met_by(result)
+
   match self {
     :digit_for(square) => Mark { square, digit: slot + 1 }
     :home_in(house, digit) => Mark { square: house.square(slot), digit }
@@ -28,6 +30,7 @@ pub fn Need.mark(self, slot: Ninth) -> Mark {
 }
 
 pub fn Need.marks(self) -> List<Mark> {
+  claim result.size == 9 and every slot in 0..9 { result[slot] == @mark(slot) }
   claim every solution: Solution {
     any mark in result { solution.has(mark) }
   }
@@ -106,6 +109,25 @@ pub fn Board.option_count(self, need: Need) -> Int { ninths.count(slot => @has(n
 // A need that has no other option left, which makes the mark a single. The square's own comes
 // first.
 pub fn Board.need_forcing(self, mark: Mark) -> Need? {
+  claim if result is some(need) { need.is_met_by(mark) and @leaves_only(mark, need) }
+  claim every need: Need {
+    if need.is_met_by(mark) and @leaves_only(mark, need) { result is not none }
+  }
+
+  claim every need: Need {
+    if @options(need) == [mark] { result is not none }
+  } by {
+    prove @options(need).has(mark) and need.marks().has(mark)
+    prove need.is_met_by(mark)
+    prove every slot in 0..9 {
+      if @has(need.mark(slot)) { @options(need).has(need.marks()[slot]) }
+    }
+
+    prove @leaves_only(mark, need)
+  }
+
+  claim (result is some(:digit_for(_))) == @leaves_only(mark, :digit_for(mark.square))
+
   needs_met_by(mark).first_where(need => @leaves_only(mark, need))
 }
 
@@ -130,6 +152,10 @@ pub fn Board.write(edit self, mark: Mark) { @digits[mark.square] = mark.digit }
 pub fn Board.place(edit self, mark: Mark) {
   claim every solution: Solution {
     if (old self).allows(solution) and solution.has(mark) { @allows(solution) }
+  }
+
+  claim every other: Mark {
+    @has(other) == ((old self).has(other) and not clash(mark, other))
   }
 
   @write(mark)

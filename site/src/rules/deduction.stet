@@ -35,6 +35,17 @@ pub type Deduction {
       has_none_of(solution, @rules_out) and if @placed is some(mark) { solution.has(mark) }
     }
   }
+  // Only a single places a digit, and it rules out nothing but that digit's rivals.
+  claim if @placed is some(mark) {
+    @reasons is [reason]
+      and is_last_option(mark, reason.need, @relies_on)
+      and every other in @rules_out { clash(mark, other) }
+  }
+
+spec fn is_last_option(mark: Mark, need: Need, gone: [Mark]) -> Bool {
+  need.is_met_by(mark)
+    and every slot in 0..9 { need.mark(slot) == mark or gone.has(need.mark(slot)) }
+}
 
 spec fn has_none_of(solution: Solution, marks: [Mark]) -> Bool {
   every mark in marks { not solution.has(mark) }
@@ -71,6 +82,13 @@ pub fn Deduction.new(board: Board, pattern: Pattern) -> Deduction {
 
 // The single that places this mark, on any board where it's the need's last option.
 pub fn Deduction.single(need: Need, mark: Mark) -> Deduction {
+  proved require need.is_met_by(mark)
+  claim every other: Mark { result.rules_out.has(other) == clash(mark, other) }
+  claim every board: Board {
+    if board.leaves_only(mark, need) { result.follows_from(board) }
+  }
+
+  prove every other: Mark { all_marks[other.square * 9 + other.digit - 1] == other }
   Deduction {
     reasons: [Reason { need, options: [mark] }],
     targets: needs_met_by(mark),
@@ -82,6 +100,10 @@ pub fn Deduction.single(need: Need, mark: Mark) -> Deduction {
 
 fn lost_options(board: Board, need: Need) -> List<Mark> {
   claim every mark in result { not board.has(mark) }
+  claim every slot in 0..9 {
+    result.has(need.mark(slot)) or board.options(need).has(need.mark(slot))
+  }
+
   claim every solution: Solution {
     if has_none_of(solution, result) {
       any mark in board.options(need) { solution.has(mark) }
@@ -98,6 +120,9 @@ pub fn ways_to_meet(reasons: [Reason]) -> List<List<Mark>> {
       any way in result { has_all_of(solution, way) }
     }
   }
+
+  claim if reasons.is_empty() { result is [[]] }
+  claim if only_option(reasons) is some(mark) { result is [[only]] and only == mark }
 
   last = reasons.last() else return [[]]
   ways_to_meet(reasons[..reasons.size - 1]).flat_map(way => ways_to_extend(way, last.options))
@@ -118,6 +143,10 @@ fn clashes_with(way: [Mark], mark: Mark) -> Bool { way.any(chosen => clash(chose
 fn ruled_out_by(reasons: [Reason], suspects: [Mark]) -> List<Mark> {
   claim every solution: Solution {
     if meets(solution, reasons) { has_none_of(solution, result) }
+  }
+
+  claim if only_option(reasons) is some(placed) {
+    every mark in result { clash(placed, mark) }
   }
 
   ways = ways_to_meet(reasons)

@@ -1,9 +1,11 @@
 // Cuts a replay down to the steps that one square needs.
 import ./board { Board, Need }
+import ./deduction { Deduction }
 import ./grid { Mark, Square }
 import ./replay { Replay }
 import ./techniques { Step }
-import ./deduction { Deduction }
+
+part proofs/trim
 
 // `origins` has each step's position in the whole replay, or for a single, that of the step that
 // fills the same square.
@@ -27,16 +29,56 @@ pub fn trim(whole: Replay, square: Square) -> Trimmed? {
     }
   }
 
+  // Leave out any step, and the rest no longer follow.
+  claim if result is some(Trimmed { replay, origins }) {
+    every i in 0..origins.size - 1 {
+      not can_follow(replay.boards[i], whole.steps, origins[i + 1..])
+    }
+  }
+
+  claim if result?.replay is some(replay) {
+    every i in 0..replay.steps.size { is_rightly_named(replay.steps[i], replay.boards[i]) }
+  }
+
+  // If the whole replay gets to the square by singles alone, so does this one.
+  claim every i in 0..whole.steps.size {
+    if whole.steps[i].fills(square) and has_only_singles(whole.steps[..i + 1]) {
+      result is some(trimmed) and has_only_singles(trimmed.replay.steps)
+    }
+  }
+
   goal = try whole.steps.find_where(step => step.fills(square))
   origins = route_to(whole, goal, openings_of(whole))
   var replay = Replay(whole.start())
-  for origin in origins { replay.add(argued_on(replay.end(), whole.steps[origin])) }
+  for i, origin in origins {
+    invariant can_follow(replay.end(), whole.steps, origins[i..])
+    invariant has_no_spare(replay.end(), whole.steps, origins[i..])
+    invariant replay.steps.size == i
+    invariant every k in 0..i { stands_for(replay.steps[k], whole.steps[origins[k]]) }
+    invariant every k in 0..i { is_rightly_named(replay.steps[k], replay.boards[k]) }
+    invariant every k in 0..min(i, origins.size - 1) {
+      not can_follow(replay.boards[k], whole.steps, origins[k + 1..])
+        and not can_take(replay.boards[k], whole.steps[goal])
+    }
+
+    proof stops_in_time(replay.end(), whole.steps, origins[i..])
+    spec planned = after(replay.end(), whole.steps[origin])
+    replay.add(argued_on(replay.end(), whole.steps[origin]))
+    proof still_follows(planned, replay.end(), whole.steps, origins[i + 1..])
+    proof had_no_spare(replay.end(), planned, whole.steps, origins[i + 1..])
+  }
+
   Trimmed { replay, origins }
 }
 
 // A single is argued afresh, since the whole replay's reason for it may not hold on this board.
 fn argued_on(board: Board, step: Step) -> Step {
   proved require can_take(board, step)
+  claim result.deduction.follows_from(board)
+  claim stands_for(result, step) and is_rightly_named(result, board)
+  claim every mark: Mark {
+    result.deduction.applied_to(board).has(mark) == after(board, step).has(mark)
+  }
 
   mark = step.deduction.placed else return step
   need = board.need_forcing(mark) else panic("it can be taken")
@@ -48,12 +90,22 @@ fn argued_on(board: Board, step: Step) -> Step {
 
 // Which of the whole replay's steps to take, to end with the one at `goal`.
 pub fn route_to(whole: Replay, goal: Int, openings: [Opening]) -> List<Int> {
-  route = match openings.first_where(opening => can_take(opening.board, whole.steps[goal])) {
-    some(opening) => opening.route + [goal]
-    none => steps_behind(whole, goal)
+  require whole.steps.get(goal)?.deduction.placed is not none
+  proved require every opening in openings { opens(opening, whole) }
+  claim result.last() == goal and are_in(result, whole.steps)
+  claim are_rising(result, 0, goal + 1) or are_singles(result, whole.steps)
+  claim can_follow(whole.start(), whole.steps, result)
+  claim has_no_spare(whole.start(), whole.steps, result)
+
+  if openings.first_where(it => can_take(it.board, whole.steps[goal])) is some(opening) {
+    route = opening.route + [goal]
+    proof one_more_follows(whole.start(), whole.steps, opening.route, goal, route)
+    return without_spares(whole.start(), whole.steps, route)
   }
 
-  without_spares(whole.start(), whole.steps, route)
+  behind = steps_behind(whole, goal)
+  proof excerpt_follows(whole.start(), whole.steps, behind)
+  without_spares(whole.start(), whole.steps, behind)
 }
 
 // Some singles that a replay could begin with, and the board after them.
@@ -61,18 +113,25 @@ pub type Opening { route: List<Int>, board: Board }
 
 // Every opening of up to two singles, with the shortest first. All of the squares can share these.
 pub fn openings_of(whole: Replay) -> List<Opening> {
+  claim every opening in result { opens(opening, whole) }
+
   empty = Opening { route: [], board: whole.start() }
-  ones = with_one_more(whole.steps, empty)
-  twos = ones.flat_map(opening => with_one_more(whole.steps, opening))
+  ones = with_one_more(whole, empty)
+  twos = ones.flat_map(opening => with_one_more(whole, opening))
   [empty] + ones + twos
 }
 
-fn with_one_more(steps: [Step], opening: Opening) -> List<Opening> {
+fn with_one_more(whole: Replay, opening: Opening) -> List<Opening> {
+  proved require opens(opening, whole)
+  claim every found in result { opens(found, whole) }
+
   var longer = List<Opening>()
-  for i, step in steps {
+  for i, step in whole.steps {
     mark = step.deduction.placed else continue
     if opening.board.is_open(mark.square) and can_take(opening.board, step) {
-      longer.push(Opening { route: opening.route + [i], board: after(opening.board, step) })
+      route = opening.route + [i]
+      proof one_more_follows(whole.start(), whole.steps, opening.route, i, route)
+      longer.push(Opening { route, board: after(opening.board, step) })
     }
   }
 
@@ -82,12 +141,24 @@ fn with_one_more(steps: [Step], opening: Opening) -> List<Opening> {
 // Leaves out each step that the later ones can do without. They're thinned first, so that no step
 // is kept for the sake of one that goes.
 fn without_spares(board: Board, steps: [Step], route: [Int]) -> List<Int> {
+  proved require are_in(route, steps) and can_follow(board, steps, route)
+  claim can_follow(board, steps, result) and has_no_spare(board, steps, result)
+  claim result.last() == route.last() and every position in result { route.has(position) }
+  claim every from: Int {
+    every to: Int {
+      if are_rising(route, from, to) { are_rising(result, from, to) }
+    }
+  }
+
   if route.size <= 1 { return route }
   later = without_spares(after(board, steps[route[0]]), steps, route[1..])
+  proof had_no_spare(board, after(board, steps[route[0]]), steps, later)
   if can_follow(board, steps, later) { later } else { [route[0]] + later }
 }
 
 fn can_follow(board: Board, steps: [Step], route: [Int]) -> Bool {
+  proved require are_in(route, steps)
+
   next = route.first() else return true
   can_take(board, steps[next]) and can_follow(after(board, steps[next]), steps, route[1..])
 }
@@ -144,9 +215,12 @@ spec fn rely_on(steps: [Step], positions: [Int], mark: Mark) -> Bool {
 
 spec fn is_excerpt(part: [Step], whole: [Step], positions: [Int]) -> Bool {
   part.size == positions.size
-    and (are_rising(positions, 0, whole.size)
-      or part.all(step => step.deduction.placed is not none))
+    and (are_rising(positions, 0, whole.size) or has_only_singles(part))
     and every i in 0..part.size { stands_for(part[i], whole[positions[i]]) }
+}
+
+spec fn has_only_singles(steps: [Step]) -> Bool {
+  every step in steps { step.deduction.placed is not none }
 }
 
 spec fn stands_for(step: Step, original: Step) -> Bool {
@@ -155,6 +229,13 @@ spec fn stands_for(step: Step, original: Step) -> Bool {
   } else {
     step == original
   }
+}
+
+// A single is hidden if its square could still hold some other digit, and naked if not.
+spec fn is_rightly_named(step: Step, board: Board) -> Bool {
+  mark = step.deduction.placed else return true
+  step.technique
+    == if board.leaves_only(mark, :digit_for(mark.square)) { :naked_single } else { :hidden_single }
 }
 
 spec fn are_rising(positions: [Int], from: Int, to: Int) -> Bool {

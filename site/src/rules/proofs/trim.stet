@@ -1,0 +1,105 @@
+// These rest on one idea: crossing out more marks never stops a step from following.
+part of trim
+
+spec fn are_in(route: [Int], steps: [Step]) -> Bool {
+  every position in route { 0 <= position < steps.size }
+}
+
+spec fn are_singles(route: [Int], steps: [Step]) -> Bool {
+  every position in route { steps.get(position)?.deduction.placed is not none }
+}
+
+spec fn has_no_spare(board: Board, steps: [Step], route: [Int]) -> Bool {
+  if route.size <= 1 { return true }
+  are_in(route, steps)
+    and not can_follow(board, steps, route[1..])
+    and has_no_spare(after(board, steps[route[0]]), steps, route[1..])
+}
+
+spec fn board_after(board: Board, steps: [Step], route: [Int]) -> Board {
+  next = route.first() else return board
+  step = steps.get(next) else return board
+  board_after(after(board, step), steps, route[1..])
+}
+
+spec fn opens(opening: Opening, whole: Replay) -> Bool {
+  are_singles(opening.route, whole.steps)
+    and can_follow(whole.start(), whole.steps, opening.route)
+    and opening.board == board_after(whole.start(), whole.steps, opening.route)
+}
+
+spec fn narrows_to(wide: Board, narrow: Board) -> Bool {
+  every mark: Mark {
+    if narrow.has(mark) { wide.has(mark) }
+  }
+}
+
+proof fn can_still_take(wide: Board, narrow: Board, step: Step) {
+  require narrows_to(wide, narrow)
+  claim if can_take(wide, step) { can_take(narrow, step) }
+  claim narrows_to(after(wide, step), after(narrow, step))
+}
+
+proof fn still_follows(wide: Board, narrow: Board, steps: [Step], route: [Int]) {
+  require narrows_to(wide, narrow) and are_in(route, steps)
+  claim if can_follow(wide, steps, route) { can_follow(narrow, steps, route) }
+
+  if route.first() is some(next) {
+    can_still_take(wide, narrow, steps[next])
+    still_follows(after(wide, steps[next]), after(narrow, steps[next]), steps, route[1..])
+  }
+}
+
+proof fn had_no_spare(wide: Board, narrow: Board, steps: [Step], route: [Int]) {
+  require narrows_to(wide, narrow) and are_in(route, steps)
+  claim if has_no_spare(narrow, steps, route) { has_no_spare(wide, steps, route) }
+
+  if route.first() is some(next) {
+    can_still_take(wide, narrow, steps[next])
+    still_follows(wide, narrow, steps, route[1..])
+    had_no_spare(after(wide, steps[next]), after(narrow, steps[next]), steps, route[1..])
+  }
+}
+
+// If the last step could be taken sooner, the one before it would be spare.
+proof fn stops_in_time(board: Board, steps: [Step], route: [Int]) {
+  require has_no_spare(board, steps, route) and are_in(route, steps)
+  claim if route.size > 1 { not can_take(board, steps[route[route.size - 1]]) }
+
+  if route.size > 2 {
+    stops_in_time(after(board, steps[route[0]]), steps, route[1..])
+    can_still_take(board, after(board, steps[route[0]]), steps[route[route.size - 1]])
+  }
+}
+
+proof fn excerpt_follows(board: Board, steps: [Step], route: [Int]) {
+  require are_in(route, steps)
+  require every mark: Mark {
+    if rely_on(steps, route, mark) { not board.has(mark) }
+  }
+
+  claim can_follow(board, steps, route)
+
+  if route.first() is some(next) {
+    prove every mark in steps[next].deduction.relies_on { rely_on(steps, route, mark) }
+    prove steps[next].deduction.follows_from(board)
+    if steps[next].deduction.placed is some(mark) {
+      prove board.leaves_only(mark, steps[next].deduction.reasons[0].need)
+    }
+
+    prove can_take(board, steps[next])
+    excerpt_follows(after(board, steps[next]), steps, route[1..])
+  }
+}
+
+proof fn one_more_follows(board: Board, steps: [Step], route: [Int], last: Int, longer: [Int]) {
+  require longer == route + [last] and are_in(route, steps) and 0 <= last < steps.size
+  require can_follow(board, steps, route)
+  require can_take(board_after(board, steps, route), steps[last])
+  claim can_follow(board, steps, longer)
+  claim board_after(board, steps, longer) == after(board_after(board, steps, route), steps[last])
+
+  if route.first() is some(next) {
+    one_more_follows(after(board, steps[next]), steps, route[1..], last, longer[1..])
+  }
+}
