@@ -116,14 +116,6 @@ pub fn Board.need_forcing(self, mark: Mark) -> Need? {
 
   claim every need: Need {
     if @options(need) == [mark] { result is not none }
-  } by {
-    prove @options(need).has(mark) and need.marks().has(mark)
-    prove need.is_met_by(mark)
-    prove every slot in 0..9 {
-      if @has(need.mark(slot)) { @options(need).has(need.marks()[slot]) }
-    }
-
-    prove @leaves_only(mark, need)
   }
 
   claim (result is some(:digit_for(_))) == @leaves_only(mark, :digit_for(mark.square))

@@ -51,11 +51,11 @@ pub fn trim(whole: Replay, square: Square) -> Trimmed? {
   origins = route_to(whole, goal, openings_of(whole))
   var replay = Replay(whole.start())
   for i, origin in origins {
+    // The rest of the route still follows from here, and has nothing to spare.
     invariant can_follow(replay.end(), whole.steps, origins[i..])
-    invariant has_no_spare(replay.end(), whole.steps, origins[i..])
+      and has_no_spare(replay.end(), whole.steps, origins[i..])
     invariant replay.steps.size == i
     invariant every k in 0..i { stands_for(replay.steps[k], whole.steps[origins[k]]) }
-    invariant every k in 0..i { is_rightly_named(replay.steps[k], replay.boards[k]) }
     invariant every k in 0..min(i, origins.size - 1) {
       not can_follow(replay.boards[k], whole.steps, origins[k + 1..])
         and not can_take(replay.boards[k], whole.steps[goal])

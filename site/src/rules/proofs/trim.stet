@@ -55,7 +55,6 @@ proof fn had_no_spare(wide: Board, narrow: Board, steps: [Step], route: [Int]) {
   claim if has_no_spare(narrow, steps, route) { has_no_spare(wide, steps, route) }
 
   if route.first() is some(next) {
-    can_still_take(wide, narrow, steps[next])
     still_follows(wide, narrow, steps, route[1..])
     had_no_spare(after(wide, steps[next]), after(narrow, steps[next]), steps, route[1..])
   }
@@ -82,12 +81,6 @@ proof fn excerpt_follows(board: Board, steps: [Step], route: [Int]) {
 
   if route.first() is some(next) {
     prove every mark in steps[next].deduction.relies_on { rely_on(steps, route, mark) }
-    prove steps[next].deduction.follows_from(board)
-    if steps[next].deduction.placed is some(mark) {
-      prove board.leaves_only(mark, steps[next].deduction.reasons[0].need)
-    }
-
-    prove can_take(board, steps[next])
     excerpt_follows(after(board, steps[next]), steps, route[1..])
   }
 }
