@@ -115,6 +115,7 @@ fn expect_nothing_given_away(start: Board) {
     steps = trimmed.replay.steps
     expect steps.any(step => step.deduction.placed is none) == by_singles.is_open(square)
     if fewest.get(square) is some(count) { expect steps.size == count }
+    expect steps.size <= steps_behind(whole, trimmed.origins[steps.size - 1]).size
   }
 }
 
