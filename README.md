@@ -20,11 +20,24 @@ hidden pair, naked triple, hidden triple, X-wing, Y-wing and swordfish.
     stet prove
     stet release        # writes the site to site/dist
 
+## One square's replay
+
+Here a single is a naked or a hidden single.
+
+- As soon as a single can fill the chosen square, that's the next step, and the last.
+- No step is spare. Leave one out, and some later step no longer follows where it stands, even by
+  another single for the same square.
+- A square that three singles or fewer can fill takes the fewest possible. **A longer replay needn't
+  be the shortest.** It starts from the steps that the square depends on in the whole replay, keeps
+  their order, and drops the spare ones. Other steps, or another order, may be shorter.
+- It uses nothing harder than a single if singles alone can reach the square.
+- Singles may come in any order, and one is called hidden only if its square still has several
+  candidates. Such a step doesn't say that naked singles found nothing.
+- Anything harder is a step of the whole replay, with the same candidates in its pattern. It names
+  the step of the whole replay at which every easier technique found nothing.
+
 ## Where the brief was open
 
-- **What's "behind" a square?** Here it's the steps of the whole replay that the square's own step
-  depends on. Another line of reasoning may be shorter. "Simplest first" is judged on the whole
-  replay, since a trimmed one skips easy steps on purpose.
 - **What if an entry is wrong?** Reasoning from it would cross out true digits. So a trial-and-error
   search checks the entries, and wrong ones are named and left out. The page calls that a search,
   and never shows its solution.
@@ -53,10 +66,19 @@ separate textbook version on every board of five solves.
 step, that each step is forced by the marks that were gone before it, and that the whole replay
 stops only when no technique finds anything. That the page then says so is tested.
 
-**A trimmed replay stands by itself.** It's proved to be some of the whole replay's steps, in order
-and from the same start, to have each step's evidence on its own boards, and to end by filling the
-chosen square. There's one for every square that the whole replay fills. That none of its steps
-could be dropped is only tested.
+**A square's replay stands by itself.** It's proved to start where the whole replay does, to have
+each step's evidence on its own boards, and to end by filling the chosen square. Each single places
+a digit that the whole replay places, and is called hidden only if its square could hold another.
+Each harder step is one of the whole replay's, and a replay that has one keeps that replay's order.
+There's one for every square that the whole replay fills.
+
+**A square's replay gives away no more than it needs.** It's proved that no single could place the
+square's digit before the last step, and that the later steps don't follow if any one is left out.
+The second proof shares the code's own test of whether steps follow, so both are also tested against
+a textbook version, on every square of drawn puzzles. It's proved to use only singles if the whole
+replay gets to the square by singles. That the whole replay does so whenever singles can is only
+tested. So is that up to three singles are the fewest possible, and that a replay is never longer
+than the square's steps in the whole one.
 
 The wording, the drawing, the counts of steps, the controls, saving and links are only tested.
 
