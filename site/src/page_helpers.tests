@@ -29,7 +29,7 @@ pub fn squares_with(tab: BrowserTab, selector: Str) -> Text {
   all_names().filter(name => tab.count(css("[data-square={name}]{selector}")) > 0).join(" ")
 }
 
-fn all_names() -> List<Text> {
+pub fn all_names() -> List<Text> {
   List.filled_by(81, i => "{"ABCDEFGHI"[i % 9..i % 9 + 1]}{i / 9 + 1}")
 }
 

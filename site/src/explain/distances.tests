@@ -1,4 +1,7 @@
 import ../examples { Example }
+import ../rules/board { Board }
+import ../rules/drawn { Kind, draw }
+import ../rules/replay { solve }
 import ../rules/review { review }
 import ../rules/trim { trim }
 
@@ -42,4 +45,15 @@ test "each square's count is the length of its replay, and is never over its cei
     expect trim(whole, distance.square)?.replay.steps.size == distance.steps
     expect distance.steps <= ceilings(example)[i]
   }
+}
+
+test "on a drawn puzzle too, the counts are those of the replays, nearest first" (
+  seed: u64,
+  kind: Kind,
+) {
+  set_time_limit(120s)
+  whole = solve(Board(draw(seed, kind).clues))
+  lengths =
+    all_squares.filter_map(square => trim(whole, square).map(it => (it.replay.steps.size, square)))
+  expect distances(whole).map(it => (it.steps, it.square)) == lengths.sorted()
 }

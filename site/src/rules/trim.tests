@@ -1,4 +1,5 @@
 import ./board { Board }
+import ./drawn { Kind, draw }
 import ./grid { all_squares }
 import ./helpers { at, grid_of }
 import ./puzzles
@@ -134,4 +135,9 @@ test "nor does any square when clues are added or missing" (pick: u8, toggled: L
   }
 
   expect_nothing_given_away(Board(digits))
+}
+
+test "nor does any square of a drawn puzzle" (seed: u64, kind: Kind) {
+  set_time_limit(120s)
+  expect_nothing_given_away(Board(draw(seed, kind).clues))
 }

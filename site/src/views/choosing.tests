@@ -1,6 +1,7 @@
 import test_tabs { BrowserTab, css, open_tab, wait }
 import ../examples { Example }
-import ../page_helpers { click_square, enter, squares_with, text_of, typed }
+import ../page_helpers { all_names, click_square, enter, squares_with, text_of, typed }
+import ../rules/drawn { Kind, draw }
 import ../rules/puzzles
 
 with test_tabs
@@ -175,4 +176,27 @@ test "the hardest example has 28 steps, and leaves 35 squares out of reach" {
   expect text_of(tab, "h2") == "28 steps, and then the techniques run out"
   click_square(tab, "A1")
   expect text_of(tab, "h2") == "A1 is out of reach" and tab.count(css(".board .beyond")) == 35
+}
+
+test "each square of a drawn puzzle gets the replay that the grid promised, and the right digit" {
+  set_time_limit(120s)
+  (seed, kind) = each((3, Kind.minimal), (2, Kind.ambiguous))
+  drawn = draw(u64(seed), kind)
+  tab = open_tab("/#{drawn.puzzle().to_text()}")
+  tab.click("One square")
+  for square, name in all_names() {
+    promised = text_of(tab, "[data-square={name}] .reach")
+    expect promised.is_empty() == (drawn.clues[square] is not none)
+    if promised.is_empty() { continue }
+    click_square(tab, name)
+    if promised == "out of reach" {
+      expect text_of(tab, "h2") == "{name} is out of reach"
+      continue
+    }
+
+    tab.click("Go to the end")
+    expect text_of(tab, "h2") == "That's why {name} is {drawn.solution.digits[square]}"
+    expect tab.count(css(".recap li")).with_noun("step", "steps") == promised
+    tab.click("Choose another")
+  }
 }
