@@ -1,3 +1,6 @@
+import random
+import ./drawn { Kind, draw }
+import ./grid { Mark, all_marks }
 import ./helpers { grid_of, mark }
 import ./puzzles
 import ./replay { solve }
@@ -18,15 +21,14 @@ test "a naked single comes first, wherever it is" {
 
 expect next_step(Board(grid_of(""))) is none
 
+// What it places, for a single, or else crosses out.
+fn findings(deduction: Deduction, board: Board) -> List<Mark> {
+  if deduction.placed is some(placed) { [placed] } else { deduction.crossed_out(board) }
+}
+
 fn expect_as_in_textbook(board: Board) {
   for technique in Technique.all {
-    deductions = technique.patterns(board).map(pattern => Deduction(board, pattern))
-    found = deductions.flat_map(it => if it.placed is some(placed) {
-      [placed]
-    } else {
-      it.crossed_out(board)
-    })
-
+    found = technique.patterns(board).flat_map(it => findings(Deduction(board, it), board))
     expect (technique, Set.of(found)) == (technique, Set.of(textbook.finds(technique, board)))
   }
 }
@@ -35,6 +37,45 @@ test "all through a solve, each technique finds just what the textbook says" {
   set_time_limit(120s)
   puzzle = puzzles.all[each(0..5)]
   for board in solve(Board(grid_of(puzzle.clues))).boards { expect_as_in_textbook(board) }
+}
+
+test "a drawn puzzle's steps are the textbook's easiest, until it too runs out" (
+  seed: u64,
+  kind: Kind,
+) {
+  set_time_limit(120s)
+  replay = solve(Board(draw(seed, kind).clues))
+  for i, board in replay.boards {
+    easiest = Technique.all.first_where(it => not textbook.finds(it, board).is_empty())
+    expect replay.steps.get(i)?.technique == easiest
+    step = replay.steps.get(i) else break
+    expected = textbook.finds(step.technique, board)
+    expect findings(step.deduction, board).all(found => expected.has(found))
+  }
+}
+
+// A solve seldom meets a fish or a wing, but they're common once marks are crossed out at random.
+fn thinned_board(seed: u64) -> Board {
+  drawn = draw(seed, :minimal)
+  var rng = random.new(seed), board = Board(drawn.clues)
+  share = 0.1 + 0.4 * rng.float()
+  for wrong in all_marks.filter(it => not drawn.solution.has(it)) {
+    if rng.chance(share) { board.cross_out(wrong) }
+  }
+
+  board
+}
+
+test "on a thinned board too, each technique finds just what the textbook says" (seed: u64) {
+  set_time_limit(120s)
+  expect_as_in_textbook(thinned_board(seed))
+}
+
+test "thinned boards give every technique something to find" {
+  boards = List.filled_by(20, seed => thinned_board(u64(seed)))
+  for technique in Technique.all {
+    expect boards.count(board => not textbook.finds(technique, board).is_empty()) >= 5
+  }
 }
 
 test "between them, the test puzzles use every technique" {
