@@ -1,7 +1,7 @@
 // A puzzle partway through: the digits that are written, and the marks that are still possible.
 import ./grid {
   Digit, House, Mark, Ninth, PartGrid, Solution, Square, all_digits, all_houses, all_squares, clash,
-  has_a_home, houses_of, ninths,
+  has_a_home, houses_of, ninths, sees,
 }
 
 // Something that every solution has: a digit for a square, or a home for a digit in a house. Each
@@ -60,6 +60,7 @@ pub type Board { pub readonly digits: PartGrid, possible: [[Bool; 9]; 81] }
 // Writes the digits, and pencils in every mark that doesn't clash with one of them.
 pub fn Board.new(digits: PartGrid) -> Board {
   claim result.digits == digits
+  claim every mark: Mark { result.has(mark) == not is_blocked(mark, digits) }
   claim every solution: Solution {
     if solution.completes(digits) { result.allows(solution) }
   }
@@ -70,6 +71,12 @@ pub fn Board.new(digits: PartGrid) -> Board {
   }
 
   board
+}
+
+// Its square has some other digit, or another square of its row, column or box has this one.
+pub spec fn is_blocked(mark: Mark, digits: PartGrid) -> Bool {
+  (digits[mark.square] is some(digit) and digit != mark.digit)
+    or any other in 0..81 { digits[other] == mark.digit and sees(other, mark.square) }
 }
 
 // Whether the mark is still possible. A written digit counts as possible.

@@ -58,6 +58,11 @@ pub fn House.square(self, place: Ninth) -> Square {
 
 // Two different squares see each other if they share a house.
 pub fn sees(a: Square, b: Square) -> Bool {
+  claim result == (a != b and any house: House { house.has(a) and house.has(b) })
+
+  prove House.row(row_of(a)).has(a)
+    and House.column(column_of(a)).has(a)
+    and House.box(box_of(a)).has(a)
   a != b and (row_of(a) == row_of(b) or column_of(a) == column_of(b) or box_of(a) == box_of(b))
 }
 
