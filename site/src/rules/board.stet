@@ -79,6 +79,11 @@ pub spec fn is_blocked(mark: Mark, digits: PartGrid) -> Bool {
     or any other in 0..81 { digits[other] == mark.digit and sees(other, mark.square) }
 }
 
+// No mark is left that a written digit blocks.
+pub spec fn Board.is_tidy(self) -> Bool {
+  every mark: Mark { not (@has(mark) and is_blocked(mark, @digits)) }
+}
+
 // Whether the mark is still possible. A written digit counts as possible.
 pub fn Board.has(self, mark: Mark) -> Bool { @possible[mark.square][mark.digit - 1] }
 
@@ -106,6 +111,10 @@ pub fn Board.options(self, need: Need) -> List<Mark> {
     if @allows(solution) {
       any mark in result { solution.has(mark) }
     }
+  }
+
+  claim every later in 0..result.size {
+    every earlier in 0..later { clash(result[earlier], result[later]) }
   }
 
   need.marks().filter(mark => @has(mark))
@@ -156,6 +165,12 @@ pub fn Board.place(edit self, mark: Mark) {
   claim every other: Mark {
     @has(other) == ((old self).has(other) and not clash(mark, other))
   }
+
+  claim every square in 0..81 {
+    @digits[square] == if square == mark.square { some(mark.digit) } else { old @digits[square] }
+  }
+
+  claim if (old self).is_tidy() { @is_tidy() }
 
   @write(mark)
   for digit in 1..10 { @cross_out_rival(mark, Mark { ..mark, digit }) }

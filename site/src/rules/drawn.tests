@@ -28,7 +28,7 @@ pub fn draw(seed: u64, kind: Kind) -> Drawn {
   rng.shuffle(edit squares)
   for square in squares {
     clues[square] = none
-    if solutions_of(clues) is not :one(_) { clues[square] = solution.digits[square] }
+    if solutions_of(clues) is :several { clues[square] = solution.digits[square] }
   }
 
   rng.shuffle(edit squares)

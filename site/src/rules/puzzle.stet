@@ -30,8 +30,16 @@ pub fn Puzzle.entry_count(self) -> Int { @cells.count(cell => cell is :entry(_))
 
 // The clues that have the same digit as another in their row, column or box.
 pub fn Puzzle.clashing_clues(self) -> List<Square> {
+  claim every square in 0..81 { result.has(square) == is_repeated(@clues(), square) }
+
+  prove every square in 0..81 { all_squares[square] == square }
   given = all_squares.filter(square => @cells[square] is :clue(_))
   given.filter(a => given.any(b => sees(a, b) and @cells[a] == @cells[b]))
+}
+
+pub spec fn is_repeated(digits: PartGrid, square: Square) -> Bool {
+  digits[square] is not none
+    and any other in 0..81 { sees(square, other) and digits[other] == digits[square] }
 }
 
 // One line in reading order, with a dot for a blank and a plus before each entry.

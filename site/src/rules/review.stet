@@ -1,10 +1,10 @@
 // Checks what was typed in before any reasoning starts. Sound reasoning from a wrong entry would
 // cross out the solution's digits, so an entry is only used if it's known to be right.
-import ./board { Board }
-import ./grid { PartGrid, Solution, Square, all_squares }
-import ./puzzle { Puzzle }
+import ./board { Board, is_blocked }
+import ./grid { Digit, Mark, PartGrid, Solution, Square, all_squares, sees }
+import ./puzzle { Puzzle, is_repeated }
 import ./replay { Replay, is_simplest_first, solve }
-import ./search { solutions_of }
+import ./search { has_several_solutions, solutions_of }
 
 // No sudoku with fewer clues than this has just one solution.
 pub const fewest_clues = 17
@@ -37,6 +37,25 @@ pub fn review(puzzle: Puzzle) -> Review {
   }
 
   claim if result.replay is some(replay) { is_simplest_first(replay) }
+  claim is_true_of(result.verdict, puzzle)
+  claim (result.replay is not none) == (result.verdict is :proper(_) | :ambiguous)
+
+  // A good puzzle is never turned away, unless the search runs out of trials.
+  claim every solution: Solution {
+    if solution.completes(puzzle.clues()) and puzzle.clue_count() >= 17 {
+      result.replay is not none or solutions_of(puzzle.clues()) is :unknown
+    }
+  }
+
+  // The replay starts from every clue and every right entry, with just the marks that they allow.
+  claim if result.replay is some(replay) {
+    (every square in 0..81 {
+      replay.start().digits[square] == trusted_digit(puzzle, result.verdict, square)
+    })
+      and every mark: Mark {
+        replay.start().has(mark) == not is_blocked(mark, replay.start().digits)
+      }
+  }
 
   clashing = puzzle.clashing_clues()
   if not clashing.is_empty() { return Review { verdict: :clashing(clashing) } }
@@ -53,7 +72,40 @@ pub fn review(puzzle: Puzzle) -> Review {
   }
 }
 
+spec fn is_true_of(verdict: Verdict, puzzle: Puzzle) -> Bool {
+  clues = puzzle.clues()
+  match verdict {
+    :clashing(squares) => not squares.is_empty()
+      and every square in 0..81 { squares.has(square) == is_repeated(clues, square) }
+    :too_few_clues => puzzle.cells.count(cell => cell is :clue(_)) < 17
+    :unsolvable => every solution: Solution { not solution.completes(clues) }
+    :undecided => solutions_of(clues) is :unknown
+    :ambiguous => has_several_solutions(clues)
+    :proper(wrong) => not has_several_solutions(clues) and any solution: Solution {
+      solution.completes(clues) and names_wrong_entries(wrong, puzzle, solution)
+    }
+  }
+}
+
+spec fn names_wrong_entries(named: [Square], puzzle: Puzzle, solution: Solution) -> Bool {
+  every square in 0..81 {
+    named.has(square)
+      == (puzzle.cells[square] is :entry(digit) and digit != solution.digits[square])
+  }
+}
+
+spec fn trusted_digit(puzzle: Puzzle, verdict: Verdict, square: Square) -> Digit? {
+  match puzzle.cells[square] {
+    :clue(digit) => digit
+    :entry(digit) if verdict is :proper(wrong) and not wrong.has(square) => digit
+    else => none
+  }
+}
+
 fn wrong_entries(puzzle: Puzzle, solution: Solution) -> List<Square> {
+  claim names_wrong_entries(result, puzzle, solution)
+
+  prove every square in 0..81 { all_squares[square] == square }
   all_squares.filter(
     square => puzzle.cells[square] is :entry(digit) and digit != solution.digits[square]
   )
@@ -62,7 +114,8 @@ fn wrong_entries(puzzle: Puzzle, solution: Solution) -> List<Square> {
 fn right_digits(puzzle: Puzzle, solution: Solution) -> PartGrid {
   claim solution.completes(result)
   claim every square in 0..81 {
-    result[square] is none or result[square] == puzzle.cells[square].digit()
+    typed = puzzle.cells[square].digit()
+    result[square] == if typed == solution.digits[square] { typed } else { none }
   }
 
   var digits: PartGrid = [none; 81]

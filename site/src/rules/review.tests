@@ -1,3 +1,4 @@
+import ./drawn { Kind, draw }
 import ./grid { Digit }
 import ./helpers { at, grid_of, puzzle_of }
 import ./puzzles
@@ -36,4 +37,33 @@ test "any entries at all still lead to the solution" (entries: List<(Square, Dig
   }
 
   expect review(puzzle).replay?.end().digits == grid_of(easy.solution)
+}
+
+test "seventeen clues are enough, and an entry doesn't count as one" {
+  rest = "3.85..1.2.......5.7.....4...1...9.......5......73..2.1........4...9"
+  expect review(puzzle_of("..............{rest}")).verdict == :proper([])
+  expect review(puzzle_of("..............+{rest}")) == Review { verdict: :too_few_clues }
+}
+
+// The claims allow the search to run out of trials, so this is what shows that it doesn't.
+test "a drawn puzzle gets a replay, from its clues and right entries" (
+  seed: u64,
+  kind: Kind,
+  entries: List<(Square, Digit?)>,
+) {
+  drawn = draw(seed, kind)
+  var puzzle = drawn.puzzle(), start = copy drawn.clues, wrong = List<Square>()
+  for (square, guess) in entries {
+    if puzzle.cells[square] is not :blank { continue }
+    digit = guess else drawn.solution.digits[square]
+    puzzle.cells[square] = :entry(digit)
+    if digit == drawn.solution.digits[square] { start[square] = digit } else { wrong.push(square) }
+  }
+
+  found = review(puzzle)
+  if kind == :ambiguous {
+    expect found.verdict == :ambiguous and found.replay?.start().digits == drawn.clues
+  } else {
+    expect found.verdict == :proper(wrong.sorted()) and found.replay?.start().digits == start
+  }
 }

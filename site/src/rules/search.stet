@@ -1,6 +1,6 @@
 // Counts a puzzle's solutions by trial and error. This is guessing, so it's only used to check what
 // was typed in. No technique sees its answer.
-import ./board { Board, Need, house_needs, square_needs }
+import ./board { Board, Need, house_needs, is_blocked, square_needs }
 import ./grid { FullGrid, PartGrid, Solution, is_solved }
 
 // Famously hard puzzles take a few thousand trials. A sparse grid with no solution can take far
@@ -11,16 +11,24 @@ const all_needs: List<Need> = square_needs + house_needs
 
 pub type Solutions = zero | one(Solution) | several | unknown
 
+pub spec fn has_several_solutions(clues: PartGrid) -> Bool {
+  any first: Solution {
+    any second: Solution {
+      first != second and first.completes(clues) and second.completes(clues)
+    }
+  }
+}
+
 pub fn solutions_of(clues: PartGrid, trials: Int = max_trials) -> Solutions {
   claim if result is :zero {
     every solution: Solution { not solution.completes(clues) }
   }
 
   claim if result is :one(only) {
-    every solution: Solution {
-      if solution.completes(clues) { solution == only }
-    }
+    every solution: Solution { solution.completes(clues) == (solution == only) }
   }
+
+  claim if result is :several { has_several_solutions(clues) }
 
   var found = List<Solution>(), trials_left = trials
   is_complete = search(Board(clues), edit found, edit trials_left)
@@ -31,10 +39,14 @@ pub fn solutions_of(clues: PartGrid, trials: Int = max_trials) -> Solutions {
 
 // Returns false if it stopped early, at a second solution or for lack of trials.
 fn search(board: Board, edit found: List<Solution>, edit trials_left: Int) -> Bool {
+  proved require board.is_tidy()
   claim every solution in old found { found.has(solution) }
   claim every solution: Solution {
     if result and board.allows(solution) { found.has(solution) }
   }
+
+  claim adds_solutions(old found, found, board)
+  claim result or found.size > 1 or trials_left <= 0
 
   if board.is_full() {
     if solution_on(board) is some(solution) { found.push(solution) }
@@ -49,20 +61,43 @@ fn search(board: Board, edit found: List<Solution>, edit trials_left: Int) -> Bo
       }
     }
 
+    invariant adds_solutions(old found, found, board)
+    invariant every k in (old found).size..found.size {
+      every untried in i..options.size { not found[k].has(options[untried]) }
+    }
+
     if trials_left <= 0 { return false }
     trials_left -= 1
     var trial = copy board
     trial.place(mark)
+    prove board.has(mark) and not is_blocked(mark, board.digits)
+    prove every solution: Solution {
+      if solution.completes(trial.digits) {
+        solution.completes(board.digits) and solution.has(mark)
+      }
+    }
+
     if not search(trial, edit found, edit trials_left) { return false }
   }
 
   true
 }
 
+// Each one that's been added has the board's digits, and none of those is there twice.
+spec fn adds_solutions(before: [Solution], found: [Solution], board: Board) -> Bool {
+  before.size <= found.size
+    and (every i in 0..before.size { found[i] == before[i] })
+    and every i in before.size..found.size {
+      found[i].completes(board.digits) and every k in before.size..i { found[k] != found[i] }
+    }
+}
+
 fn solution_on(board: Board) -> Solution? {
   claim every solution: Solution {
     if board.is_full() and board.allows(solution) { result == solution }
   }
+
+  claim if result is some(solution) { solution.completes(board.digits) }
 
   var digits: FullGrid = [1; 81]
   for square in 0..81 { digits[square] = try board.digits[square] }
