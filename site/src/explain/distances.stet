@@ -9,6 +9,9 @@ pub data Distance { key square: Square, steps: Int }
 
 // The squares that the replay fills, with the nearest first.
 pub fn distances(whole: Replay) -> List<Distance> {
+  claim terminates
+  claim never panics except ["deep recursion"]
+
   openings = openings_of(whole)
   var found = List<Distance>()
   for i, step in whole.steps {

@@ -4,7 +4,7 @@
 //
 // A technique only chooses which needs to look at. It can't make a deduction false.
 import ./board { Board, Need, needs_met_by }
-import ./grid { House, Mark, Solution, all_marks, clash }
+import ./grid { House, Mark, Solution, all_marks, clash, is_listed }
 
 // What a technique notices: meeting these needs uses up the targets, whose other marks can then go.
 pub data Pattern { needs: List<Need>, targets: List<Need> }
@@ -88,7 +88,7 @@ pub fn Deduction.single(need: Need, mark: Mark) -> Deduction {
     if board.leaves_only(mark, need) { result.follows_from(board) }
   }
 
-  prove every other: Mark { all_marks[other.square * 9 + other.digit - 1] == other }
+  prove every other: Mark { all_marks.has(other) } by { is_listed(other) }
   Deduction {
     reasons: [Reason { need, options: [mark] }],
     targets: needs_met_by(mark),

@@ -109,3 +109,10 @@ pub proof fn has_a_home(solution: Solution, house: House, digit: Digit) {
 
   prove has_every_digit(solution.digits, house) by { cases house }
 }
+
+pub proof fn is_listed(mark: Mark) {
+  claim all_squares.has(mark.square) and all_digits.has(mark.digit) and all_marks.has(mark)
+
+  prove all_squares[mark.square] == mark.square and all_digits[mark.digit - 1] == mark.digit
+  prove all_marks[mark.square * 9 + mark.digit - 1] == mark
+}

@@ -53,18 +53,21 @@ fn locked(board: Board, houses: [House], crossing: [House]) -> List<Pattern> {
   found
 }
 
+// A pair or a triple.
+pub type SetSize = Int where 2 <= it <= 3
+
 // Some squares of a house have only that many digits between them.
-pub fn naked_sets(board: Board, size: Int) -> List<Pattern> {
+pub fn naked_sets(board: Board, size: SetSize) -> List<Pattern> {
   all_houses.flat_map(house => sets(board, squares_of(house), needs_of(house), size))
 }
 
 // Some digits have only that many squares of a house between them.
-pub fn hidden_sets(board: Board, size: Int) -> List<Pattern> {
+pub fn hidden_sets(board: Board, size: SetSize) -> List<Pattern> {
   all_houses.flat_map(house => sets(board, needs_of(house), squares_of(house), size))
 }
 
 // In some rows, a digit has only that many columns between them, or the other way round.
-pub fn fish(board: Board, size: Int) -> List<Pattern> {
+pub fn fish(board: Board, size: SetSize) -> List<Pattern> {
   all_digits.flat_map(digit => {
     across = rows.map(row => Need.home_in(row, digit))
     down = columns.map(column => Need.home_in(column, digit))
@@ -79,7 +82,9 @@ fn squares_of(house: House) -> List<Need> {
 // The nine needs and the nine targets are the two sides of a table, in which a need's mark in some
 // slot also meets the target in that slot. If `size` of the needs have only `size` slots between
 // them, they use up those targets.
-fn sets(board: Board, needs: [Need], targets: [Need], size: Int) -> List<Pattern> {
+fn sets(board: Board, needs: [Need], targets: [Need], size: SetSize) -> List<Pattern> {
+  proved require targets.size == 9
+
   narrow = needs.filter(need => 2 <= board.option_count(need) <= size)
   choices(narrow, size).filter_map(chosen => {
     slots = ninths.filter(slot => chosen.any(need => board.has(need.mark(slot))))
@@ -118,6 +123,9 @@ fn shared_digit(board: Board, a: Square, b: Square) -> Digit? {
 
 // Every way to choose `size` of the items, each in the items' own order.
 fn choices<T: Copy>(items: [T], size: Int) -> List<List<T>> {
+  proved require size >= 0
+  claim every chosen in result { chosen.size == size }
+
   if size == 0 { return [[]] }
   var found = List<List<T>>()
   for i, item in items {

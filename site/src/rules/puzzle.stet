@@ -57,6 +57,8 @@ pub data WrongSize { squares: Int }
 
 // Reads that line back. It also takes the usual other blanks, and skips any spaces and borders.
 pub fn parse_puzzle(text: Str) -> Puzzle {
+  claim never panics
+
   var puzzle = Puzzle {}, squares = 0
   for i, byte in text.bytes {
     cell = cell_for(byte, is_entry: i > 0 and text[i - 1] == '+') else continue

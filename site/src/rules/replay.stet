@@ -1,8 +1,11 @@
 // A run of steps, with the board as it stood before and after each. Going back is only a matter of
 // showing an earlier board, so there's no undoing to get wrong.
 import ./board { Board }
-import ./grid { Solution }
+import ./grid { Mark, Solution, all_marks, all_squares, is_listed }
+import ./deduction { Deduction }
 import ./techniques { Step, next_step }
+
+part proofs/replay
 
 pub type Replay { pub readonly steps: List<Step>, pub readonly boards: List<Board> }
   claim @boards.size == @steps.size + 1
@@ -41,8 +44,15 @@ pub spec fn is_simplest_first(replay: Replay) -> Bool {
 pub fn solve(start: Board) -> Replay {
   claim result.start() == start
   claim is_simplest_first(result)
+  claim terminates
 
   var replay = Replay(start)
-  while next_step(replay.end()) is some(step) { replay.add(step) }
+  while next_step(replay.end()) is some(step) {
+    decreases work_left(replay.end())
+
+    proof news_is_progress(step.deduction, replay.end())
+    replay.add(step)
+  }
+
   replay
 }

@@ -57,6 +57,9 @@ pub fn review(puzzle: Puzzle) -> Review {
       }
   }
 
+  claim terminates
+  claim never panics except ["deep recursion"]
+
   clashing = puzzle.clashing_clues()
   if not clashing.is_empty() { return Review { verdict: :clashing(clashing) } }
   if puzzle.clue_count() < fewest_clues { return Review { verdict: :too_few_clues } }

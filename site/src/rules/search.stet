@@ -47,6 +47,8 @@ fn search(board: Board, edit found: List<Solution>, edit trials_left: Int) -> Bo
 
   claim adds_solutions(old found, found, board)
   claim result or found.size > 1 or trials_left <= 0
+  claim trials_left <= old trials_left
+  decreases max(trials_left, 0)
 
   if board.is_full() {
     if solution_on(board) is some(solution) { found.push(solution) }

@@ -47,6 +47,9 @@ pub fn trim(whole: Replay, square: Square) -> Trimmed? {
     }
   }
 
+  claim terminates
+  claim never panics except ["deep recursion"]
+
   goal = try whole.steps.find_where(step => step.fills(square))
   origins = route_to(whole, goal, openings_of(whole))
   var replay = Replay(whole.start())
