@@ -4,6 +4,8 @@ import ./grid {
   has_a_home, houses_of, ninths, sees,
 }
 
+part proofs/board
+
 // Something that every solution has: a digit for a square, or a home for a digit in a house. Each
 // technique is an argument about the few ways that are left to meet some needs.
 pub type Need = digit_for(Square) | home_in(House, Digit)

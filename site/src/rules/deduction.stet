@@ -12,9 +12,23 @@ pub data Pattern { needs: List<Need>, targets: List<Need> }
 // The targets' other marks. The argument sometimes rules out more than these, but the technique's
 // explanation wouldn't cover that.
 fn Pattern.suspects(self) -> List<Mark> {
+  claim every mark: Mark { result.has(mark) == @aims_at(mark) }
+
+  prove every mark: Mark { all_marks.has(mark) } by { is_listed(mark) }
   all_marks.filter(
     mark => @targets.any(it => it.is_met_by(mark)) and not @needs.any(it => it.is_met_by(mark))
   )
+}
+
+pub spec fn Pattern.aims_at(self, mark: Mark) -> Bool {
+  (any target in @targets { target.is_met_by(mark) })
+    and every need in @needs { not need.is_met_by(mark) }
+}
+
+pub spec fn Pattern.places(self, board: Board) -> Mark? {
+  [need] = @needs else return none
+  [mark] = board.options(need) else return none
+  mark
 }
 
 // A need, and the options that were left for it.
@@ -63,7 +77,12 @@ spec fn meets(solution: Solution, reasons: [Reason]) -> Bool {
 
 pub fn Deduction.new(board: Board, pattern: Pattern) -> Deduction {
   claim result.follows_from(board)
-  claim if pattern.needs is [need] and board.options(need) is [mark] { result.placed == mark }
+  claim result.placed == pattern.places(board)
+  claim if result.placed is some(placed) {
+    every mark: Mark {
+      result.rules_out.has(mark) == (pattern.aims_at(mark) and clash(placed, mark))
+    }
+  }
 
   Pattern { needs, targets } = pattern
   reasons = needs.map(need => Reason { need, options: board.options(need) })
@@ -146,7 +165,9 @@ fn ruled_out_by(reasons: [Reason], suspects: [Mark]) -> List<Mark> {
   }
 
   claim if only_option(reasons) is some(placed) {
-    every mark in result { clash(placed, mark) }
+    every mark: Mark {
+      result.has(mark) == (suspects.has(mark) and clash(placed, mark))
+    }
   }
 
   ways = ways_to_meet(reasons)

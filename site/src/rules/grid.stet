@@ -116,3 +116,15 @@ pub proof fn is_listed(mark: Mark) {
   prove all_squares[mark.square] == mark.square and all_digits[mark.digit - 1] == mark.digit
   prove all_marks[mark.square * 9 + mark.digit - 1] == mark
 }
+
+pub proof fn house_is_listed(house: House) {
+  claim all_houses.has(house)
+  claim boxes.has(house) == (house is :box(_))
+    and (rows + columns).has(house) == (house is not :box(_))
+
+  match house {
+    :box(n) => prove boxes[n] == house and all_houses[n] == house
+    :row(n) => prove rows[n] == house and all_houses[9 + n] == house
+    :column(n) => prove columns[n] == house and all_houses[18 + n] == house
+  }
+}
