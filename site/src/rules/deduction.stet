@@ -3,7 +3,7 @@
 // wrong.
 //
 // A technique only chooses which needs to look at. It can't make a deduction false.
-import ./board { Board, Need, needs_met_by }
+import ./board { Board, Need, needs_met_by, options_are_exact }
 import ./grid { House, Mark, Solution, all_marks, clash, is_listed }
 
 // What a technique notices: meeting these needs uses up the targets, whose other marks can then go.
@@ -29,6 +29,26 @@ pub spec fn Pattern.places(self, board: Board) -> Mark? {
   [need] = @needs else return none
   [mark] = board.options(need) else return none
   mark
+}
+
+pub spec fn Pattern.crosses_out(self, board: Board, mark: Mark) -> Bool {
+  board.is_penciled(mark) and @aims_at(mark) and every way: List<Mark> {
+    if @can_be_met_by(way, board) {
+      any chosen in way { clash(chosen, mark) }
+    }
+  }
+}
+
+pub spec fn Pattern.can_be_met_by(self, way: [Mark], board: Board) -> Bool {
+  way.size == @needs.size
+    and has_no_clash(way)
+    and every i in 0..way.size { @needs[i].is_met_by(way[i]) and board.has(way[i]) }
+}
+
+spec fn has_no_clash(way: [Mark]) -> Bool {
+  every later in 0..way.size {
+    every earlier in 0..later { not clash(way[earlier], way[later]) }
+  }
 }
 
 // A need, and the options that were left for it.
@@ -84,6 +104,10 @@ pub fn Deduction.new(board: Board, pattern: Pattern) -> Deduction {
     }
   }
 
+  claim every mark: Mark {
+    (result.rules_out.has(mark) and board.is_penciled(mark)) == pattern.crosses_out(board, mark)
+  }
+
   Pattern { needs, targets } = pattern
   reasons = needs.map(need => Reason { need, options: board.options(need) })
   relies_on = needs.flat_map(need => lost_options(board, need))
@@ -94,6 +118,16 @@ pub fn Deduction.new(board: Board, pattern: Pattern) -> Deduction {
   } by {
     prove every need in needs { has_none_of(solution, lost_options(board, need)) }
   }
+
+  prove every i in 0..needs.size {
+    every mark: Mark {
+      reasons[i].options.has(mark) == (needs[i].is_met_by(mark) and board.has(mark))
+    }
+  } by {
+    options_are_exact(board, needs[i])
+  }
+
+  prove every way: List<Mark> { is_way(way, reasons) == pattern.can_be_met_by(way, board) }
 
   rules_out = ruled_out_by(reasons, pattern.suspects())
   Deduction { placed: only_option(reasons), reasons, targets, relies_on, rules_out }
@@ -132,6 +166,12 @@ fn lost_options(board: Board, need: Need) -> List<Mark> {
   need.marks().filter(mark => not board.has(mark))
 }
 
+spec fn is_way(way: [Mark], reasons: [Reason]) -> Bool {
+  way.size == reasons.size
+    and has_no_clash(way)
+    and every i in 0..way.size { reasons[i].options.has(way[i]) }
+}
+
 // Every way to choose an option for each reason, with no two of them clashing.
 pub fn ways_to_meet(reasons: [Reason]) -> List<List<Mark>> {
   claim every solution: Solution {
@@ -140,11 +180,28 @@ pub fn ways_to_meet(reasons: [Reason]) -> List<List<Mark>> {
     }
   }
 
+  claim every way in result { is_way(way, reasons) }
+  claim every way: List<Mark> {
+    if is_way(way, reasons) { result.has(way) }
+  }
+
   claim if reasons.is_empty() { result is [[]] }
   claim if only_option(reasons) is some(mark) { result is [[only]] and only == mark }
 
   last = reasons.last() else return [[]]
-  ways_to_meet(reasons[..reasons.size - 1]).flat_map(way => ways_to_extend(way, last.options))
+  shorter = ways_to_meet(reasons[..reasons.size - 1])
+  ways = shorter.flat_map(way => ways_to_extend(way, last.options))
+  prove every way: List<Mark> {
+    if is_way(way, reasons) { ways.has(way) }
+  } by {
+    start: List<Mark> = way[..way.size - 1]
+    prove is_way(start, reasons[..reasons.size - 1])
+    prove shorter.has(start)
+    prove way == start + [way[way.size - 1]]
+    prove ways_to_extend(start, last.options).has(way)
+  }
+
+  ways
 }
 
 fn ways_to_extend(way: List<Mark>, options: [Mark]) -> List<List<Mark>> {
@@ -152,6 +209,16 @@ fn ways_to_extend(way: List<Mark>, options: [Mark]) -> List<List<Mark>> {
     if has_all_of(solution, way) and any mark in options { solution.has(mark) } {
       any longer in result { has_all_of(solution, longer) }
     }
+  }
+
+  claim every option in options {
+    if not clashes_with(way, option) { result.has(way + [option]) }
+  }
+
+  claim every longer in result {
+    longer.size == way.size + 1
+      and (every i in 0..way.size { longer[i] == way[i] and not clash(way[i], longer[way.size]) })
+      and options.has(longer[way.size])
   }
 
   options.filter(option => not clashes_with(way, option)).map(option => way + [option])
@@ -168,6 +235,15 @@ fn ruled_out_by(reasons: [Reason], suspects: [Mark]) -> List<Mark> {
     every mark: Mark {
       result.has(mark) == (suspects.has(mark) and clash(placed, mark))
     }
+  }
+
+  claim every mark: Mark {
+    result.has(mark)
+      == (suspects.has(mark) and every way: List<Mark> {
+        if is_way(way, reasons) {
+          any chosen in way { clash(chosen, mark) }
+        }
+      })
   }
 
   ways = ways_to_meet(reasons)

@@ -26,3 +26,42 @@ pub spec fn is_only_place(board: Board, mark: Mark, house: House) -> Bool {
 pub spec fn is_single(board: Board, mark: Mark) -> Bool {
   is_naked_single(board, mark) or is_hidden_single(board, mark)
 }
+
+pub spec fn is_lost_to_pointing(board: Board, mark: Mark) -> Bool {
+  any box: House {
+    any line: House {
+      box is :box(_) and line is not :box(_) and is_locked_out(board, mark, box, line)
+    }
+  }
+}
+
+pub spec fn is_lost_to_claiming(board: Board, mark: Mark) -> Bool {
+  any line: House {
+    any box: House {
+      box is :box(_) and line is not :box(_) and is_locked_out(board, mark, line, box)
+    }
+  }
+}
+
+// Its digit has several places in one house. They all lie in another, and it's in the rest of that.
+pub spec fn is_locked_out(board: Board, mark: Mark, house: House, other: House) -> Bool {
+  board.is_penciled(mark)
+    and other.has(mark.square)
+    and not house.has(mark.square)
+    and is_locked(board, mark.digit, house, other)
+}
+
+pub spec fn is_locked(board: Board, digit: Digit, house: House, other: House) -> Bool {
+  (any a: Mark {
+    any b: Mark {
+      a != b and is_place(board, a, digit, house) and is_place(board, b, digit, house)
+    }
+  })
+    and every mark: Mark {
+      if is_place(board, mark, digit, house) { other.has(mark.square) }
+    }
+}
+
+pub spec fn is_place(board: Board, mark: Mark, digit: Digit, house: House) -> Bool {
+  board.is_penciled(mark) and mark.digit == digit and house.has(mark.square)
+}

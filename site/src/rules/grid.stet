@@ -25,6 +25,7 @@ pub const all_marks: List<Mark> =
 pub const rows: List<House> = ninths.map(n => House.row(n))
 pub const columns: List<House> = ninths.map(n => House.column(n))
 pub const boxes: List<House> = ninths.map(n => House.box(n))
+pub const lines: List<House> = rows + columns
 
 // Boxes come first, since that's where a person finds a pattern most easily.
 pub const all_houses: List<House> = boxes + rows + columns
@@ -117,14 +118,16 @@ pub proof fn is_listed(mark: Mark) {
   prove all_marks[mark.square * 9 + mark.digit - 1] == mark
 }
 
-pub proof fn house_is_listed(house: House) {
-  claim all_houses.has(house)
-  claim boxes.has(house) == (house is :box(_))
-    and (rows + columns).has(house) == (house is not :box(_))
-
-  match house {
-    :box(n) => prove boxes[n] == house and all_houses[n] == house
-    :row(n) => prove rows[n] == house and all_houses[9 + n] == house
-    :column(n) => prove columns[n] == house and all_houses[18 + n] == house
+pub proof fn houses_are_listed() {
+  claim every house: House {
+    all_houses.has(house)
+      and boxes.has(house) == (house is :box(_))
+      and lines.has(house) == (house is not :box(_))
+  } by {
+    match house {
+      :box(n) => prove boxes[n] == house and all_houses[n] == house
+      :row(n) => prove lines[n] == house and all_houses[9 + n] == house
+      :column(n) => prove lines[9 + n] == house and all_houses[18 + n] == house
+    }
   }
 }

@@ -1,14 +1,19 @@
 // Where each technique's pattern appears on a board, whether or not it has anything to cross out.
 import ./board {
-  Board, Need, homes_around, house_needs, lone_option, need_is_listed, options_are_exact,
-  needs_met_by, needs_of, square_needs,
+  Board, Need, homes_around, house_needs, lone_option, several_options, need_is_listed,
+  options_are_exact, needs_met_by, needs_of, square_needs,
 }
 import ./deduction { Pattern }
-import ./definitions { is_hidden_single, is_naked_single, is_only_place }
-import ./grid {
-  clash, Digit, House, Mark, Ninth, Square, all_digits, all_houses, all_squares, boxes, columns,
-  ninths, rows, sees,
+import ./definitions {
+  is_locked, is_locked_out, is_lost_to_claiming, is_lost_to_pointing, is_place, is_hidden_single,
+  is_naked_single, is_only_place,
 }
+import ./grid {
+  houses_are_listed, lines, clash, Digit, House, Mark, Ninth, Square, all_digits, all_houses,
+  all_squares, boxes, columns, ninths, rows, sees,
+}
+
+part proofs/patterns
 
 pub spec fn has_lone_candidate(board: Board) -> Bool {
   any square in 0..81 { is_forced(board, :digit_for(square)) }
@@ -111,22 +116,124 @@ fn single(board: Board, need: Need) -> Pattern? {
   Pattern { needs: [need], targets: needs_met_by(mark) }
 }
 
-pub fn pointing(board: Board) -> List<Pattern> { locked(board, boxes, rows + columns) }
-pub fn claiming(board: Board) -> List<Pattern> { locked(board, rows + columns, boxes) }
+pub spec fn cross_out(patterns: [Pattern], board: Board, mark: Mark) -> Bool {
+  any pattern in patterns { pattern.crosses_out(board, mark) }
+}
 
-// All of a digit's places in one house are where it crosses another.
-fn locked(board: Board, houses: [House], crossing: [House]) -> List<Pattern> {
-  var found = List<Pattern>()
-  for house in houses {
-    for digit in all_digits {
-      places = board.options(:home_in(house, digit))
-      if places.size < 2 { continue }
-      other = crossing.first_where(it => places.all(mark => it.has(mark.square))) else continue
-      found.push(Pattern { needs: [:home_in(house, digit)], targets: [:home_in(other, digit)] })
+pub spec fn place_nothing(patterns: [Pattern], board: Board) -> Bool {
+  every pattern in patterns { pattern.places(board) is none }
+}
+
+pub fn pointing(board: Board) -> List<Pattern> {
+  claim place_nothing(result, board)
+  claim if board.is_tidy() {
+    every mark: Mark {
+      cross_out(result, board, mark) == is_lost_to_pointing(board, mark)
     }
   }
 
+  proof houses_are_listed()
+  locked(board, boxes, lines)
+}
+
+pub fn claiming(board: Board) -> List<Pattern> {
+  claim place_nothing(result, board)
+  claim if board.is_tidy() {
+    every mark: Mark {
+      cross_out(result, board, mark) == is_lost_to_claiming(board, mark)
+    }
+  }
+
+  proof houses_are_listed()
+  locked(board, lines, boxes)
+}
+
+fn locked(board: Board, houses: [House], crossing: [House]) -> List<Pattern> {
+  proved require are_alike(crossing)
+  claim place_nothing(result, board)
+  claim if board.is_tidy() {
+    every mark: Mark {
+      cross_out(result, board, mark) == any house in houses {
+        any other in crossing { is_locked_out(board, mark, house, other) }
+      }
+    }
+  }
+
+  houses.flat_map(house => locked_in(board, house, crossing))
+}
+
+fn locked_in(board: Board, house: House, crossing: [House]) -> List<Pattern> {
+  proved require are_alike(crossing)
+  claim place_nothing(result, board)
+  claim if board.is_tidy() {
+    every mark: Mark {
+      cross_out(result, board, mark)
+        == any other in crossing { is_locked_out(board, mark, house, other) }
+    }
+  }
+
+  var found = List<Pattern>()
+  for digit in 1..10 {
+    invariant place_nothing(found, board)
+    invariant if board.is_tidy() {
+      every mark: Mark {
+        cross_out(found, board, mark)
+          == (mark.digit < digit
+            and any other in crossing { is_locked_out(board, mark, house, other) })
+      }
+    }
+
+    if locked_digit(board, digit, house, crossing) is some(pattern) { found.push(pattern) }
+  }
+
   found
+}
+
+// They're all boxes or all lines, so no two of them share more than one square.
+spec fn are_alike(houses: [House]) -> Bool {
+  (every house in houses { house is :box(_) }) or every house in houses { house is not :box(_) }
+}
+
+// All of a digit's places in one house are where it crosses another.
+fn locked_digit(board: Board, digit: Digit, house: House, crossing: [House]) -> Pattern? {
+  proved require are_alike(crossing)
+  claim result?.places(board) is none
+  claim if board.is_tidy() {
+    every mark: Mark {
+      (result is some(pattern) and pattern.crosses_out(board, mark))
+        == (mark.digit == digit
+          and any other in crossing { is_locked_out(board, mark, house, other) })
+    }
+  }
+
+  places = board.options(:home_in(house, digit))
+  prove every other: House {
+    if board.is_tidy() {
+      is_locked(board, digit, house, other)
+        == (places.size >= 2 and every mark in places { other.has(mark.square) })
+    }
+  } by {
+    locked_by_options(board, digit, house, other)
+  }
+
+  if places.size < 2 { return none }
+  other = try crossing.first_where(it => places.all(mark => it.has(mark.square)))
+  prove places[0].square != places[1].square by { options_are_exact(board, :home_in(house, digit)) }
+  prove every it in crossing {
+    if it.has(places[0].square) and it.has(places[1].square) { it == other }
+  }
+
+  pattern = Pattern { needs: [:home_in(house, digit)], targets: [:home_in(other, digit)] }
+  prove every mark: Mark {
+    if board.is_tidy() {
+      pattern.crosses_out(board, mark)
+        == (mark.digit == digit and is_locked_out(board, mark, house, other))
+    }
+  } by {
+    locks_out(board, pattern, digit, house, other, mark)
+  }
+
+  pattern
 }
 
 // A pair or a triple.

@@ -61,3 +61,30 @@ pub proof fn need_is_listed(need: Need) {
     :home_in(:column(n), digit) => prove house_needs[162 + n * 9 + digit - 1] == need
   }
 }
+
+// Nor is one a written digit if there are several.
+pub proof fn several_options(board: Board, need: Need) {
+  require board.is_tidy()
+  claim if board.options(need).size >= 2 {
+    every mark in board.options(need) { board.is_penciled(mark) }
+  }
+
+  claim (board.options(need).size >= 2) == any a: Mark {
+    any b: Mark {
+      a != b
+        and need.is_met_by(a)
+        and need.is_met_by(b)
+        and board.is_penciled(a)
+        and board.is_penciled(b)
+    }
+  }
+
+  options_are_exact(board, need)
+  if board.options(need) is [first, second, ..] {
+    prove clash(first, second)
+      and not is_blocked(second, board.digits)
+      and not is_blocked(first, board.digits)
+    prove board.is_penciled(first) and board.is_penciled(second)
+    options_are_penciled(board, need, first)
+  }
+}
