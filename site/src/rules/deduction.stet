@@ -32,6 +32,8 @@ pub spec fn Pattern.places(self, board: Board) -> Mark? {
 }
 
 pub spec fn Pattern.crosses_out(self, board: Board, mark: Mark) -> Bool {
+  opaque
+
   board.is_penciled(mark) and @aims_at(mark) and every way: List<Mark> {
     if @can_be_met_by(way, board) {
       any chosen in way { clash(chosen, mark) }

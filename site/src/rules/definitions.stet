@@ -1,7 +1,7 @@
 // What each technique means, in terms of the pencil marks that a person sees. Claims are stated in
 // these terms, so they use none of the code's needs, patterns or deductions.
 import ./board { Board }
-import ./grid { Digit, House, Mark, Square }
+import ./grid { Digit, House, Mark, Ninth, ninths, Square }
 
 // It's the only candidate in its square.
 pub spec fn is_naked_single(board: Board, mark: Mark) -> Bool {
@@ -64,4 +64,66 @@ pub spec fn is_locked(board: Board, digit: Digit, house: House, other: House) ->
 
 pub spec fn is_place(board: Board, mark: Mark, digit: Digit, house: House) -> Bool {
   board.is_penciled(mark) and mark.digit == digit and house.has(mark.square)
+}
+
+// Pairs, triples and fish are one idea. Each of nine pigeons needs one of nine holes to itself.
+pub type Loft = squares_of(House) | digits_in(House) | rows_for(Digit) | columns_for(Digit)
+
+// The mark that puts a pigeon in a hole.
+pub spec fn Loft.mark(self, pigeon: Ninth, hole: Ninth) -> Mark {
+  match self {
+    :squares_of(house) => Mark { square: house.square(pigeon), digit: hole + 1 }
+    :digits_in(house) => Mark { square: house.square(hole), digit: pigeon + 1 }
+    :rows_for(digit) => Mark { square: pigeon * 9 + hole, digit }
+    :columns_for(digit) => Mark { square: hole * 9 + pigeon, digit }
+  }
+}
+
+pub spec fn is_lost_to_naked_set(board: Board, mark: Mark, size: Int) -> Bool {
+  any house: House { is_crowded_out(board, mark, :squares_of(house), size) }
+}
+
+pub spec fn is_lost_to_hidden_set(board: Board, mark: Mark, size: Int) -> Bool {
+  any house: House { is_crowded_out(board, mark, :digits_in(house), size) }
+}
+
+pub spec fn is_lost_to_fish(board: Board, mark: Mark, size: Int) -> Bool {
+  any digit: Digit {
+    is_crowded_out(board, mark, :rows_for(digit), size)
+      or is_crowded_out(board, mark, :columns_for(digit), size)
+  }
+}
+
+// Some pigeons, each of which still has a choice, leave no room for it.
+pub spec fn is_crowded_out(board: Board, mark: Mark, loft: Loft, size: Int) -> Bool {
+  opaque
+
+  any pigeons: List<Ninth> {
+    pigeons.size == size
+      and is_rising(pigeons)
+      and (every pigeon in pigeons { hole_count(board, loft, pigeon) >= 2 })
+      and leave_no_room(board, mark, loft, pigeons)
+  }
+}
+
+// They have only as many holes between them, and the mark would put another pigeon in one of those.
+pub spec fn leave_no_room(board: Board, mark: Mark, loft: Loft, pigeons: [Ninth]) -> Bool {
+  holes = holes_of(board, loft, pigeons)
+  holes.size == pigeons.size and board.is_penciled(mark) and any other in 0..9 {
+    not pigeons.has(other) and any hole in holes { mark == loft.mark(other, hole) }
+  }
+}
+
+pub spec fn holes_of(board: Board, loft: Loft, pigeons: [Ninth]) -> [Ninth] {
+  ninths.filter(hole => pigeons.any(pigeon => board.is_penciled(loft.mark(pigeon, hole))))
+}
+
+pub spec fn hole_count(board: Board, loft: Loft, pigeon: Ninth) -> Int {
+  ninths.count(hole => board.is_penciled(loft.mark(pigeon, hole)))
+}
+
+pub spec fn is_rising<T: Ordered>(items: [T]) -> Bool {
+  every later in 0..items.size {
+    every earlier in 0..later { items[earlier] < items[later] }
+  }
 }

@@ -1,12 +1,14 @@
 // Where each technique's pattern appears on a board, whether or not it has anything to cross out.
 import ./board {
-  Board, Need, homes_around, house_needs, lone_option, several_options, need_is_listed,
-  options_are_exact, needs_met_by, needs_of, square_needs,
+  Board, Need, homes_around, house_needs, lone_option, count_falls, options_are_counted,
+  options_are_penciled, several_options, need_is_listed, options_are_exact, needs_met_by, needs_of,
+  square_needs,
 }
 import ./deduction { Pattern }
 import ./definitions {
-  is_locked, is_locked_out, is_lost_to_claiming, is_lost_to_pointing, is_place, is_hidden_single,
-  is_naked_single, is_only_place,
+  Loft, hole_count, holes_of, is_crowded_out, is_lost_to_fish, is_lost_to_hidden_set,
+  is_lost_to_naked_set, is_rising, leave_no_room, is_locked, is_locked_out, is_lost_to_claiming,
+  is_lost_to_pointing, is_place, is_hidden_single, is_naked_single, is_only_place,
 }
 import ./grid {
   houses_are_listed, lines, clash, Digit, House, Mark, Ninth, Square, all_digits, all_houses,
@@ -241,48 +243,171 @@ pub type SetSize = Int where 2 <= it <= 3
 
 // Some squares of a house have only that many digits between them.
 pub fn naked_sets(board: Board, size: SetSize) -> List<Pattern> {
-  all_houses.flat_map(house => sets(board, squares_of(house), needs_of(house), size))
+  claim place_nothing(result, board)
+  claim if board.is_tidy() {
+    every mark: Mark {
+      cross_out(result, board, mark) == is_lost_to_naked_set(board, mark, size)
+    }
+  }
+
+  proof houses_are_listed()
+  all_houses.flat_map(house => sets(board, :squares_of(house), size))
 }
 
 // Some digits have only that many squares of a house between them.
 pub fn hidden_sets(board: Board, size: SetSize) -> List<Pattern> {
-  all_houses.flat_map(house => sets(board, needs_of(house), squares_of(house), size))
+  claim place_nothing(result, board)
+  claim if board.is_tidy() {
+    every mark: Mark {
+      cross_out(result, board, mark) == is_lost_to_hidden_set(board, mark, size)
+    }
+  }
+
+  proof houses_are_listed()
+  all_houses.flat_map(house => sets(board, :digits_in(house), size))
 }
 
 // In some rows, a digit has only that many columns between them, or the other way round.
 pub fn fish(board: Board, size: SetSize) -> List<Pattern> {
-  all_digits.flat_map(digit => {
-    across = rows.map(row => Need.home_in(row, digit))
-    down = columns.map(column => Need.home_in(column, digit))
-    sets(board, across, down, size) + sets(board, down, across, size)
-  })
+  claim place_nothing(result, board)
+  claim if board.is_tidy() {
+    every mark: Mark {
+      cross_out(result, board, mark) == is_lost_to_fish(board, mark, size)
+    }
+  }
+
+  prove every digit: Digit { all_digits[digit - 1] == digit }
+  all_digits.flat_map(
+    digit => sets(board, :rows_for(digit), size) + sets(board, :columns_for(digit), size)
+  )
 }
 
-fn squares_of(house: House) -> List<Need> {
-  ninths.map(place => Need.digit_for(house.square(place)))
+fn pigeon_need(loft: Loft, pigeon: Ninth) -> Need {
+  match loft {
+    :squares_of(house) => :digit_for(house.square(pigeon))
+    :digits_in(house) => :home_in(house, pigeon + 1)
+    :rows_for(digit) => :home_in(:row(pigeon), digit)
+    :columns_for(digit) => :home_in(:column(pigeon), digit)
+  }
 }
 
-// The nine needs and the nine targets are the two sides of a table, in which a need's mark in some
-// slot also meets the target in that slot. If `size` of the needs have only `size` slots between
-// them, they use up those targets.
-fn sets(board: Board, needs: [Need], targets: [Need], size: SetSize) -> List<Pattern> {
-  proved require targets.size == 9
+fn hole_need(loft: Loft, hole: Ninth) -> Need {
+  match loft {
+    :squares_of(house) => :home_in(house, hole + 1)
+    :digits_in(house) => :digit_for(house.square(hole))
+    :rows_for(digit) => :home_in(:column(hole), digit)
+    :columns_for(digit) => :home_in(:row(hole), digit)
+  }
+}
 
-  narrow = needs.filter(need => 2 <= board.option_count(need) <= size)
-  choices(narrow, size).filter_map(chosen => {
-    slots = ninths.filter(slot => chosen.any(need => board.has(need.mark(slot))))
-    if slots.size != size { return none }
-    some(Pattern { needs: chosen, targets: slots.map(slot => targets[slot]) })
-  })
+fn sets(board: Board, loft: Loft, size: SetSize) -> List<Pattern> {
+  claim place_nothing(result, board)
+  claim if board.is_tidy() {
+    every mark: Mark {
+      cross_out(result, board, mark) == is_crowded_out(board, mark, loft, size)
+    }
+  }
+
+  narrow = ninths.filter(pigeon => is_narrow(board, loft, pigeon, size))
+  prove every pigeon: Ninth {
+    ninths[pigeon] == pigeon and narrow.has(pigeon) == is_narrow(board, loft, pigeon, size)
+  }
+
+  groups = choices(narrow, size)
+  prove every pigeons: List<Ninth> {
+    if board.is_tidy() and holes_of(board, loft, pigeons).size == pigeons.size {
+      groups.has(pigeons)
+        == (pigeons.size == size
+          and is_rising(pigeons)
+          and every pigeon in pigeons { hole_count(board, loft, pigeon) >= 2 })
+    }
+  } by {
+    prove every pigeon in pigeons {
+      if pigeons.size == size {
+        is_narrow(board, loft, pigeon, size) == (hole_count(board, loft, pigeon) >= 2)
+      }
+    } by {
+      narrow_enough(board, loft, pigeons, pigeon)
+    }
+  }
+
+  var found = List<Pattern>()
+  for i, pigeons in groups {
+    invariant place_nothing(found, board)
+    invariant if board.is_tidy() {
+      every mark: Mark {
+        cross_out(found, board, mark)
+          == any k in 0..i { leave_no_room(board, mark, loft, groups[k]) }
+      }
+    }
+
+    if set_of(board, loft, pigeons) is some(pattern) { found.push(pattern) }
+  }
+
+  found
+}
+
+fn is_narrow(board: Board, loft: Loft, pigeon: Ninth, size: SetSize) -> Bool {
+  2 <= board.option_count(pigeon_need(loft, pigeon)) <= size
+}
+
+// If the pigeons have only as many holes between them, they use those up.
+fn set_of(board: Board, loft: Loft, pigeons: [Ninth]) -> Pattern? {
+  proved require is_rising(pigeons)
+  proved require every pigeon in pigeons { board.option_count(pigeon_need(loft, pigeon)) >= 2 }
+  claim if result is some(pattern) { pattern.needs.size == pigeons.size }
+  claim if board.is_tidy() {
+    every mark: Mark {
+      (result is some(pattern) and pattern.crosses_out(board, mark))
+        == leave_no_room(board, mark, loft, pigeons)
+    }
+  }
+
+  needs = pigeons.map(pigeon => pigeon_need(loft, pigeon))
+  holes = ninths.filter(hole => needs.any(need => board.has(need.mark(hole))))
+  prove if board.is_tidy() { holes == holes_of(board, loft, pigeons) } by {
+    prove every i in 0..pigeons.size { has_only_pencil_marks(board, loft, pigeons[i]) } by {
+      has_a_choice(board, loft, pigeons[i])
+    }
+
+    filter_same(
+      ninths,
+      hole => needs.any(need => board.has(need.mark(hole))),
+      hole => pigeons.any(pigeon => board.is_penciled(loft.mark(pigeon, hole))),
+    )
+  }
+
+  if holes.size != pigeons.size { return none }
+  pattern = Pattern { needs, targets: holes.map(hole => hole_need(loft, hole)) }
+  prove every mark: Mark {
+    if board.is_tidy() {
+      pattern.crosses_out(board, mark) == leave_no_room(board, mark, loft, pigeons)
+    }
+  } by {
+    prove every i in 0..pigeons.size { has_only_pencil_marks(board, loft, pigeons[i]) } by {
+      has_a_choice(board, loft, pigeons[i])
+    }
+
+    crowds_out(board, pattern, loft, pigeons, holes, mark)
+  }
+
+  pattern
 }
 
 // A pivot with candidates x and y sees one wing with x and z, and another with y and z.
 pub fn y_wings(board: Board) -> List<Pattern> {
+  prove every square in 0..81 { all_squares[square] == square }
+  prove is_rising(all_squares)
   pairs = all_squares.filter(square => board.option_count(:digit_for(square)) == 2)
-  pairs.flat_map(pivot => {
-    seen = pairs.filter(square => sees(pivot, square))
-    choices(seen, 2).filter_map(wings => y_wing(board, pivot, wings[0], wings[1]))
-  })
+  prove is_rising(pairs)
+  pairs.flat_map(pivot => y_wings_around(board, pivot, pairs))
+}
+
+fn y_wings_around(board: Board, pivot: Square, pairs: [Square]) -> List<Pattern> {
+  proved require is_rising(pairs)
+
+  seen = pairs.filter(square => sees(pivot, square))
+  choices(seen, 2).filter_map(wings => y_wing(board, pivot, wings[0], wings[1]))
 }
 
 fn y_wing(board: Board, pivot: Square, first: Square, second: Square) -> Pattern? {
@@ -305,17 +430,37 @@ fn shared_digit(board: Board, a: Square, b: Square) -> Digit? {
 }
 
 // Every way to choose `size` of the items, each in the items' own order.
-fn choices<T: Copy>(items: [T], size: Int) -> List<List<T>> {
-  proved require size >= 0
-  claim every chosen in result { chosen.size == size }
-
-  if size == 0 { return [[]] }
-  var found = List<List<T>>()
-  for i, item in items {
-    for earlier in choices(items[..i], size - 1) { found.push(earlier + [item]) }
+fn choices<T: Copy + Ordered>(items: [T], size: Int) -> List<List<T>> {
+  proved require size >= 0 and is_rising(items)
+  claim every chosen in result { is_choice(chosen, items, size) }
+  claim every chosen: List<T> {
+    if is_choice(chosen, items, size) { result.has(chosen) }
   }
 
-  found
+  if size == 0 { return [[]] }
+  last = items.last() else return []
+  earlier = items[..items.size - 1]
+  without_last = choices(earlier, size)
+  starts = choices(earlier, size - 1)
+  with_last = starts.map(start => start + [last])
+  prove every chosen: List<T> {
+    if is_choice(chosen, items, size) { without_last.has(chosen) or with_last.has(chosen) }
+  } by {
+    prove items.has(chosen[size - 1]) and chosen[size - 1] <= last
+    if chosen[size - 1] == last {
+      start: List<T> = chosen[..size - 1]
+      prove is_choice(start, earlier, size - 1)
+      prove starts.has(start) and chosen == start + [last]
+    } else {
+      prove is_choice(chosen, earlier, size)
+    }
+  }
+
+  without_last + with_last
 }
 
-expect choices([1, 2, 3], 2) == [[1, 2], [1, 3], [2, 3]]
+spec fn is_choice<T: Ordered>(chosen: [T], items: [T], size: Int) -> Bool {
+  chosen.size == size and is_rising(chosen) and every item in chosen { items.has(item) }
+}
+
+expect choices([1, 2, 3, 4], 2) == [[1, 2], [1, 3], [2, 3], [1, 4], [2, 4], [3, 4]]

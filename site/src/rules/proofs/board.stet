@@ -88,3 +88,17 @@ pub proof fn several_options(board: Board, need: Need) {
     options_are_penciled(board, need, first)
   }
 }
+
+pub proof fn options_are_counted(board: Board, need: Need) {
+  claim board.option_count(need) == board.options(need).size
+
+  prove need.marks() == ninths.map(slot => need.mark(slot))
+}
+
+pub proof fn count_falls<T: Exact>(items: [T], before: fn(T) -> Bool, after: fn(T) -> Bool) {
+  require every item in items { before(item) or not after(item) }
+  claim items.count(after) <= items.count(before)
+  claim if any item in items { before(item) and not after(item) } {
+    items.count(after) < items.count(before)
+  }
+}

@@ -38,3 +38,148 @@ proof fn locks_out(
     if pattern.can_be_met_by(way, board) and pattern.aims_at(mark) { clash(way[0], mark) }
   }
 }
+
+// A pigeon's mark for a hole meets the needs of that pigeon and that hole, and of no others.
+proof fn loft_is_a_table(loft: Loft, pigeon: Ninth, hole: Ninth) {
+  spec mark = loft.mark(pigeon, hole)
+  claim pigeon_need(loft, pigeon).mark(hole) == mark and hole_need(loft, hole).mark(pigeon) == mark
+  claim hole_need(loft, hole).is_met_by(mark)
+  claim every other: Ninth {
+    pigeon_need(loft, other).is_met_by(mark) == (other == pigeon)
+  }
+
+  claim every other: Ninth { other == pigeon or clash(loft.mark(other, hole), mark) }
+}
+
+spec fn has_only_pencil_marks(board: Board, loft: Loft, pigeon: Ninth) -> Bool {
+  every hole: Ninth {
+    board.has(pigeon_need(loft, pigeon).mark(hole)) == board.is_penciled(loft.mark(pigeon, hole))
+  }
+}
+
+proof fn has_a_choice(board: Board, loft: Loft, pigeon: Ninth) {
+  require board.is_tidy()
+  require board.option_count(pigeon_need(loft, pigeon)) >= 2 or hole_count(board, loft, pigeon) >= 2
+  claim has_only_pencil_marks(board, loft, pigeon)
+  claim board.option_count(pigeon_need(loft, pigeon)) == hole_count(board, loft, pigeon)
+
+  need = pigeon_need(loft, pigeon)
+  prove every hole: Ninth { need.mark(hole) == loft.mark(pigeon, hole) } by {
+    loft_is_a_table(loft, pigeon, hole)
+  }
+
+  if ninths.first_where(hole => board.is_penciled(loft.mark(pigeon, hole))) is some(hole) {
+    options_are_penciled(board, need, need.mark(hole))
+  } else {
+    count_range(ninths, hole => board.is_penciled(loft.mark(pigeon, hole)))
+    options_are_counted(board, need)
+    several_options(board, need)
+    prove board.is_penciled(board.options(need)[0])
+  }
+
+  prove has_only_pencil_marks(board, loft, pigeon)
+  count_same(
+    ninths,
+    slot => board.has(need.mark(slot)),
+    hole => board.is_penciled(loft.mark(pigeon, hole)),
+  )
+}
+
+// No pigeon of a set has more holes than the whole set, so none is overlooked for having too many.
+proof fn narrow_enough(board: Board, loft: Loft, pigeons: [Ninth], pigeon: Ninth) {
+  require board.is_tidy() and pigeons.has(pigeon)
+
+  spec count = board.option_count(pigeon_need(loft, pigeon))
+  claim (2 <= count <= holes_of(board, loft, pigeons).size)
+    == (hole_count(board, loft, pigeon) >= 2)
+
+  if count >= 2 or hole_count(board, loft, pigeon) >= 2 { has_a_choice(board, loft, pigeon) }
+  count_falls(
+    ninths,
+    hole => pigeons.any(it => board.is_penciled(loft.mark(it, hole))),
+    hole => board.is_penciled(loft.mark(pigeon, hole)),
+  )
+}
+
+spec fn is_set(pattern: Pattern, loft: Loft, pigeons: [Ninth], holes: [Ninth]) -> Bool {
+  is_rising(pigeons)
+    and pattern.needs.size == pigeons.size
+    and pattern.targets.size == pigeons.size
+    and holes.size == pigeons.size
+    and every i in 0..pigeons.size {
+      pattern.needs[i] == pigeon_need(loft, pigeons[i])
+        and pattern.targets[i] == hole_need(loft, holes[i])
+    }
+}
+
+proof fn crowds_out(
+  board: Board,
+  pattern: Pattern,
+  loft: Loft,
+  pigeons: [Ninth],
+  holes: [Ninth],
+  mark: Mark,
+) {
+  require is_set(pattern, loft, pigeons, holes) and holes == holes_of(board, loft, pigeons)
+  require every i in 0..pigeons.size { has_only_pencil_marks(board, loft, pigeons[i]) }
+  claim pattern.crosses_out(board, mark) == leave_no_room(board, mark, loft, pigeons)
+
+  prove every i in 0..holes.size {
+    if pattern.targets[i].is_met_by(mark) and pattern.aims_at(mark) and board.is_penciled(mark) {
+      leave_no_room(board, mark, loft, pigeons)
+    }
+  } by {
+    other = pattern.targets[i].slot_of(mark)
+    loft_is_a_table(loft, other, holes[i])
+    prove mark == loft.mark(other, holes[i]) and not pigeons.has(other)
+  }
+
+  prove every other in 0..9 {
+    every hole in holes {
+      if not pigeons.has(other) and mark == loft.mark(other, hole) and board.is_penciled(mark) {
+        pattern.crosses_out(board, mark)
+      }
+    }
+  } by {
+    loft_is_a_table(loft, other, hole)
+    prove pattern.aims_at(mark)
+    prove every way: List<Mark> {
+      if pattern.can_be_met_by(way, board) {
+        any chosen in way { clash(chosen, mark) }
+      }
+    } by {
+      takes_every_hole(board, pattern, loft, pigeons, holes, way, hole)
+    }
+  }
+}
+
+proof fn takes_every_hole(
+  board: Board,
+  pattern: Pattern,
+  loft: Loft,
+  pigeons: [Ninth],
+  holes: [Ninth],
+  way: [Mark],
+  hole: Ninth,
+) {
+  require is_set(pattern, loft, pigeons, holes) and holes == holes_of(board, loft, pigeons)
+  require every i in 0..pigeons.size { has_only_pencil_marks(board, loft, pigeons[i]) }
+  require pattern.can_be_met_by(way, board) and holes.has(hole)
+  claim any i in 0..way.size { way[i] == loft.mark(pigeons[i], hole) }
+
+  taken = range_list(0, way.size).map(i => pattern.needs[i].slot_of(way[i]))
+  prove every i in 0..way.size {
+    way[i] == loft.mark(pigeons[i], taken[i]) and holes.has(taken[i])
+  } by {
+    loft_is_a_table(loft, pigeons[i], taken[i])
+    prove ninths[taken[i]] == taken[i] and board.is_penciled(loft.mark(pigeons[i], taken[i]))
+  }
+
+  prove every i in 0..way.size {
+    every k in 0..i { taken[k] != taken[i] }
+  } by {
+    loft_is_a_table(loft, pigeons[i], taken[i])
+  }
+
+  pigeonhole(taken, it => it, holes)
+}

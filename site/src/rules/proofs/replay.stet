@@ -21,11 +21,3 @@ proof fn news_is_progress(deduction: Deduction, board: Board) {
     prove board.has(gone) and not after.has(gone)
   }
 }
-
-proof fn count_falls<T: Exact>(items: [T], before: fn(T) -> Bool, after: fn(T) -> Bool) {
-  require every item in items { before(item) or not after(item) }
-  claim items.count(after) <= items.count(before)
-  claim if any item in items { before(item) and not after(item) } {
-    items.count(after) < items.count(before)
-  }
-}
