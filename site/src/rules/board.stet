@@ -1,7 +1,7 @@
 // A puzzle partway through: the digits that are written, and the marks that are still possible.
 import ./grid {
   Digit, House, Mark, Ninth, PartGrid, Solution, Square, all_digits, all_houses, all_squares, clash,
-  has_a_home, houses_of, ninths, sees,
+  has_a_home, is_rising, houses_of, ninths, sees,
 }
 
 part proofs/board
@@ -94,6 +94,11 @@ pub fn Board.is_open(self, square: Square) -> Bool { @digits[square] is none }
 pub fn Board.is_penciled(self, mark: Mark) -> Bool { @is_open(mark.square) and @has(mark) }
 
 pub fn Board.candidates(self, square: Square) -> List<Digit> {
+  claim every digit: Digit { result.has(digit) == @is_penciled(Mark { square, digit }) }
+  claim is_rising(result)
+
+  prove every digit: Digit { all_digits[digit - 1] == digit }
+  prove is_rising(all_digits)
   all_digits.filter(digit => @is_penciled(Mark { square, digit }))
 }
 

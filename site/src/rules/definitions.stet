@@ -1,7 +1,7 @@
 // What each technique means, in terms of the pencil marks that a person sees. Claims are stated in
 // these terms, so they use none of the code's needs, patterns or deductions.
 import ./board { Board }
-import ./grid { Digit, House, Mark, Ninth, ninths, Square }
+import ./grid { Digit, House, Mark, Ninth, is_rising, ninths, sees, Square }
 
 // It's the only candidate in its square.
 pub spec fn is_naked_single(board: Board, mark: Mark) -> Bool {
@@ -122,8 +122,46 @@ pub spec fn hole_count(board: Board, loft: Loft, pigeon: Ninth) -> Int {
   ninths.count(hole => board.is_penciled(loft.mark(pigeon, hole)))
 }
 
-pub spec fn is_rising<T: Ordered>(items: [T]) -> Bool {
-  every later in 0..items.size {
-    every earlier in 0..later { items[earlier] < items[later] }
+pub spec fn is_lost_to_y_wing(board: Board, mark: Mark) -> Bool {
+  any pivot: Square { is_lost_to_pivot(board, mark, pivot) }
+}
+
+pub spec fn is_lost_to_pivot(board: Board, mark: Mark, pivot: Square) -> Bool {
+  any first: Square {
+    any second: Square {
+      first < second and is_between_wings(board, mark, pivot, first, second)
+    }
   }
+}
+
+// The pivot is x or y. Either makes one of its wings the mark's digit, and the mark sees both.
+pub spec fn is_between_wings(
+  board: Board,
+  mark: Mark,
+  pivot: Square,
+  first: Square,
+  second: Square,
+) -> Bool {
+  board.is_penciled(mark)
+    and sees(mark.square, first)
+    and sees(mark.square, second)
+    and sees(pivot, first)
+    and sees(pivot, second)
+    and not sees(first, second)
+    and any x: Digit {
+      any y: Digit {
+        has_just(board, pivot, x, y)
+          and has_just(board, first, x, mark.digit)
+          and has_just(board, second, y, mark.digit)
+      }
+    }
+}
+
+pub spec fn has_just(board: Board, square: Square, a: Digit, b: Digit) -> Bool {
+  a != b
+    and board.is_penciled(Mark { square, digit: a })
+    and board.is_penciled(Mark { square, digit: b })
+    and every digit: Digit {
+      digit == a or digit == b or not board.is_penciled(Mark { square, digit })
+    }
 }

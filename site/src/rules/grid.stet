@@ -105,6 +105,12 @@ pub fn clash(a: Mark, b: Mark) -> Bool {
   if a.digit == b.digit { sees(a.square, b.square) } else { a.square == b.square }
 }
 
+pub spec fn is_rising<T: Ordered>(items: [T]) -> Bool {
+  every later in 0..items.size {
+    every earlier in 0..later { items[earlier] < items[later] }
+  }
+}
+
 pub proof fn has_a_home(solution: Solution, house: House, digit: Digit) {
   claim any place in 0..9 { solution.digits[house.square(place)] == digit }
 

@@ -7,12 +7,13 @@ import ./board {
 import ./deduction { Pattern }
 import ./definitions {
   Loft, hole_count, holes_of, is_crowded_out, is_lost_to_fish, is_lost_to_hidden_set,
-  is_lost_to_naked_set, is_rising, leave_no_room, is_locked, is_locked_out, is_lost_to_claiming,
-  is_lost_to_pointing, is_place, is_hidden_single, is_naked_single, is_only_place,
+  is_lost_to_naked_set, has_just, is_between_wings, is_lost_to_pivot, is_lost_to_y_wing,
+  leave_no_room, is_locked, is_locked_out, is_lost_to_claiming, is_lost_to_pointing, is_place,
+  is_hidden_single, is_naked_single, is_only_place,
 }
 import ./grid {
-  houses_are_listed, lines, clash, Digit, House, Mark, Ninth, Square, all_digits, all_houses,
-  all_squares, boxes, columns, ninths, rows, sees,
+  houses_are_listed, is_rising, lines, clash, Digit, House, Mark, Ninth, Square, all_digits,
+  all_houses, all_squares, boxes, columns, ninths, rows, sees,
 }
 
 part proofs/patterns
@@ -396,36 +397,160 @@ fn set_of(board: Board, loft: Loft, pigeons: [Ninth]) -> Pattern? {
 
 // A pivot with candidates x and y sees one wing with x and z, and another with y and z.
 pub fn y_wings(board: Board) -> List<Pattern> {
+  claim place_nothing(result, board)
+  claim if board.is_tidy() {
+    every mark: Mark {
+      cross_out(result, board, mark) == is_lost_to_y_wing(board, mark)
+    }
+  }
+
+  pairs = squares_with_two_options(board)
+  var found = List<Pattern>()
+  for i, pivot in pairs {
+    invariant place_nothing(found, board)
+    invariant if board.is_tidy() {
+      every mark: Mark {
+        cross_out(found, board, mark) == any k in 0..i { is_lost_to_pivot(board, mark, pairs[k]) }
+      }
+    }
+
+    found.append(y_wings_around(board, pivot, pairs))
+  }
+
+  found
+}
+
+fn squares_with_two_options(board: Board) -> List<Square> {
+  claim are_the_pairs(result, board)
+
   prove every square in 0..81 { all_squares[square] == square }
   prove is_rising(all_squares)
-  pairs = all_squares.filter(square => board.option_count(:digit_for(square)) == 2)
-  prove is_rising(pairs)
-  pairs.flat_map(pivot => y_wings_around(board, pivot, pairs))
+  prove every square: Square {
+    if board.is_tidy() {
+      (board.option_count(:digit_for(square)) == 2) == has_two(board, square)
+    }
+  } by {
+    two_options(board, square)
+  }
+
+  all_squares.filter(square => board.option_count(:digit_for(square)) == 2)
 }
 
 fn y_wings_around(board: Board, pivot: Square, pairs: [Square]) -> List<Pattern> {
-  proved require is_rising(pairs)
+  proved require are_the_pairs(pairs, board) and pairs.has(pivot)
+  claim place_nothing(result, board)
+  claim if board.is_tidy() {
+    every mark: Mark {
+      cross_out(result, board, mark) == is_lost_to_pivot(board, mark, pivot)
+    }
+  }
 
   seen = pairs.filter(square => sees(pivot, square))
-  choices(seen, 2).filter_map(wings => y_wing(board, pivot, wings[0], wings[1]))
+  couples = choices(seen, 2)
+  prove every mark: Mark {
+    every first: Square {
+      every second: Square {
+        if board.is_tidy()
+            and first < second
+            and is_between_wings(board, mark, pivot, first, second) {
+          any wings in couples { wings[0] == first and wings[1] == second }
+        }
+      }
+    }
+  } by {
+    couple: List<Square> = [first, second]
+    prove has_two(board, first) and has_two(board, second)
+    prove is_choice(couple, seen, 2) and couples.has(couple)
+  }
+
+  var found = List<Pattern>()
+  for i, wings in couples {
+    invariant place_nothing(found, board)
+    invariant if board.is_tidy() {
+      every mark: Mark {
+        cross_out(found, board, mark) == any k in 0..i {
+          is_between_wings(board, mark, pivot, couples[k][0], couples[k][1])
+        }
+      }
+    }
+
+    if y_wing(board, pivot, wings[0], wings[1]) is some(pattern) { found.push(pattern) }
+  }
+
+  found
 }
 
 fn y_wing(board: Board, pivot: Square, first: Square, second: Square) -> Pattern? {
+  proved require first != second and sees(pivot, first) and sees(pivot, second)
+  proved require if board.is_tidy() {
+    has_two(board, pivot) and has_two(board, first) and has_two(board, second)
+  }
+
+  claim result?.places(board) is none
+  claim if board.is_tidy() {
+    every mark: Mark {
+      (result is some(pattern) and pattern.crosses_out(board, mark))
+        == is_between_wings(board, mark, pivot, first, second)
+    }
+  }
+
   // Wings that see each other make a naked triple instead.
   if sees(first, second) { return none }
   x = try shared_digit(board, pivot, first)
   y = try shared_digit(board, pivot, second)
   z = try shared_digit(board, first, second)
   if x == y { return none }
-  Pattern {
+  pattern = Pattern {
     needs: [:digit_for(pivot), :digit_for(first), :digit_for(second)],
     targets: homes_around(Mark { square: first, digit: z }),
   }
+
+  prove every mark: Mark {
+    if mark.square != pivot and mark.square != second {
+      pattern.aims_at(mark) == (mark.digit == z and sees(mark.square, first))
+    } else {
+      not pattern.aims_at(mark)
+    }
+  }
+
+  prove if board.is_tidy() {
+    has_just(board, pivot, x, y) and has_just(board, first, x, z) and has_just(board, second, y, z)
+  }
+
+  prove every mark: Mark {
+    if board.is_tidy() {
+      pattern.crosses_out(board, mark) == is_between_wings(board, mark, pivot, first, second)
+    }
+  } by {
+    wings_cross_out(board, pattern, YWing { pivot, first, second, x, y, z }, mark)
+  }
+
+  pattern
 }
 
 // This is none unless the squares have exactly one candidate in common.
 fn shared_digit(board: Board, a: Square, b: Square) -> Digit? {
-  [digit] = board.candidates(a).filter(it => board.candidates(b).has(it)) else return none
+  claim if result is some(digit) {
+    is_in_both(board, digit, a, b)
+      and every other: Digit { other == digit or not is_in_both(board, other, a, b) }
+  } else {
+    every digit: Digit {
+      if is_in_both(board, digit, a, b) {
+        any other: Digit { other != digit and is_in_both(board, other, a, b) }
+      }
+    }
+  }
+
+  others = board.candidates(b)
+  shared = board.candidates(a).filter(it => others.has(it))
+  prove is_rising(shared) and every it: Digit { shared.has(it) == is_in_both(board, it, a, b) }
+  prove if shared.size > 1 {
+    shared[0] != shared[1]
+      and is_in_both(board, shared[0], a, b)
+      and is_in_both(board, shared[1], a, b)
+  }
+
+  [digit] = shared else return none
   digit
 }
 

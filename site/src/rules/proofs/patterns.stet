@@ -183,3 +183,79 @@ proof fn takes_every_hole(
 
   pigeonhole(taken, it => it, holes)
 }
+
+spec fn has_two(board: Board, square: Square) -> Bool {
+  any a: Digit {
+    any b: Digit { has_just(board, square, a, b) }
+  }
+}
+
+spec fn are_the_pairs(squares: [Square], board: Board) -> Bool {
+  is_rising(squares)
+    and if board.is_tidy() {
+      every square: Square { squares.has(square) == has_two(board, square) }
+    }
+}
+
+spec fn is_in_both(board: Board, digit: Digit, a: Square, b: Square) -> Bool {
+  board.is_penciled(Mark { square: a, digit }) and board.is_penciled(Mark { square: b, digit })
+}
+
+proof fn two_options(board: Board, square: Square) {
+  require board.is_tidy()
+  claim (board.option_count(:digit_for(square)) == 2) == has_two(board, square)
+
+  need = Need.digit_for(square)
+  options = board.options(need)
+  options_are_counted(board, need)
+  options_are_exact(board, need)
+  several_options(board, need)
+  prove if options.size == 2 { has_just(board, square, options[0].digit, options[1].digit) }
+  prove if options is [a, b, c, ..] {
+    clash(a, b) and clash(a, c) and clash(b, c) and not has_two(board, square)
+  }
+}
+
+spec data YWing { pivot: Square, first: Square, second: Square, x: Digit, y: Digit, z: Digit }
+
+proof fn wings_cross_out(board: Board, pattern: Pattern, wing: YWing, mark: Mark) {
+  require wing.first != wing.second and not sees(wing.first, wing.second)
+  require sees(wing.pivot, wing.first) and sees(wing.pivot, wing.second)
+  require has_just(board, wing.pivot, wing.x, wing.y)
+  require has_just(board, wing.first, wing.x, wing.z)
+    and has_just(board, wing.second, wing.y, wing.z)
+  require pattern.needs
+    == [Need.digit_for(wing.pivot), :digit_for(wing.first), :digit_for(wing.second)]
+  require pattern.aims_at(mark)
+    == (mark.digit == wing.z and sees(mark.square, wing.first) and mark.square != wing.pivot)
+  claim pattern.crosses_out(board, mark)
+    == is_between_wings(board, mark, wing.pivot, wing.first, wing.second)
+
+  YWing { pivot, first, second, x, y, z } = wing
+  (in_first, in_second) = (Mark { square: first, digit: z }, Mark { square: second, digit: z })
+  prove every way: List<Mark> {
+    if pattern.can_be_met_by(way, board) { way[1] == in_first or way[2] == in_second }
+  } by {
+    prove way[0].square == pivot and way[1].square == first and way[2].square == second
+    prove board.is_penciled(way[0]) and board.is_penciled(way[1]) and board.is_penciled(way[2])
+    prove not clash(way[0], way[1]) and not clash(way[0], way[2])
+  }
+
+  // In this way only the second wing has z, so a mark that goes has to see that wing too.
+  other_way: List<Mark> = [
+    Mark { square: pivot, digit: y },
+    Mark { square: first, digit: x },
+    in_second,
+  ]
+  prove pattern.can_be_met_by(other_way, board)
+  is_hit = board.is_penciled(mark)
+    and mark.digit == z
+    and sees(mark.square, first)
+    and sees(mark.square, second)
+  prove is_between_wings(board, mark, pivot, first, second) == is_hit
+  prove if is_hit {
+    clash(in_first, mark) and clash(in_second, mark) and pattern.crosses_out(board, mark)
+  }
+
+  prove if pattern.crosses_out(board, mark) { clash(in_second, mark) and is_hit }
+}
