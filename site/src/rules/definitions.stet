@@ -2,6 +2,30 @@
 // these terms, so they use none of the code's needs, patterns or deductions.
 import ./board { Board }
 import ./grid { Digit, House, Mark, Ninth, is_rising, ninths, sees, Square }
+import ./techniques { Technique }
+
+// Whether the technique can place the mark, if it's a single, or else cross it out.
+pub spec fn yields(technique: Technique, board: Board, mark: Mark) -> Bool {
+  opaque
+
+  match technique {
+    :naked_single => is_naked_single(board, mark)
+    :hidden_single => is_hidden_single(board, mark)
+    :pointing => is_lost_to_pointing(board, mark)
+    :claiming => is_lost_to_claiming(board, mark)
+    :naked_pair => is_lost_to_naked_set(board, mark, 2)
+    :hidden_pair => is_lost_to_hidden_set(board, mark, 2)
+    :naked_triple => is_lost_to_naked_set(board, mark, 3)
+    :hidden_triple => is_lost_to_hidden_set(board, mark, 3)
+    :x_wing => is_lost_to_fish(board, mark, 2)
+    :y_wing => is_lost_to_y_wing(board, mark)
+    :swordfish => is_lost_to_fish(board, mark, 3)
+  }
+}
+
+pub spec fn yields_nothing(technique: Technique, board: Board) -> Bool {
+  every mark: Mark { not yields(technique, board, mark) }
+}
 
 // It's the only candidate in its square.
 pub spec fn is_naked_single(board: Board, mark: Mark) -> Bool {

@@ -79,7 +79,7 @@ pub spec fn are_singles(patterns: [Pattern], board: Board) -> Bool {
 }
 
 pub spec fn clears_rivals(pattern: Pattern, board: Board) -> Bool {
-  pattern.places(board) is some(placed) and every mark: Mark {
+  pattern.places(board) is some(placed) and board.is_open(placed.square) and every mark: Mark {
     if clash(placed, mark) and board.has(mark) { pattern.aims_at(mark) }
   }
 }

@@ -3,7 +3,8 @@
 import ./board { Board, count_falls }
 import ./grid { Mark, Solution, all_marks, all_squares, is_listed }
 import ./deduction { Deduction }
-import ./techniques { Step, next_step }
+import ./techniques { Step, Technique, next_step }
+import ./definitions { yields_nothing }
 
 part proofs/replay
 
@@ -40,17 +41,31 @@ pub spec fn is_simplest_first(replay: Replay) -> Bool {
     and every i in 0..replay.steps.size { next_step(replay.boards[i]) == replay.steps[i] }
 }
 
+// The same, by the techniques' definitions. No board has a mark that one of its digits blocks.
+pub spec fn is_by_the_book(replay: Replay) -> Bool {
+  (every board in replay.boards { board.is_tidy() })
+    and (every i in 0..replay.steps.size { replay.steps[i].is_easiest_on(replay.boards[i]) })
+    and every technique: Technique { yields_nothing(technique, replay.end()) }
+}
+
 // Reasons until the board is full, or the techniques run out.
 pub fn solve(start: Board) -> Replay {
   claim result.start() == start
   claim is_simplest_first(result)
+  claim if start.is_tidy() { is_by_the_book(result) }
   claim terminates
 
   var replay = Replay(start)
   while next_step(replay.end()) is some(step) {
+    invariant if start.is_tidy() {
+      (every board in replay.boards { board.is_tidy() })
+        and every i in 0..replay.steps.size { replay.steps[i].is_easiest_on(replay.boards[i]) }
+    }
+
     decreases work_left(replay.end())
 
     proof news_is_progress(step.deduction, replay.end())
+    proof stays_tidy(step, replay.end())
     replay.add(step)
   }
 

@@ -3,7 +3,7 @@
 import ./board { Board, is_blocked }
 import ./grid { Digit, Mark, PartGrid, Solution, Square, all_squares, sees }
 import ./puzzle { Puzzle, is_repeated }
-import ./replay { Replay, is_simplest_first, solve }
+import ./replay { Replay, is_by_the_book, is_simplest_first, solve }
 import ./search { has_several_solutions, solutions_of }
 
 // No sudoku with fewer clues than this has just one solution.
@@ -36,7 +36,7 @@ pub fn review(puzzle: Puzzle) -> Review {
     }
   }
 
-  claim if result.replay is some(replay) { is_simplest_first(replay) }
+  claim if result.replay is some(replay) { is_simplest_first(replay) and is_by_the_book(replay) }
   claim is_true_of(result.verdict, puzzle)
   claim (result.replay is not none) == (result.verdict is :proper(_) | :ambiguous)
 

@@ -1,8 +1,9 @@
 // The techniques, and the rule for choosing among them.
 import ./board { Board }
 import ./deduction { Deduction, Pattern }
-import ./patterns { has_lone_candidate }
-import ./grid { Square }
+import ./patterns { are_singles, cross_out, has_lone_candidate, place, place_nothing }
+import ./definitions { yields, yields_nothing }
+import ./grid { Mark, Square, clash }
 
 // From the easiest to the hardest.
 pub table Technique | title: Str {
@@ -23,7 +24,39 @@ pub data Step { technique: Technique, deduction: Deduction }
 
 pub fn Step.fills(self, square: Square) -> Bool { @deduction.placed?.square == square }
 
+pub spec fn Technique.is_single(self) -> Bool { self is :naked_single | :hidden_single }
+
+// The deduction changes the board, and only as this technique's definition allows.
+pub spec fn Technique.explains(self, deduction: Deduction, board: Board) -> Bool {
+  if deduction.placed is some(placed) {
+    @is_single() and yields(self, board, placed) and every mark: Mark {
+      if board.has(mark) { deduction.rules_out.has(mark) == clash(placed, mark) }
+    }
+  } else {
+    not @is_single()
+      and (any mark in deduction.rules_out { board.is_penciled(mark) })
+      and every mark in deduction.rules_out {
+        if board.is_penciled(mark) { yields(self, board, mark) }
+      }
+  }
+}
+
+// It's what its technique's name says, and no easier technique has anything to find.
+pub spec fn Step.is_easiest_on(self, board: Board) -> Bool {
+  @technique.explains(@deduction, board) and every easier: Technique {
+    if Int(easier) < Int(@technique) { yields_nothing(easier, board) }
+  }
+}
+
 pub fn Technique.patterns(self, board: Board) -> List<Pattern> {
+  claim if @is_single() { are_singles(result, board) } else { place_nothing(result, board) }
+  claim if board.is_tidy() {
+    every mark: Mark {
+      yields(self, board, mark)
+        == if @is_single() { place(result, board, mark) } else { cross_out(result, board, mark) }
+    }
+  }
+
   match self {
     :naked_single => patterns.naked_singles(board)
     :hidden_single => patterns.hidden_singles(board)
@@ -45,7 +78,16 @@ pub fn Technique.find(self, board: Board) -> Deduction? {
 
   claim if self == :naked_single and has_lone_candidate(board) { result is not none }
 
-  for pattern in @patterns(board) {
+  claim if board.is_tidy() {
+    if result is some(found) { @explains(found, board) } else { yields_nothing(self, board) }
+  }
+
+  noticed = @patterns(board)
+  for i, pattern in noticed {
+    invariant every k in 0..i {
+      not @is_single() and every mark: Mark { not noticed[k].crosses_out(board, mark) }
+    }
+
     deduction = Deduction(board, pattern)
     if deduction.is_news(board) { return deduction }
   }
@@ -64,6 +106,15 @@ pub fn next_step(board: Board) -> Step? {
   // It gives up only when they all find nothing.
   claim if result is none {
     every technique: Technique { technique.find(board) is none }
+  }
+
+  // Both of those hold by the techniques' definitions, and not just by what `find` sees.
+  claim if board.is_tidy() {
+    if result is some(step) {
+      step.is_easiest_on(board)
+    } else {
+      every technique: Technique { yields_nothing(technique, board) }
+    }
   }
 
   // Nobody is shown anything harder, or told that it's hopeless, while a square has one candidate.

@@ -21,3 +21,9 @@ proof fn news_is_progress(deduction: Deduction, board: Board) {
     prove board.has(gone) and not after.has(gone)
   }
 }
+
+proof fn stays_tidy(step: Step, board: Board) {
+  claim if board.is_tidy() and step.is_easiest_on(board) {
+    step.deduction.applied_to(board).is_tidy()
+  }
+}
