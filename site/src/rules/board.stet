@@ -143,10 +143,24 @@ pub fn Board.need_forcing(self, mark: Mark) -> Need? {
 
   claim (result is some(:digit_for(_))) == @leaves_only(mark, :digit_for(mark.square))
 
+  prove every need: Need {
+    if @options(need) == [mark] { @leaves_only(mark, need) and need.is_met_by(mark) }
+  } by {
+    options_are_exact(self, need)
+  }
+
   needs_met_by(mark).first_where(need => @leaves_only(mark, need))
 }
 
 pub fn Board.leaves_only(self, mark: Mark, need: Need) -> Bool {
+  claim result == every other: Mark {
+    if need.is_met_by(other) and @has(other) { other == mark }
+  }
+
+  prove every other: Mark {
+    if need.is_met_by(other) { need.mark(need.slot_of(other)) == other }
+  }
+
   every slot in 0..9 { need.mark(slot) == mark or not @has(need.mark(slot)) }
 }
 

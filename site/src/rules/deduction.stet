@@ -3,7 +3,7 @@
 // wrong.
 //
 // A technique only chooses which needs to look at. It can't make a deduction false.
-import ./board { Board, Need, needs_met_by, options_are_exact }
+import ./board { Board, Need, marks_are_exact, needs_met_by, options_are_exact }
 import ./grid { House, Mark, Solution, all_marks, clash, is_listed }
 
 // What a technique notices: meeting these needs uses up the targets, whose other marks can then go.
@@ -56,6 +56,10 @@ spec fn has_no_clash(way: [Mark]) -> Bool {
 // A need, and the options that were left for it.
 pub data Reason { need: Need, options: List<Mark> }
 
+pub spec fn Reason.leaves_out(self, mark: Mark) -> Bool {
+  @need.is_met_by(mark) and not @options.has(mark)
+}
+
 pub type Deduction {
   pub readonly reasons: List<Reason>,
   pub readonly targets: List<Need>,
@@ -70,6 +74,10 @@ pub type Deduction {
     if has_none_of(solution, @relies_on) {
       has_none_of(solution, @rules_out) and if @placed is some(mark) { solution.has(mark) }
     }
+  }
+  // It relies on no more, and no less, than its reasons say.
+  claim every mark: Mark {
+    @relies_on.has(mark) == any reason in @reasons { reason.leaves_out(mark) }
   }
   // Only a single places a digit, and it rules out nothing but that digit's rivals.
   claim if @placed is some(mark) {
@@ -144,6 +152,7 @@ pub fn Deduction.single(need: Need, mark: Mark) -> Deduction {
   }
 
   prove every other: Mark { all_marks.has(other) } by { is_listed(other) }
+  proof marks_are_exact(need)
   Deduction {
     reasons: [Reason { need, options: [mark] }],
     targets: needs_met_by(mark),
@@ -154,7 +163,10 @@ pub fn Deduction.single(need: Need, mark: Mark) -> Deduction {
 }
 
 fn lost_options(board: Board, need: Need) -> List<Mark> {
-  claim every mark in result { not board.has(mark) }
+  claim every mark: Mark {
+    result.has(mark) == (need.is_met_by(mark) and not board.has(mark))
+  }
+
   claim every slot in 0..9 {
     result.has(need.mark(slot)) or board.options(need).has(need.mark(slot))
   }
@@ -165,6 +177,7 @@ fn lost_options(board: Board, need: Need) -> List<Mark> {
     }
   }
 
+  proof marks_are_exact(need)
   need.marks().filter(mark => not board.has(mark))
 }
 

@@ -1,6 +1,6 @@
 // What each technique means, in terms of the pencil marks that a person sees. Claims are stated in
 // these terms, so they use none of the code's needs, patterns or deductions.
-import ./board { Board }
+import ./board { Board, options_are_penciled }
 import ./grid { Digit, House, Mark, Ninth, is_rising, ninths, sees, Square }
 import ./techniques { Technique }
 
@@ -49,6 +49,36 @@ pub spec fn is_only_place(board: Board, mark: Mark, house: House) -> Bool {
 
 pub spec fn is_single(board: Board, mark: Mark) -> Bool {
   is_naked_single(board, mark) or is_hidden_single(board, mark)
+}
+
+// Nothing else could go in its square, or nothing else could give its digit a place in some house.
+// It's what makes a single, and it stays true once the digit has been written.
+pub spec fn has_no_rival(board: Board, mark: Mark) -> Bool {
+  (every other: Mark {
+    if other.square == mark.square and board.has(other) { other == mark }
+  }) or any house: House { has_no_rival_in(board, mark, house) }
+}
+
+pub spec fn has_no_rival_in(board: Board, mark: Mark, house: House) -> Bool {
+  house.has(mark.square) and every other: Mark {
+    if other.digit == mark.digit and house.has(other.square) and board.has(other) { other == mark }
+  }
+}
+
+pub proof fn a_single_has_no_rival(board: Board, mark: Mark) {
+  require board.is_tidy()
+  claim is_single(board, mark) == (board.is_penciled(mark) and has_no_rival(board, mark))
+
+  if board.is_penciled(mark) {
+    options_are_penciled(board, :digit_for(mark.square), mark)
+    prove every house: House {
+      if house.has(mark.square) {
+        is_only_place(board, mark, house) == has_no_rival_in(board, mark, house)
+      }
+    } by {
+      options_are_penciled(board, :home_in(house, mark.digit), mark)
+    }
+  }
 }
 
 pub spec fn is_lost_to_pointing(board: Board, mark: Mark) -> Bool {

@@ -1,7 +1,8 @@
 // Cuts a replay down to the steps that one square needs.
 import ./board { Board, Need }
 import ./deduction { Deduction }
-import ./grid { Mark, Square }
+import ./definitions { has_no_rival, has_no_rival_in }
+import ./grid { House, Mark, Square, clash }
 import ./replay { Replay }
 import ./techniques { Step }
 
@@ -25,7 +26,8 @@ pub fn trim(whole: Replay, square: Square) -> Trimmed? {
   claim if result?.replay is some(replay)
       and replay.steps.last()?.deduction.placed is some(answer) {
     every i in 0..replay.steps.size - 1 {
-      every need: Need { replay.boards[i].options(need) != [answer] }
+      not has_no_rival(replay.boards[i], answer)
+        and every need: Need { replay.boards[i].options(need) != [answer] }
     }
   }
 
@@ -34,6 +36,14 @@ pub fn trim(whole: Replay, square: Square) -> Trimmed? {
     every i in 0..origins.size - 1 {
       not can_follow(replay.boards[i], whole.steps, origins[i + 1..])
     }
+  }
+
+  // The same, by what the steps say and not by the code's own test.
+  claim if result?.replay is some(replay) {
+    (every i in 0..replay.steps.size { is_justified(replay.steps[i], replay.boards[i]) })
+      and every i in 0..replay.steps.size - 1 {
+        not are_justified(replay.steps[i + 1..], replay.boards[i])
+      }
   }
 
   claim if result?.replay is some(replay) {
@@ -59,6 +69,7 @@ pub fn trim(whole: Replay, square: Square) -> Trimmed? {
       and has_no_spare(replay.end(), whole.steps, origins[i..])
     invariant replay.steps.size == i
     invariant every k in 0..i { stands_for(replay.steps[k], whole.steps[origins[k]]) }
+    invariant every k in 0..i { is_justified(replay.steps[k], replay.boards[k]) }
     invariant every k in 0..min(i, origins.size - 1) {
       not can_follow(replay.boards[k], whole.steps, origins[k + 1..])
         and not can_take(replay.boards[k], whole.steps[goal])
@@ -71,13 +82,19 @@ pub fn trim(whole: Replay, square: Square) -> Trimmed? {
     proof had_no_spare(replay.end(), planned, whole.steps, origins[i + 1..])
   }
 
+  prove every i in 0..origins.size - 1 {
+    not are_justified(replay.steps[i + 1..], replay.boards[i])
+  } by {
+    justified_steps_follow(replay.boards[i], replay.steps[i + 1..], whole.steps, origins[i + 1..])
+  }
+
   Trimmed { replay, origins }
 }
 
 // A single is argued afresh, since the whole replay's reason for it may not hold on this board.
 fn argued_on(board: Board, step: Step) -> Step {
   proved require can_take(board, step)
-  claim result.deduction.follows_from(board)
+  claim result.deduction.follows_from(board) and is_justified(result, board)
   claim stands_for(result, step) and is_rightly_named(result, board)
   claim every mark: Mark {
     result.deduction.applied_to(board).has(mark) == after(board, step).has(mark)
@@ -168,7 +185,10 @@ fn can_follow(board: Board, steps: [Step], route: [Int]) -> Bool {
 
 // For a step that fills a square, any single that fills it will do.
 fn can_take(board: Board, step: Step) -> Bool {
+  claim result == is_justified(step, board)
+
   if step.deduction.placed is some(mark) {
+    proof forced_if_no_rival(board, mark)
     board.need_forcing(mark) is not none
   } else {
     step.deduction.follows_from(board)
@@ -176,6 +196,10 @@ fn can_take(board: Board, step: Step) -> Bool {
 }
 
 fn after(take board: Board, step: Step) -> Board {
+  claim every mark: Mark {
+    result.has(mark) == ((old board).has(mark) and not removes(step, mark))
+  }
+
   mark = step.deduction.placed else return step.deduction.applied_to(board)
   board.place(mark)
   board
@@ -214,6 +238,27 @@ spec fn rely_on(steps: [Step], positions: [Int], mark: Mark) -> Bool {
   step = steps.get(first) else return false
   step.deduction.relies_on.has(mark)
     or (not step.deduction.rules_out.has(mark) and rely_on(steps, positions[1..], mark))
+}
+
+// Any single will do for a square. A pattern must have no options but those that it speaks of.
+spec fn is_justified(step: Step, board: Board) -> Bool {
+  if step.deduction.placed is some(mark) { return has_no_rival(board, mark) }
+  every reason in step.deduction.reasons {
+    every mark: Mark { not (reason.leaves_out(mark) and board.has(mark)) }
+  }
+}
+
+spec fn are_justified(steps: [Step], board: Board) -> Bool {
+  first = steps.first() else return true
+  is_justified(first, board) and are_justified(steps[1..], after(board, first))
+}
+
+spec fn removes(step: Step, mark: Mark) -> Bool {
+  if step.deduction.placed is some(placed) {
+    clash(placed, mark)
+  } else {
+    step.deduction.rules_out.has(mark)
+  }
 }
 
 spec fn is_excerpt(part: [Step], whole: [Step], positions: [Int]) -> Bool {

@@ -12,14 +12,20 @@ pub spec fn Need.slot_of(self, mark: Mark) -> Ninth {
   }
 }
 
+pub proof fn marks_are_exact(need: Need) {
+  claim every mark: Mark { need.marks().has(mark) == need.is_met_by(mark) }
+
+  prove every mark: Mark {
+    if need.is_met_by(mark) { need.marks()[need.slot_of(mark)] == mark }
+  }
+}
+
 pub proof fn options_are_exact(board: Board, need: Need) {
   claim every mark: Mark {
     board.options(need).has(mark) == (need.is_met_by(mark) and board.has(mark))
   }
 
-  prove every mark: Mark {
-    if need.is_met_by(mark) { need.marks()[need.slot_of(mark)] == mark }
-  }
+  marks_are_exact(need)
 }
 
 // A written digit would have crossed out the pencil mark, so no option is a written digit.

@@ -71,6 +71,16 @@ proof fn stops_in_time(board: Board, steps: [Step], route: [Int]) {
   }
 }
 
+proof fn can_take_what_follows(board: Board, step: Step) {
+  require step.deduction.follows_from(board)
+  claim can_take(board, step)
+
+  if step.deduction.placed is some(mark) {
+    prove board.leaves_only(mark, step.deduction.reasons[0].need)
+    forced_if_no_rival(board, mark)
+  }
+}
+
 proof fn excerpt_follows(board: Board, steps: [Step], route: [Int]) {
   require are_in(route, steps)
   require every mark: Mark {
@@ -81,6 +91,7 @@ proof fn excerpt_follows(board: Board, steps: [Step], route: [Int]) {
 
   if route.first() is some(next) {
     prove every mark in steps[next].deduction.relies_on { rely_on(steps, route, mark) }
+    can_take_what_follows(board, steps[next])
     excerpt_follows(after(board, steps[next]), steps, route[1..])
   }
 }
@@ -94,5 +105,25 @@ proof fn one_more_follows(board: Board, steps: [Step], route: [Int], last: Int, 
 
   if route.first() is some(next) {
     one_more_follows(after(board, steps[next]), steps, route[1..], last, longer[1..])
+  }
+}
+
+proof fn forced_if_no_rival(board: Board, mark: Mark) {
+  claim (board.need_forcing(mark) is not none) == has_no_rival(board, mark)
+
+  prove every house: House {
+    need = Need.home_in(house, mark.digit)
+    has_no_rival_in(board, mark, house) == (need.is_met_by(mark) and board.leaves_only(mark, need))
+  }
+}
+
+proof fn justified_steps_follow(board: Board, shown: [Step], steps: [Step], route: [Int]) {
+  require are_in(route, steps) and shown.size == route.size
+  require every i in 0..shown.size { stands_for(shown[i], steps[route[i]]) }
+  claim are_justified(shown, board) == can_follow(board, steps, route)
+
+  if route.first() is some(next) {
+    prove after(board, shown[0]) == after(board, steps[next])
+    justified_steps_follow(after(board, steps[next]), shown[1..], steps, route[1..])
   }
 }
