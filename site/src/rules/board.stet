@@ -112,6 +112,10 @@ pub fn Board.allows(self, solution: Solution) -> Bool {
     and every square in 0..81 { @has(Mark { square, digit: solution.digits[square] }) }
 }
 
+pub spec fn Board.is_solvable(self) -> Bool {
+  any solution: Solution { @allows(solution) }
+}
+
 // The ways that are left to meet a need.
 pub fn Board.options(self, need: Need) -> List<Mark> {
   claim every solution: Solution {
@@ -196,6 +200,11 @@ pub fn Board.place(edit self, mark: Mark) {
   @write(mark)
   for digit in 1..10 { @cross_out_rival(mark, Mark { ..mark, digit }) }
   for square in 0..81 { @cross_out_rival(mark, Mark { ..mark, square }) }
+}
+
+pub fn Board.with_placed(take self, mark: Mark) -> Board {
+  @place(mark)
+  self
 }
 
 fn Board.cross_out_rival(edit self, placed: Mark, other: Mark) {

@@ -51,6 +51,12 @@ pub spec fn is_single(board: Board, mark: Mark) -> Bool {
   is_naked_single(board, mark) or is_hidden_single(board, mark)
 }
 
+// Each is a single, once those before it have been placed.
+pub spec fn are_singles_in_turn(run: [Mark], board: Board) -> Bool {
+  first = run.first() else return true
+  is_single(board, first) and are_singles_in_turn(run[1..], board.with_placed(first))
+}
+
 // Nothing else could go in its square, or nothing else could give its digit a place in some house.
 // It's what makes a single, and it stays true once the digit has been written.
 pub spec fn has_no_rival(board: Board, mark: Mark) -> Bool {

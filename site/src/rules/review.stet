@@ -36,7 +36,10 @@ pub fn review(puzzle: Puzzle) -> Review {
     }
   }
 
-  claim if result.replay is some(replay) { is_simplest_first(replay) and is_by_the_book(replay) }
+  claim if result.replay is some(replay) {
+    is_simplest_first(replay) and is_by_the_book(replay) and replay.start().is_solvable()
+  }
+
   claim is_true_of(result.verdict, puzzle)
   claim (result.replay is not none) == (result.verdict is :proper(_) | :ambiguous)
 

@@ -1,11 +1,14 @@
 // Cuts a replay down to the steps that one square needs.
-import ./board { Board, Need }
+import ./board { Board, Need, options_are_exact }
 import ./deduction { Deduction }
-import ./definitions { has_no_rival, has_no_rival_in }
-import ./grid { House, Mark, Square, clash }
-import ./replay { Replay }
+import ./definitions {
+  a_single_has_no_rival, are_singles_in_turn, is_single, yields, has_no_rival, has_no_rival_in,
+}
+import ./grid { House, Mark, Solution, Square, clash }
+import ./replay { Replay, is_by_the_book }
 import ./techniques { Step }
 
+part proofs/singles
 part proofs/trim
 
 // `origins` has each step's position in the whole replay, or for a single, that of the step that
@@ -89,6 +92,16 @@ pub fn trim(whole: Replay, square: Square) -> Trimmed? {
   }
 
   Trimmed { replay, origins }
+}
+
+// If any run of singles reaches a square, the square's replay uses nothing harder.
+pub proof fn singles_are_enough(whole: Replay, run: [Mark], square: Square) {
+  require is_by_the_book(whole) and whole.start().is_solvable()
+  require are_singles_in_turn(run, whole.start()) and run.last()?.square == square
+  claim trim(whole, square) is some(trimmed) and has_only_singles(trimmed.replay.steps)
+
+  places_by_singles(whole, run)
+  prove is_placed_by_singles(run[run.size - 1], whole)
 }
 
 // A single is argued afresh, since the whole replay's reason for it may not hold on this board.
@@ -201,8 +214,7 @@ fn after(take board: Board, step: Step) -> Board {
   }
 
   mark = step.deduction.placed else return step.deduction.applied_to(board)
-  board.place(mark)
-  board
+  board.with_placed(mark)
 }
 
 // The positions of the goal and of the steps that it needs, in order. It works backward, and keeps
