@@ -5,7 +5,7 @@ import ./definitions {
   a_single_has_no_rival, are_singles_in_turn, is_single, yields, has_no_rival, has_no_rival_in,
 }
 import ./grid { House, Mark, Solution, Square, clash }
-import ./replay { Replay, is_by_the_book }
+import ./replay { Replay, fills_once, is_by_the_book }
 import ./techniques { Step }
 
 part proofs/singles
@@ -60,10 +60,20 @@ pub fn trim(whole: Replay, square: Square) -> Trimmed? {
     }
   }
 
+  // So the steps can be counted without building the replay.
+  claim if is_by_the_book(whole) and result is some(trimmed) {
+    openings_of(whole) returns _ and every i in 0..whole.steps.size {
+      if whole.steps[i].fills(square) {
+        trimmed.replay.steps.size == route_to(whole, i, openings_of(whole)).size
+      }
+    }
+  }
+
   claim terminates
   claim never panics except ["deep recursion"]
 
   goal = try whole.steps.find_where(step => step.fills(square))
+  proof fills_once(whole, goal)
   origins = route_to(whole, goal, openings_of(whole))
   var replay = Replay(whole.start())
   for i, origin in origins {
@@ -104,6 +114,24 @@ pub proof fn singles_are_enough(whole: Replay, run: [Mark], square: Square) {
   prove is_placed_by_singles(run[run.size - 1], whole)
 }
 
+// If a run of three singles or fewer reaches a square, the square's replay is no longer than that.
+pub proof fn takes_the_fewest_singles(whole: Replay, run: [Mark], square: Square) {
+  require is_by_the_book(whole) and whole.start().is_solvable()
+  require are_singles_in_turn(run, whole.start()) and run.last()?.square == square
+  require run.size <= 3
+  claim if trim(whole, square) returns some(trimmed) { trimmed.replay.steps.size <= run.size }
+
+  if not (openings_of(whole) returns _) { return }
+  places_by_singles(whole, run)
+  answer = run[run.size - 1]
+  prove is_placed_by_singles(answer, whole)
+  goal = whole.steps.find_where(step => step.deduction.placed == answer) else never
+  openings = openings_of(whole)
+  prove are_all_openings(openings, whole)
+  some_opening_leads_to(whole, openings, openings[0], run, goal)
+  prove route_to(whole, goal, openings).size <= run.size
+}
+
 // A single is argued afresh, since the whole replay's reason for it may not hold on this board.
 fn argued_on(board: Board, step: Step) -> Step {
   proved require can_take(board, step)
@@ -130,6 +158,12 @@ pub fn route_to(whole: Replay, goal: Int, openings: [Opening]) -> List<Int> {
   claim can_follow(whole.start(), whole.steps, result)
   claim has_no_spare(whole.start(), whole.steps, result)
 
+  claim if are_shortest_first(openings) {
+    every opening in openings {
+      if can_take(opening.board, whole.steps[goal]) { result.size <= opening.route.size + 1 }
+    }
+  }
+
   if openings.first_where(it => can_take(it.board, whole.steps[goal])) is some(opening) {
     route = opening.route + [goal]
     proof one_more_follows(whole.start(), whole.steps, opening.route, goal, route)
@@ -147,19 +181,33 @@ pub type Opening { route: List<Int>, board: Board }
 // Every opening of up to two singles, with the shortest first. All of the squares can share these.
 pub fn openings_of(whole: Replay) -> List<Opening> {
   claim every opening in result { opens(opening, whole) }
+  claim are_shortest_first(result) and are_all_openings(result, whole)
+  claim never panics
 
   empty = Opening { route: [], board: whole.start() }
   ones = with_one_more(whole, empty)
   twos = ones.flat_map(opening => with_one_more(whole, opening))
+  spec all = [empty] + ones + twos
+  proof still_go_on(ones, all, empty, whole.steps)
+  prove every opening in ones { go_on_from(all, opening, whole.steps) } by {
+    still_go_on(with_one_more(whole, opening), all, opening, whole.steps)
+  }
+
   [empty] + ones + twos
 }
 
 fn with_one_more(whole: Replay, opening: Opening) -> List<Opening> {
   proved require opens(opening, whole)
-  claim every found in result { opens(found, whole) }
+  claim every found in result {
+    opens(found, whole) and found.route.size == opening.route.size + 1
+  }
+
+  claim go_on_from(result, opening, whole.steps)
 
   var longer = List<Opening>()
   for i, step in whole.steps {
+    invariant every k in 0..i { go_on_with(longer, opening, whole.steps[k]) }
+
     mark = step.deduction.placed else continue
     if opening.board.is_open(mark.square) and can_take(opening.board, step) {
       route = opening.route + [i]
@@ -176,6 +224,7 @@ fn with_one_more(whole: Replay, opening: Opening) -> List<Opening> {
 fn without_spares(board: Board, steps: [Step], route: [Int]) -> List<Int> {
   proved require are_in(route, steps) and can_follow(board, steps, route)
   claim can_follow(board, steps, result) and has_no_spare(board, steps, result)
+  claim result.size <= route.size
   claim result.last() == route.last() and every position in result { route.has(position) }
   claim every from: Int {
     every to: Int {

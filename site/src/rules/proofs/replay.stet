@@ -27,3 +27,31 @@ proof fn stays_tidy(step: Step, board: Board) {
     step.deduction.applied_to(board).is_tidy()
   }
 }
+
+pub proof fn fills_once(replay: Replay, at: Int) {
+  require 0 <= at < replay.steps.size
+  claim if is_by_the_book(replay) and replay.steps[at].deduction.placed is some(mark) {
+    every i in 0..replay.steps.size {
+      if replay.steps[i].fills(mark.square) { i == at }
+    }
+  }
+
+  if is_by_the_book(replay) and replay.steps[at].deduction.placed is some(mark) {
+    prove every i in 0..replay.steps.size {
+      if replay.steps[i].fills(mark.square) { replay.boards[i].is_open(mark.square) }
+    }
+
+    prove every i in 0..replay.steps.size {
+      if replay.steps[i].fills(mark.square) { i == at }
+    } by {
+      if i != at { stays_filled(replay, mark.square, min(i, at), max(i, at)) }
+    }
+  }
+}
+
+proof fn stays_filled(replay: Replay, square: grid.Square, at: Int, later: Int) {
+  require 0 <= at < later <= replay.steps.size and replay.steps[at].fills(square)
+  claim not replay.boards[later].is_open(square)
+
+  if later > at + 1 { stays_filled(replay, square, at, later - 1) }
+}

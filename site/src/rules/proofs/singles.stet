@@ -70,3 +70,68 @@ proof fn no_rival_is_right(board: Board, mark: Mark, solution: Solution) {
     prove every option in board.options(need) { option == mark }
   }
 }
+
+spec fn are_shortest_first(openings: [Opening]) -> Bool {
+  every later in 0..openings.size {
+    every earlier in 0..later { openings[earlier].route.size <= openings[later].route.size }
+  }
+}
+
+spec fn are_all_openings(openings: [Opening], whole: Replay) -> Bool {
+  openings.first() is some(empty)
+    and empty.route.is_empty()
+    and empty.board == whole.start()
+    and every opening in openings {
+      if opening.route.size < 2 { go_on_from(openings, opening, whole.steps) }
+    }
+}
+
+spec fn go_on_from(openings: [Opening], opening: Opening, steps: [Step]) -> Bool {
+  opaque
+
+  every step in steps { go_on_with(openings, opening, step) }
+}
+
+// If the step could come next in the opening, one of the others takes it there.
+spec fn go_on_with(openings: [Opening], opening: Opening, step: Step) -> Bool {
+  if step.deduction.placed is some(mark)
+      and opening.board.is_open(mark.square)
+      and can_take(opening.board, step) {
+    any longer in openings {
+      longer.route.size == opening.route.size + 1 and longer.board == after(opening.board, step)
+    }
+  }
+}
+
+proof fn still_go_on(some_of: [Opening], all: [Opening], opening: Opening, steps: [Step]) {
+  require go_on_from(some_of, opening, steps) and every it in some_of { all.has(it) }
+  claim go_on_from(all, opening, steps)
+}
+
+proof fn some_opening_leads_to(
+  whole: Replay,
+  openings: [Opening],
+  from: Opening,
+  run: [Mark],
+  goal: Int,
+) {
+  require are_all_openings(openings, whole) and openings.has(from) and from.board.is_tidy()
+  require are_singles_in_turn(run, from.board) and 1 <= run.size <= 3 - from.route.size
+  require every mark in run { is_placed_by_singles(mark, whole) }
+  require 0 <= goal < whole.steps.size and whole.steps[goal].deduction.placed == run.last()
+  claim any opening in openings {
+    opening.route.size == from.route.size + run.size - 1
+      and can_take(opening.board, whole.steps[goal])
+  }
+
+  a_single_has_no_rival(from.board, run[0])
+  if run.size == 1 { return }
+  prove is_placed_by_singles(run[0], whole)
+  step = whole.steps.first_where(it => it.deduction.placed == run[0]) else never
+  prove go_on_with(openings, from, step) and can_take(from.board, step)
+  next = openings.first_where(
+    it => it.route.size == from.route.size + 1 and it.board == after(from.board, step)
+  ) else never
+  prove next.board == from.board.with_placed(run[0])
+  some_opening_leads_to(whole, openings, next, run[1..], goal)
+}
