@@ -1,25 +1,51 @@
 // How many steps each empty square needs. This helps in choosing one, and gives no digit away.
 import ../rules/grid { Square, all_squares }
 import ../rules/puzzle { Puzzle }
-import ../rules/replay { Replay }
-import ../rules/trim { openings_of, route_to }
+import ../rules/replay { Replay, is_by_the_book }
+import ../rules/trim { openings_of, route_to, trim }
 import ./picture { Picture, board_picture }
 
 pub data Distance { key square: Square, steps: Int }
 
 // The squares that the replay fills, with the nearest first.
 pub fn distances(whole: Replay) -> List<Distance> {
+  // There's a count for just the squares that have a replay, and it's that replay's length.
+  claim every square: Square {
+    (any distance in result { distance.square == square })
+      == whole.steps.any(step => step.fills(square))
+  }
+
+  claim if is_by_the_book(whole) {
+    every distance in result { is_true_of(distance, whole) }
+  }
+
+  claim every i in 1..result.size { result[i - 1].steps <= result[i].steps }
   claim terminates
   claim never panics except ["deep recursion"]
 
   openings = openings_of(whole)
   var found = List<Distance>()
   for i, step in whole.steps {
+    invariant every square: Square {
+      (any distance in found { distance.square == square })
+        == any k in 0..i { whole.steps[k].fills(square) }
+    }
+
+    invariant if is_by_the_book(whole) {
+      every distance in found { is_true_of(distance, whole) }
+    }
+
     placed = step.deduction.placed else continue
     found.push(Distance { square: placed.square, steps: route_to(whole, i, openings).size })
   }
 
   found.sorted_by(distance => (distance.steps, distance.square))
+}
+
+spec fn is_true_of(distance: Distance, whole: Replay) -> Bool {
+  if trim(whole, distance.square) returns some(trimmed) {
+    trimmed.replay.steps.size == distance.steps
+  }
 }
 
 pub fn distance_picture(puzzle: Puzzle, whole: Replay, reached: [Distance]) -> Picture {

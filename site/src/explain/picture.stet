@@ -1,4 +1,5 @@
 // What the board shows, as plain data. The board's view only has to loop over it.
+import ../rules/board { Board }
 import ../rules/replay { Replay }
 import ../rules/grid { Digit, House, Mark, Square, all_squares }
 import ../rules/puzzle { Cell, Puzzle }
@@ -58,6 +59,12 @@ pub fn typed_picture(puzzle: Puzzle, wrong: [Square]) -> Picture {
 
 // The board and its pencil marks after some of a replay's steps.
 pub fn board_picture(puzzle: Puzzle, replay: Replay, steps_done: Int) -> Picture {
+  claim result.squares.size == 81
+  claim every square in 0..81 {
+    has_marks_of(result.squares[square], replay.boards[steps_done], square)
+  }
+
+  prove every square in 0..81 { all_squares[square] == square }
   board = replay.boards[steps_done]
   Picture {
     squares: all_squares.map(square => SquarePicture {
@@ -69,6 +76,12 @@ pub fn board_picture(puzzle: Puzzle, replay: Replay, steps_done: Int) -> Picture
       },
       marks: board.candidates(square).map(digit => Penciled { digit }),
     }),
+  }
+}
+
+spec fn has_marks_of(shown: SquarePicture, board: Board, square: Square) -> Bool {
+  shown.square == square and every digit: Digit {
+    (any mark in shown.marks { mark.digit == digit }) == board.is_penciled(Mark { square, digit })
   }
 }
 
