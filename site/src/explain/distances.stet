@@ -26,11 +26,6 @@ pub fn distances(whole: Replay) -> List<Distance> {
   openings = openings_of(whole)
   var found = List<Distance>()
   for i, step in whole.steps {
-    invariant every square: Square {
-      (any distance in found { distance.square == square })
-        == any k in 0..i { whole.steps[k].fills(square) }
-    }
-
     invariant if is_by_the_book(whole) {
       every distance in found { is_true_of(distance, whole) }
     }

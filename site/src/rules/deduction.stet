@@ -210,10 +210,8 @@ pub fn ways_to_meet(reasons: [Reason]) -> List<List<Mark>> {
     if is_way(way, reasons) { ways.has(way) }
   } by {
     start: List<Mark> = way[..way.size - 1]
-    prove is_way(start, reasons[..reasons.size - 1])
     prove shorter.has(start)
     prove way == start + [way[way.size - 1]]
-    prove ways_to_extend(start, last.options).has(way)
   }
 
   ways

@@ -74,17 +74,6 @@ pub spec fn has_no_rival_in(board: Board, mark: Mark, house: House) -> Bool {
 pub proof fn a_single_has_no_rival(board: Board, mark: Mark) {
   require board.is_tidy()
   claim is_single(board, mark) == (board.is_penciled(mark) and has_no_rival(board, mark))
-
-  if board.is_penciled(mark) {
-    options_are_penciled(board, :digit_for(mark.square), mark)
-    prove every house: House {
-      if house.has(mark.square) {
-        is_only_place(board, mark, house) == has_no_rival_in(board, mark, house)
-      }
-    } by {
-      options_are_penciled(board, :home_in(house, mark.digit), mark)
-    }
-  }
 }
 
 pub spec fn is_lost_to_pointing(board: Board, mark: Mark) -> Bool {

@@ -177,7 +177,6 @@ fn locked_in(board: Board, house: House, crossing: [House]) -> List<Pattern> {
 
   var found = List<Pattern>()
   for digit in 1..10 {
-    invariant place_nothing(found, board)
     invariant if board.is_tidy() {
       every mark: Mark {
         cross_out(found, board, mark)
@@ -221,10 +220,6 @@ fn locked_digit(board: Board, digit: Digit, house: House, crossing: [House]) -> 
 
   if places.size < 2 { return none }
   other = try crossing.first_where(it => places.all(mark => it.has(mark.square)))
-  prove places[0].square != places[1].square by { options_are_exact(board, :home_in(house, digit)) }
-  prove every it in crossing {
-    if it.has(places[0].square) and it.has(places[1].square) { it == other }
-  }
 
   pattern = Pattern { needs: [:home_in(house, digit)], targets: [:home_in(other, digit)] }
   prove every mark: Mark {
@@ -277,7 +272,6 @@ pub fn fish(board: Board, size: SetSize) -> List<Pattern> {
     }
   }
 
-  prove every digit: Digit { all_digits[digit - 1] == digit }
   all_digits.flat_map(
     digit => sets(board, :rows_for(digit), size) + sets(board, :columns_for(digit), size)
   )
@@ -407,7 +401,6 @@ pub fn y_wings(board: Board) -> List<Pattern> {
   pairs = squares_with_two_options(board)
   var found = List<Pattern>()
   for i, pivot in pairs {
-    invariant place_nothing(found, board)
     invariant if board.is_tidy() {
       every mark: Mark {
         cross_out(found, board, mark) == any k in 0..i { is_lost_to_pivot(board, mark, pairs[k]) }
@@ -424,13 +417,10 @@ fn squares_with_two_options(board: Board) -> List<Square> {
   claim are_the_pairs(result, board)
 
   prove every square in 0..81 { all_squares[square] == square }
-  prove is_rising(all_squares)
   prove every square: Square {
     if board.is_tidy() {
       (board.option_count(:digit_for(square)) == 2) == has_two(board, square)
     }
-  } by {
-    two_options(board, square)
   }
 
   all_squares.filter(square => board.option_count(:digit_for(square)) == 2)
@@ -459,13 +449,11 @@ fn y_wings_around(board: Board, pivot: Square, pairs: [Square]) -> List<Pattern>
     }
   } by {
     couple: List<Square> = [first, second]
-    prove has_two(board, first) and has_two(board, second)
     prove is_choice(couple, seen, 2) and couples.has(couple)
   }
 
   var found = List<Pattern>()
   for i, wings in couples {
-    invariant place_nothing(found, board)
     invariant if board.is_tidy() {
       every mark: Mark {
         cross_out(found, board, mark) == any k in 0..i {
@@ -506,18 +494,6 @@ fn y_wing(board: Board, pivot: Square, first: Square, second: Square) -> Pattern
   }
 
   prove every mark: Mark {
-    if mark.square != pivot and mark.square != second {
-      pattern.aims_at(mark) == (mark.digit == z and sees(mark.square, first))
-    } else {
-      not pattern.aims_at(mark)
-    }
-  }
-
-  prove if board.is_tidy() {
-    has_just(board, pivot, x, y) and has_just(board, first, x, z) and has_just(board, second, y, z)
-  }
-
-  prove every mark: Mark {
     if board.is_tidy() {
       pattern.crosses_out(board, mark) == is_between_wings(board, mark, pivot, first, second)
     }
@@ -543,7 +519,6 @@ fn shared_digit(board: Board, a: Square, b: Square) -> Digit? {
 
   others = board.candidates(b)
   shared = board.candidates(a).filter(it => others.has(it))
-  prove is_rising(shared) and every it: Digit { shared.has(it) == is_in_both(board, it, a, b) }
   prove if shared.size > 1 {
     shared[0] != shared[1]
       and is_in_both(board, shared[0], a, b)
@@ -571,13 +546,9 @@ fn choices<T: Copy + Ordered>(items: [T], size: Int) -> List<List<T>> {
   prove every chosen: List<T> {
     if is_choice(chosen, items, size) { without_last.has(chosen) or with_last.has(chosen) }
   } by {
-    prove items.has(chosen[size - 1]) and chosen[size - 1] <= last
     if chosen[size - 1] == last {
       start: List<T> = chosen[..size - 1]
       prove is_choice(start, earlier, size - 1)
-      prove starts.has(start) and chosen == start + [last]
-    } else {
-      prove is_choice(chosen, earlier, size)
     }
   }
 

@@ -72,7 +72,6 @@ fn search(board: Board, edit found: List<Solution>, edit trials_left: Int) -> Bo
     trials_left -= 1
     var trial = copy board
     trial.place(mark)
-    prove board.has(mark) and not is_blocked(mark, board.digits)
     prove every solution: Solution {
       if solution.completes(trial.digits) {
         solution.completes(board.digits) and solution.has(mark)

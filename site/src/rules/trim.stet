@@ -82,7 +82,6 @@ pub fn trim(whole: Replay, square: Square) -> Trimmed? {
       and has_no_spare(replay.end(), whole.steps, origins[i..])
     invariant replay.steps.size == i
     invariant every k in 0..i { stands_for(replay.steps[k], whole.steps[origins[k]]) }
-    invariant every k in 0..i { is_justified(replay.steps[k], replay.boards[k]) }
     invariant every k in 0..min(i, origins.size - 1) {
       not can_follow(replay.boards[k], whole.steps, origins[k + 1..])
         and not can_take(replay.boards[k], whole.steps[goal])
@@ -111,7 +110,6 @@ pub proof fn singles_are_enough(whole: Replay, run: [Mark], square: Square) {
   claim trim(whole, square) is some(trimmed) and has_only_singles(trimmed.replay.steps)
 
   places_by_singles(whole, run)
-  prove is_placed_by_singles(run[run.size - 1], whole)
 }
 
 // If a run of three singles or fewer reaches a square, the square's replay is no longer than that.
@@ -124,12 +122,9 @@ pub proof fn takes_the_fewest_singles(whole: Replay, run: [Mark], square: Square
   if not (openings_of(whole) returns _) { return }
   places_by_singles(whole, run)
   answer = run[run.size - 1]
-  prove is_placed_by_singles(answer, whole)
   goal = whole.steps.find_where(step => step.deduction.placed == answer) else never
   openings = openings_of(whole)
-  prove are_all_openings(openings, whole)
   some_opening_leads_to(whole, openings, openings[0], run, goal)
-  prove route_to(whole, goal, openings).size <= run.size
 }
 
 // A single is argued afresh, since the whole replay's reason for it may not hold on this board.
@@ -206,8 +201,6 @@ fn with_one_more(whole: Replay, opening: Opening) -> List<Opening> {
 
   var longer = List<Opening>()
   for i, step in whole.steps {
-    invariant every k in 0..i { go_on_with(longer, opening, whole.steps[k]) }
-
     mark = step.deduction.placed else continue
     if opening.board.is_open(mark.square) and can_take(opening.board, step) {
       route = opening.route + [i]

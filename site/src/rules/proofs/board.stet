@@ -49,9 +49,7 @@ pub proof fn lone_option(board: Board, need: Need, mark: Mark) {
 
   options_are_exact(board, need)
   if board.pencils_only(mark, need) {
-    options_are_penciled(board, need, mark)
     options = board.options(need)
-    prove options.has(mark) and options[0] == mark
     prove if options.size > 1 { options[1] == mark }
   }
 }
@@ -90,8 +88,6 @@ pub proof fn several_options(board: Board, need: Need) {
     prove clash(first, second)
       and not is_blocked(second, board.digits)
       and not is_blocked(first, board.digits)
-    prove board.is_penciled(first) and board.is_penciled(second)
-    options_are_penciled(board, need, first)
   }
 }
 

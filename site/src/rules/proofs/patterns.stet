@@ -10,10 +10,6 @@ proof fn locked_by_options(board: Board, digit: Digit, house: House, other: Hous
 
   options_are_exact(board, :home_in(house, digit))
   several_options(board, :home_in(house, digit))
-  prove every mark: Mark {
-    is_place(board, mark, digit, house)
-      == (Need.home_in(house, digit).is_met_by(mark) and board.is_penciled(mark))
-  }
 }
 
 proof fn locks_out(
@@ -30,10 +26,6 @@ proof fn locks_out(
   claim pattern.crosses_out(board, mark)
     == (mark.digit == digit and is_locked_out(board, mark, house, other))
 
-  options_are_exact(board, :home_in(house, digit))
-  locked_by_options(board, digit, house, other)
-  prove pattern.aims_at(mark)
-    == (pattern.targets[0].is_met_by(mark) and not pattern.needs[0].is_met_by(mark))
   prove every way: List<Mark> {
     if pattern.can_be_met_by(way, board) and pattern.aims_at(mark) { clash(way[0], mark) }
   }
@@ -64,9 +56,7 @@ proof fn has_a_choice(board: Board, loft: Loft, pigeon: Ninth) {
   claim board.option_count(pigeon_need(loft, pigeon)) == hole_count(board, loft, pigeon)
 
   need = pigeon_need(loft, pigeon)
-  prove every hole: Ninth { need.mark(hole) == loft.mark(pigeon, hole) } by {
-    loft_is_a_table(loft, pigeon, hole)
-  }
+  prove every hole: Ninth { need.mark(hole) == loft.mark(pigeon, hole) }
 
   if ninths.first_where(hole => board.is_penciled(loft.mark(pigeon, hole))) is some(hole) {
     options_are_penciled(board, need, need.mark(hole))
@@ -74,10 +64,8 @@ proof fn has_a_choice(board: Board, loft: Loft, pigeon: Ninth) {
     count_range(ninths, hole => board.is_penciled(loft.mark(pigeon, hole)))
     options_are_counted(board, need)
     several_options(board, need)
-    prove board.is_penciled(board.options(need)[0])
   }
 
-  prove has_only_pencil_marks(board, loft, pigeon)
   count_same(
     ninths,
     slot => board.has(need.mark(slot)),
@@ -171,7 +159,6 @@ proof fn takes_every_hole(
   prove every i in 0..way.size {
     way[i] == loft.mark(pigeons[i], taken[i]) and holes.has(taken[i])
   } by {
-    loft_is_a_table(loft, pigeons[i], taken[i])
     prove ninths[taken[i]] == taken[i] and board.is_penciled(loft.mark(pigeons[i], taken[i]))
   }
 
@@ -201,21 +188,6 @@ spec fn is_in_both(board: Board, digit: Digit, a: Square, b: Square) -> Bool {
   board.is_penciled(Mark { square: a, digit }) and board.is_penciled(Mark { square: b, digit })
 }
 
-proof fn two_options(board: Board, square: Square) {
-  require board.is_tidy()
-  claim (board.option_count(:digit_for(square)) == 2) == has_two(board, square)
-
-  need = Need.digit_for(square)
-  options = board.options(need)
-  options_are_counted(board, need)
-  options_are_exact(board, need)
-  several_options(board, need)
-  prove if options.size == 2 { has_just(board, square, options[0].digit, options[1].digit) }
-  prove if options is [a, b, c, ..] {
-    clash(a, b) and clash(a, c) and clash(b, c) and not has_two(board, square)
-  }
-}
-
 spec data YWing { pivot: Square, first: Square, second: Square, x: Digit, y: Digit, z: Digit }
 
 proof fn wings_cross_out(board: Board, pattern: Pattern, wing: YWing, mark: Mark) {
@@ -233,12 +205,10 @@ proof fn wings_cross_out(board: Board, pattern: Pattern, wing: YWing, mark: Mark
 
   YWing { pivot, first, second, x, y, z } = wing
   (in_first, in_second) = (Mark { square: first, digit: z }, Mark { square: second, digit: z })
+
+  // Whichever digit the pivot has, one wing is left with z.
   prove every way: List<Mark> {
     if pattern.can_be_met_by(way, board) { way[1] == in_first or way[2] == in_second }
-  } by {
-    prove way[0].square == pivot and way[1].square == first and way[2].square == second
-    prove board.is_penciled(way[0]) and board.is_penciled(way[1]) and board.is_penciled(way[2])
-    prove not clash(way[0], way[1]) and not clash(way[0], way[2])
   }
 
   // In this way only the second wing has z, so a mark that goes has to see that wing too.
@@ -248,14 +218,4 @@ proof fn wings_cross_out(board: Board, pattern: Pattern, wing: YWing, mark: Mark
     in_second,
   ]
   prove pattern.can_be_met_by(other_way, board)
-  is_hit = board.is_penciled(mark)
-    and mark.digit == z
-    and sees(mark.square, first)
-    and sees(mark.square, second)
-  prove is_between_wings(board, mark, pivot, first, second) == is_hit
-  prove if is_hit {
-    clash(in_first, mark) and clash(in_second, mark) and pattern.crosses_out(board, mark)
-  }
-
-  prove if pattern.crosses_out(board, mark) { clash(in_second, mark) and is_hit }
 }

@@ -15,10 +15,9 @@ proof fn places_by_singles(whole: Replay, run: [Mark]) {
 
   singles = whole.steps.find_where(step => step.deduction.placed is none) else whole.steps.size
   stuck = whole.boards[singles]
-  prove every mark: Mark { not is_single(stuck, mark) } by {
-    prove not yields(:naked_single, stuck, mark) and not yields(:hidden_single, stuck, mark)
-  }
 
+  // The whole replay only stops, or takes a harder step, when no single is left.
+  prove every mark: Mark { not is_single(stuck, mark) }
   keeps_what_is_done(whole, 0, singles)
   has_the_whole_run(whole.start(), stuck, run)
 }
@@ -47,14 +46,13 @@ proof fn has_the_whole_run(board: Board, stuck: Board, run: [Mark]) {
 
   if run.first() is some(first) {
     a_single_has_no_rival(board, first)
-    a_single_has_no_rival(stuck, first)
-    prove has_no_rival(stuck, first)
     prove every solution: Solution {
       if stuck.allows(solution) { solution.has(first) }
     } by {
       no_rival_is_right(stuck, first, solution)
     }
 
+    // It's still possible and has no rival, so it would be a single there if it weren't written.
     prove stuck.digits[first.square] == first.digit
     has_the_whole_run(board.with_placed(first), stuck, run[1..])
   }
@@ -65,10 +63,7 @@ proof fn no_rival_is_right(board: Board, mark: Mark, solution: Solution) {
   claim solution.has(mark)
 
   forced_if_no_rival(board, mark)
-  if board.need_forcing(mark) is some(need) {
-    options_are_exact(board, need)
-    prove every option in board.options(need) { option == mark }
-  }
+  if board.need_forcing(mark) is some(need) { options_are_exact(board, need) }
 }
 
 spec fn are_shortest_first(openings: [Opening]) -> Bool {
@@ -126,12 +121,10 @@ proof fn some_opening_leads_to(
 
   a_single_has_no_rival(from.board, run[0])
   if run.size == 1 { return }
-  prove is_placed_by_singles(run[0], whole)
   step = whole.steps.first_where(it => it.deduction.placed == run[0]) else never
   prove go_on_with(openings, from, step) and can_take(from.board, step)
   next = openings.first_where(
     it => it.route.size == from.route.size + 1 and it.board == after(from.board, step)
   ) else never
-  prove next.board == from.board.with_placed(run[0])
   some_opening_leads_to(whole, openings, next, run[1..], goal)
 }

@@ -34,18 +34,13 @@ spec fn narrows_to(wide: Board, narrow: Board) -> Bool {
   }
 }
 
-proof fn can_still_take(wide: Board, narrow: Board, step: Step) {
-  require narrows_to(wide, narrow)
-  claim if can_take(wide, step) { can_take(narrow, step) }
-  claim narrows_to(after(wide, step), after(narrow, step))
-}
-
 proof fn still_follows(wide: Board, narrow: Board, steps: [Step], route: [Int]) {
   require narrows_to(wide, narrow) and are_in(route, steps)
   claim if can_follow(wide, steps, route) { can_follow(narrow, steps, route) }
 
   if route.first() is some(next) {
-    can_still_take(wide, narrow, steps[next])
+    // Fewer marks mean fewer rivals.
+    prove if can_take(wide, steps[next]) { can_take(narrow, steps[next]) }
     still_follows(after(wide, steps[next]), after(narrow, steps[next]), steps, route[1..])
   }
 }
@@ -67,7 +62,6 @@ proof fn stops_in_time(board: Board, steps: [Step], route: [Int]) {
 
   if route.size > 2 {
     stops_in_time(after(board, steps[route[0]]), steps, route[1..])
-    can_still_take(board, after(board, steps[route[0]]), steps[route[route.size - 1]])
   }
 }
 
@@ -90,7 +84,6 @@ proof fn excerpt_follows(board: Board, steps: [Step], route: [Int]) {
   claim can_follow(board, steps, route)
 
   if route.first() is some(next) {
-    prove every mark in steps[next].deduction.relies_on { rely_on(steps, route, mark) }
     can_take_what_follows(board, steps[next])
     excerpt_follows(after(board, steps[next]), steps, route[1..])
   }
@@ -110,11 +103,6 @@ proof fn one_more_follows(board: Board, steps: [Step], route: [Int], last: Int, 
 
 proof fn forced_if_no_rival(board: Board, mark: Mark) {
   claim (board.need_forcing(mark) is not none) == has_no_rival(board, mark)
-
-  prove every house: House {
-    need = Need.home_in(house, mark.digit)
-    has_no_rival_in(board, mark, house) == (need.is_met_by(mark) and board.leaves_only(mark, need))
-  }
 }
 
 proof fn justified_steps_follow(board: Board, shown: [Step], steps: [Step], route: [Int]) {
@@ -123,7 +111,6 @@ proof fn justified_steps_follow(board: Board, shown: [Step], steps: [Step], rout
   claim are_justified(shown, board) == can_follow(board, steps, route)
 
   if route.first() is some(next) {
-    prove after(board, shown[0]) == after(board, steps[next])
     justified_steps_follow(after(board, steps[next]), shown[1..], steps, route[1..])
   }
 }
