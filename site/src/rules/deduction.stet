@@ -31,6 +31,7 @@ pub spec fn Pattern.places(self, board: Board) -> Mark? {
   mark
 }
 
+// The mark is one that it aims at, and is wrong however its needs are met.
 pub spec fn Pattern.crosses_out(self, board: Board, mark: Mark) -> Bool {
   opaque
 

@@ -1,7 +1,7 @@
 // What each technique means, in terms of the pencil marks that a person sees. Claims are stated in
 // these terms, so they use none of the code's needs, patterns or deductions.
-import ./board { Board, options_are_penciled }
-import ./grid { Digit, House, Mark, Ninth, is_rising, ninths, sees, Square }
+import ./board { Board }
+import ./grid { Digit, House, Mark, Ninth, Square, is_rising, ninths, sees }
 import ./techniques { Technique }
 
 // Whether the technique can place the mark, if it's a single, or else cross it out.

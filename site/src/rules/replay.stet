@@ -1,10 +1,10 @@
 // A run of steps, with the board as it stood before and after each. Going back is only a matter of
 // showing an earlier board, so there's no undoing to get wrong.
 import ./board { Board, count_falls }
-import ./grid { Mark, Solution, all_marks, all_squares, is_listed }
 import ./deduction { Deduction }
-import ./techniques { Step, Technique, next_step }
 import ./definitions { yields_nothing }
+import ./grid { Solution, all_marks, all_squares, is_listed }
+import ./techniques { Step, Technique, next_step }
 
 part proofs/replay
 

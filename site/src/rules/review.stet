@@ -1,7 +1,7 @@
 // Checks what was typed in before any reasoning starts. Sound reasoning from a wrong entry would
 // cross out the solution's digits, so an entry is only used if it's known to be right.
 import ./board { Board, is_blocked }
-import ./grid { Digit, Mark, PartGrid, Solution, Square, all_squares, sees }
+import ./grid { Digit, Mark, PartGrid, Solution, Square, all_squares }
 import ./puzzle { Puzzle, is_repeated }
 import ./replay { Replay, is_by_the_book, is_simplest_first, solve }
 import ./search { has_several_solutions, solutions_of }

@@ -1,6 +1,6 @@
 // Counts a puzzle's solutions by trial and error. This is guessing, so it's only used to check what
 // was typed in. No technique sees its answer.
-import ./board { Board, Need, house_needs, is_blocked, square_needs }
+import ./board { Board, Need, house_needs, square_needs }
 import ./grid { FullGrid, PartGrid, Solution, is_solved }
 
 // Famously hard puzzles take a few thousand trials. A sparse grid with no solution can take far

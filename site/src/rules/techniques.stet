@@ -1,9 +1,9 @@
 // The techniques, and the rule for choosing among them.
 import ./board { Board }
 import ./deduction { Deduction, Pattern }
-import ./patterns { are_singles, cross_out, has_lone_candidate, place, place_nothing }
 import ./definitions { yields, yields_nothing }
 import ./grid { Mark, Square, clash }
+import ./patterns { are_singles, cross_out, has_lone_candidate, place, place_nothing }
 
 // From the easiest to the hardest.
 pub table Technique | title: Str {

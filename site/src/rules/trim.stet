@@ -1,10 +1,8 @@
 // Cuts a replay down to the steps that one square needs.
 import ./board { Board, Need, options_are_exact }
 import ./deduction { Deduction }
-import ./definitions {
-  a_single_has_no_rival, are_singles_in_turn, is_single, yields, has_no_rival, has_no_rival_in,
-}
-import ./grid { House, Mark, Solution, Square, clash }
+import ./definitions { a_single_has_no_rival, are_singles_in_turn, has_no_rival, is_single }
+import ./grid { Mark, Solution, Square, clash }
 import ./replay { Replay, fills_once, is_by_the_book }
 import ./techniques { Step }
 
