@@ -1,3 +1,4 @@
+import ../rules/drawn { Kind, draw }
 import ../rules/grid { Square }
 import ../rules/helpers { puzzle_of }
 import ../rules/puzzles
@@ -42,6 +43,15 @@ test "with clues added or missing, no picture loses a digit of the solution" (
   }
 
   if puzzle.clue_count() < fewest_clues { return }
+  whole = review(puzzle).replay else panic("it has a solution")
+  expect_true_pictures(puzzle, whole, solution)
+  if trim(whole, target) is some(trimmed) { expect_true_pictures(puzzle, trimmed.replay, solution) }
+}
+
+test "nor does any picture of a drawn puzzle" (seed: u64, kind: Kind, target: Square) {
+  set_time_limit(120s)
+  drawn = draw(seed, kind)
+  (puzzle, solution) = (drawn.puzzle(), puzzle_of(drawn.solution.digits.map(it => "{it}").join("")))
   whole = review(puzzle).replay else panic("it has a solution")
   expect_true_pictures(puzzle, whole, solution)
   if trim(whole, target) is some(trimmed) { expect_true_pictures(puzzle, trimmed.replay, solution) }

@@ -1,3 +1,4 @@
+import ../rules/drawn { Kind, draw }
 import ../rules/helpers { at, grid_of }
 import ../rules/puzzles
 import ../rules/replay { solve }
@@ -28,6 +29,13 @@ test "every option that a step lacks is accounted for by something on the board"
   for square in all_squares {
     if trim(whole, square) is some(trimmed) { expect_accounted_for(trimmed.replay) }
   }
+}
+
+test "so is every option that a drawn puzzle's step lacks" (seed: u64, kind: Kind, target: Square) {
+  set_time_limit(120s)
+  whole = solve(Board(draw(seed, kind).clues))
+  expect_accounted_for(whole)
+  if trim(whole, target) is some(trimmed) { expect_accounted_for(trimmed.replay) }
 }
 
 test "the steps that one builds on are all that it needs directly" {

@@ -63,6 +63,7 @@ fn fill(edit digits: FullGrid, square: Int, edit rng: random.Rng) -> Bool {
 }
 
 test "a drawn puzzle is of the kind that was asked for" (seed: u64, kind: Kind) {
+  set_time_limit(120s)
   Drawn { clues, solution } = draw(seed, kind)
   expect solution.completes(clues)
   expect solutions_of(clues) == if kind == :ambiguous { :several } else { :one(solution) }

@@ -51,6 +51,7 @@ test "a drawn puzzle gets a replay, from its clues and right entries" (
   kind: Kind,
   entries: List<(Square, Digit?)>,
 ) {
+  set_time_limit(120s)
   drawn = draw(seed, kind)
   var puzzle = drawn.puzzle(), start = copy drawn.clues, wrong = List<Square>()
   for (square, guess) in entries {

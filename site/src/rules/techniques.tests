@@ -6,6 +6,11 @@ import ./puzzles
 import ./replay { solve }
 import ./textbook
 
+// The claims take "easier" from the table's order, so they wouldn't notice if that changed.
+expect Technique.all.map(it => it.title).join(", ")
+  == "Naked single, Hidden single, Pointing, Claiming, Naked pair, Hidden pair, Naked triple, "
+    + "Hidden triple, X-wing, Y-wing, Swordfish"
+
 // Four 1s leave the top left box just A1 for its own.
 const cornered = "......... ...1..... ......1.. .1....... ......... ......... ..1......"
 
