@@ -1,6 +1,8 @@
 import widgets/tabs
 import widgets/toasts
 import widgets/tooltips
+import ./rules/review { review }
+import ./rules/search { solutions_of }
 import ./state/editor
 import ./state/keys
 import ./state/player { Mode }
@@ -10,6 +12,9 @@ import ./views/help { Legend }
 import ./views/replay_panel { ReplayPanel }
 import ./views/toolbar { Toolbar }
 import ./views/typing { FindingView, TypingPanel }
+
+// The search guesses, so only the review may ask it anything.
+claim never uses solutions_of except [review]
 
 view Page() {
   <div class="page" on.keydown={keys.press(event)}>
