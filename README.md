@@ -50,43 +50,66 @@ back, until the page is reloaded or another tab changes the puzzle.
 
 ## The rules that it keeps
 
-The proofs are about site/src/rules, and cover calls that return. Nothing proves that a call ends,
-or that it doesn't panic.
+The proofs are about the plain functions that the page calls, and stop before its state and views.
+They rest on two statements that a reader has to agree with: the rule of sudoku in rules/grid.stet,
+and what each technique means in rules/definitions.stet. The tests have a separate textbook version
+of the techniques. A drawn puzzle is made from a random solution, and has no clue to spare, some
+extra clues or too few.
 
 **No deduction removes a digit of the solution.** This is proved for every board of a whole or a
-trimmed replay, for any clues and any entries, right or wrong. It's only tested that a good puzzle
-gets a replay, that its clues and right entries are all used, and that the wrong entries are named.
+trimmed replay, for any clues and any entries, right or wrong.
+
+**What it finds about a typed puzzle is true.** It's proved that clues which are found to clash, to
+be too few, or to have no, one or several solutions really do. With one solution, the entries that
+are called wrong are exactly the wrong ones, and the replay starts from every clue and every right
+entry. With several, it starts from just the clues. Its first pencil marks are exactly those that no
+digit blocks. Seventeen or more clues that have a solution get a replay, unless the search gives up.
+That the search doesn't give up on a good puzzle is only tested, on drawn and famously hard ones.
 
 **A harder technique is used only when every easier one finds nothing.** This is proved for each
-step of the whole replay. So is that a square with one candidate is never passed over. That the
-other ten techniques find all that they should, and nothing else, is only tested, against a
-separate textbook version on every board of five solves.
+step of the whole replay, by the definitions of all eleven techniques. So is that a step places or
+crosses out only what its named technique allows, and leaves no mark that a digit blocks. The order
+of the techniques is only tested.
 
 **It never guesses.** It's proved that every digit on a replay's boards was typed or was placed by a
 step, that each step is forced by the marks that were gone before it, and that the whole replay
-stops only when no technique finds anything. That the page then says so is tested.
+stops only when no technique's definition applies anywhere. The compiler checks that only the review
+of what was typed calls the search. That the page says when the techniques have run out is tested.
 
-**A square's replay stands by itself.** It's proved to start where the whole replay does, to have
-each step's evidence on its own boards, and to end by filling the chosen square. Each single places
-a digit that the whole replay places, and is called hidden only if its square could hold another.
-Each harder step is one of the whole replay's, and a replay that has one keeps that replay's order.
-There's one for every square that the whole replay fills.
+**A square's replay stands by itself.** It's proved to start where the whole replay does, and to end
+by filling the chosen square. Each mark that a step relies on being gone is gone from the board
+before it. Each single places a digit that the whole replay places, and is called hidden only if its
+square could hold another. Each harder step is one of the whole replay's, and a replay that has one
+keeps that replay's order. There's one for every square that the whole replay fills. That every
+candidate which a step mentions is still on its board is only tested.
 
 **A square's replay gives away no more than it needs.** It's proved that no single could place the
 square's digit before the last step, and that the later steps don't follow if any one is left out.
-The second proof shares the code's own test of whether steps follow, so both are also tested against
-a textbook version, on every square of drawn puzzles. It's proved to use only singles if the whole
-replay gets to the square by singles. That the whole replay does so whenever singles can is only
-tested. So is that up to three singles are the fewest possible, and that a replay is never longer
-than the square's steps in the whole one.
+There a single follows if its digit has no rival in its square or in some house, and a harder step
+follows if its pattern has no candidates but those that it mentions. It's also proved that if any
+run of singles reaches the square, the replay has only singles, and is no longer than any such run
+of three or fewer. That it's never longer than the square's steps in the whole replay is only
+tested.
 
-The wording, the drawing, the counts of steps, the controls, saving and links are only tested.
+**The counts match the replays.** It's proved that just the squares that have a replay get a count,
+that it's that replay's length, and that the nearest come first. Putting the counts on the grid and
+the buttons is only tested.
+
+**The reasoning always ends.** Checking a puzzle, solving it, trimming a replay and counting steps
+are proved to end, and not to panic, unless they run out of stack or memory. Reading a pasted puzzle
+is proved not to panic. Nothing proves how long any of them takes.
+
+The picture of a board before or after a replay is proved to have exactly that board's pencil marks.
+The rest of the drawing, the wording, the controls, saving and links are only tested. One thing is
+checked at run time: the search tests each full grid against the rule of sudoku before counting it.
 
 ## The code
 
 | In site/src | What it has |
 |-|-|
 | rules/ | Sudoku, the techniques, replays and trimming. Start at deduction.stet, which has the one argument that all the techniques share |
+| rules/patterns/ | Where each family of techniques looks on a board |
+| rules/proofs/ | Lemmas, which the rest can be read without |
 | explain/ | Plain functions that turn a step into words and a picture |
 | state/ | The saved puzzle, the place in the replay, and the keys |
 | views/ | Markup and styles |
