@@ -50,3 +50,13 @@ test "a link that's been cut short leaves the saved puzzle alone" {
   expect tab.is_visible("That link doesn't hold a whole puzzle.")
   expect digits_shown(tab).starts_with("123.")
 }
+
+test "a puzzle that a link replaced can be had back after the link's tab has closed" {
+  mine = typed(easy.clues)
+  enter(mine, "A1", 1)
+  open_tab("/#{puzzles.with_wings.clues}").close()
+  expect digits_shown(mine) == puzzles.with_wings.clues
+  mine.click("Open")
+  mine.click("34 clues, 1 entry")
+  expect digits_shown(mine) == "1{easy.clues[1..]}" and mine.is_visible("A1, your entry 1")
+}
