@@ -45,8 +45,9 @@ Here a single is a naked or a hidden single.
   solution, or can't be settled in 50,000 trials. If they have several solutions, there's a
   warning, and a replay from the clues alone.
 
-The browser keeps one puzzle, which its tabs share. Opening another replaces it. Undo brings it
-back, until the page is reloaded or another tab changes the puzzle.
+The browser keeps one current puzzle, which its tabs share. Opening another replaces it, and the
+last ten that were replaced are kept under Open, apart from blank grids and untouched examples. Undo
+lasts until the page is reloaded or another tab changes the puzzle.
 
 ## The rules that it keeps
 

@@ -4,6 +4,7 @@ import extra/undo
 import widgets/toasts
 import ../examples { Example }
 import ../explain/names { square_name }
+import ../rules/earlier { Earlier }
 import ../rules/grid { Digit, Square, all_squares, column_of, row_of }
 import ../rules/puzzle { Cell, Puzzle, parse_puzzle }
 import ../rules/review { review }
@@ -14,10 +15,14 @@ pub type Pen = clue | entry
 live saved = storage.slot("puzzle", Text(), on.outside_change: @history.clear())
 var history = undo.History<Puzzle>.new()
 
+// Undo ends with its tab, so a puzzle that's replaced is saved as well.
+live replaced = storage.slot("earlier", Earlier {})
+
 // Until a puzzle has been saved, there's an example to look at.
 pub live puzzle = parse_puzzle(@saved.value) catch _ { Example.half_done.puzzle() }
 pub live is_first_visit = @saved.value.is_empty()
 pub live reviewed = review(@puzzle)
+pub live earlier_puzzles = @replaced.value.texts.filter_map(read_back).filter(it => it != @puzzle)
 pub live can_undo = @history.can_undo()
 pub live can_redo = @history.can_redo()
 
@@ -68,7 +73,22 @@ fn set_cell(cell: Cell) {
   change_to(changed)
 }
 
+fn read_back(text: Str) -> Puzzle? {
+  parse_puzzle(text) catch _ { none }
+}
+
+// A blank grid or an untouched example can be had again anyway.
+fn is_worth_keeping(current: Puzzle) -> Bool {
+  current != (Puzzle {}) and Example.all.all(example => example.puzzle() != current)
+}
+
 pub fn open(other: Puzzle) {
+  if other != @puzzle and is_worth_keeping(@puzzle) {
+    text = @puzzle.to_text()
+    @replaced.change(it => it.add(text))
+    toasts.show("To get your last puzzle back, choose it under “Open”.")
+  }
+
   change_to(other)
   @cursor = 0
   @pen = likely_pen()

@@ -8,10 +8,6 @@ import ./keys
 import ./player { Mode }
 
 pub fn open_puzzle(puzzle: Puzzle, mode: Mode) {
-  if not editor.is_first_visit and editor.puzzle != puzzle and editor.puzzle != (Puzzle {}) {
-    toasts.show("To get your last puzzle back, press Undo under “Type it in”.")
-  }
-
   editor.open(puzzle)
   keys.switch_to(mode)
 }

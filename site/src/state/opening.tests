@@ -1,5 +1,5 @@
 import test_tabs { BrowserTab, css, open_tab }
-import ../page_helpers { click_square, typed }
+import ../page_helpers { enter, typed }
 import ../rules/puzzles
 
 with test_tabs
@@ -35,25 +35,25 @@ fn link_of(tab: BrowserTab) -> Text {
 // The puzzle on the grid, and each earlier one that the Open menu gives back.
 fn links_on_offer(tab: BrowserTab) -> List<Text> {
   var links: List<Text> = [link_of(tab)]
-  loop {
-    tab.click("Open")
-    if tab.count(css(".earlier")) < links.size { return links }
+  tab.click("Open")
+  for _ in 0..tab.count(css(".earlier")) {
     tab.click(css(".earlier:last-child"))
     links.push(link_of(tab))
+    tab.click("Open")
   }
+
+  links
 }
 
-test "whatever replaces someone's work, they can have it back on a later visit" (
-  rounds: [(Replacement, Bool); 3],
-) {
+test "whatever replaces someone's work, they can have it back on a later visit" {
   set_time_limit(120s)
+  replacement = Replacement.all[each(0..Replacement.all.size)]
+  reloads = each(false, true)
   tab = typed("")
   var made = List<Text>()
-  for i, (replacement, reloads) in rounds {
+  for digit in 1..=3 {
     tab.click("Type it in")
-    tab.click("My entries")
-    click_square(tab, "A1")
-    tab.click("Write {i + 1}")
+    enter(tab, "A1", digit)
     made.push(link_of(tab))
     replace_puzzle(tab, replacement)
     if reloads { tab.reload() }

@@ -1,4 +1,5 @@
 .toolbar { --gap: 0.15rem; }
+#earlier-heading { display: block; padding: 0.25rem 0.5rem; }
 textarea { min-height: 7rem; font-family: ui-monospace, monospace; word-break: break-all; }
 
 @media (max-width: 52rem) {

@@ -3,6 +3,7 @@ import widgets/dialog
 import widgets/menus
 import ../examples { Example }
 import ../rules/puzzle { Puzzle, parse_puzzle }
+import ../state/editor
 import ../state/opening { open_puzzle }
 import ./help { HelpDialog }
 
@@ -23,12 +24,27 @@ pub view Toolbar() {
           {example.title}
         </menus.MenuItem>
       }
+      <EarlierPuzzles/>
     </menus.Menu>
     <button class="ghost" on.click={opening.copy_link()}>"Copy link"</button>
     <button class="ghost" on.click={@shows_help = true}>"Help"</button>
   </div>
   if @shows_help { <HelpDialog on.close={@shows_help = false}/> }
   if @is_pasting { <PasteDialog on.close={@is_pasting = false}/> }
+}
+
+view EarlierPuzzles() {
+  if editor.earlier_puzzles.is_empty() { return }
+  <hr/>
+  <div role="group" aria-labelledby="earlier-heading">
+    <small id="earlier-heading" class="muted">"Your earlier puzzles, latest first"</small>
+    for i, puzzle in editor.earlier_puzzles key i {
+      <menus.MenuItem class="earlier" on.click={open_puzzle(puzzle, :typing)}>
+        "{puzzle.clue_count().with_noun("clue", "clues")}, "
+        {puzzle.entry_count().with_noun("entry", "entries")}
+      </menus.MenuItem>
+    }
+  </div>
 }
 
 view PasteDialog(on.close) {

@@ -11,7 +11,7 @@ test "an example opens at its start, and the puzzle that it replaced can be had 
   tab.click("Open")
   tab.click("Gentle: singles only")
   expect text_of(tab, "h2") == "47 steps to the solution"
-  expect tab.is_visible("To get your last puzzle back, press Undo under “Type it in”.")
+  expect tab.is_visible("To get your last puzzle back, choose it under “Open”.")
   tab.click("Type it in")
   tab.click("Undo")
   expect digits_shown(tab).starts_with("123.")
@@ -59,4 +59,20 @@ test "a puzzle that a link replaced can be had back after the link's tab has clo
   mine.click("Open")
   mine.click("34 clues, 1 entry")
   expect digits_shown(mine) == "1{easy.clues[1..]}" and mine.is_visible("A1, your entry 1")
+}
+
+test "earlier puzzles are listed latest first, without blanks, examples or the one on the grid" {
+  tab = typed("1")
+  tab.click("New puzzle")
+  for key in ["1", "2"] { tab.press(key) }
+  for title in ["Gentle: singles only", "Tricky: pairs"] {
+    tab.click("Open")
+    tab.click(title)
+  }
+
+  tab.click("Open")
+  expect text_of(tab, ".earlier") == "2 clues, 0 entries | 1 clue, 0 entries"
+  tab.click("1 clue, 0 entries")
+  tab.click("Open")
+  expect text_of(tab, ".earlier") == "2 clues, 0 entries"
 }
