@@ -68,3 +68,8 @@ test "a drawn puzzle gets a replay, from its clues and right entries" (
     expect found.verdict == :proper(wrong.sorted()) and found.replay?.start().digits == start
   }
 }
+
+test "a very hard puzzle with one solution is accepted" {
+  clues = "..8.2...93....4.....2.5.4.8.....2.6.......1....5.9...2........7..72.9...58..7...."
+  expect review(puzzle_of(clues)).verdict == :proper([])
+}
