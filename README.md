@@ -65,7 +65,8 @@ be too few, or to have no, one or several solutions really do. With one solution
 are called wrong are exactly the wrong ones, and the replay starts from every clue and every right
 entry. With several, it starts from just the clues. Its first pencil marks are exactly those that no
 digit blocks. Seventeen or more clues that have a solution get a replay, unless the search gives up.
-That the search doesn't give up on a good puzzle is only tested, on drawn and famously hard ones.
+That the search doesn't give up on a good puzzle is only tested, on drawn ones and on rearrangements
+of famously hard ones.
 
 **A harder technique is used only when every easier one finds nothing.** This is proved for each
 step of the whole replay, by the definitions of all eleven techniques. So is that a step places or

@@ -13,8 +13,13 @@ test "clues that can't be completed get no replay" {
 }
 
 test "nor do clues that the search can't settle" {
-  freak = ".....5.8....6.1.43..........1.5........1.6...3.......553.....61........4........."
+  freak = "93..6.2.......7...............5........7..3...2.6.84..3.2.4............1........6"
   expect review(puzzle_of(freak)) == Review { verdict: :undecided }
+}
+
+test "a dead end that most guesses have nothing to do with is still found" {
+  freak = ".....5.8....6.1.43..........1.5........1.6...3.......553.....61........4........."
+  expect review(puzzle_of(freak)) == Review { verdict: :unsolvable }
 }
 
 test "a wrong entry is named and left out, and a right one is kept" {

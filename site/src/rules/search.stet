@@ -3,11 +3,14 @@
 import ./board { Board, Need, house_needs, square_needs }
 import ./grid { FullGrid, PartGrid, Solution, is_solved }
 
-// Famously hard puzzles take a few thousand trials. A sparse grid with no solution can take far
-// more, and this stops it from freezing the page.
+// The hardest puzzles that were tried take under half of these trials. A sparse grid with no
+// solution can take more, and this stops it from freezing the page.
 const max_trials = 50_000
 
 const all_needs: List<Need> = square_needs + house_needs
+
+// For each of those, one more than the times that the search has found it with no choice left.
+type Weights = [u32; 324]
 
 pub type Solutions = zero | one(Solution) | several | unknown
 
@@ -30,15 +33,20 @@ pub fn solutions_of(clues: PartGrid, trials: Int = max_trials) -> Solutions {
 
   claim if result is :several { has_several_solutions(clues) }
 
-  var found = List<Solution>(), trials_left = trials
-  is_complete = search(Board(clues), edit found, edit trials_left)
+  var found = List<Solution>(), trials_left = trials, weights: Weights = [1; 324]
+  is_complete = search(Board(clues), edit found, edit trials_left, edit weights)
   if found.size > 1 { return :several }
   if not is_complete { return :unknown }
   if found.first() is some(only) { :one(only) } else { :zero }
 }
 
 // Returns false if it stopped early, at a second solution or for lack of trials.
-fn search(board: Board, edit found: List<Solution>, edit trials_left: Int) -> Bool {
+fn search(
+  board: Board,
+  edit found: List<Solution>,
+  edit trials_left: Int,
+  edit weights: Weights,
+) -> Bool {
   proved require board.is_tidy()
   claim every solution in old found { found.has(solution) }
   claim every solution: Solution {
@@ -55,7 +63,7 @@ fn search(board: Board, edit found: List<Solution>, edit trials_left: Int) -> Bo
     return found.size < 2
   }
 
-  options = board.options(tightest_need(board))
+  options = board.options(tightest_need(board, edit weights))
   for i, mark in options {
     invariant every solution: Solution {
       if board.allows(solution) and not found.has(solution) {
@@ -78,7 +86,7 @@ fn search(board: Board, edit found: List<Solution>, edit trials_left: Int) -> Bo
       }
     }
 
-    if not search(trial, edit found, edit trials_left) { return false }
+    if not search(trial, edit found, edit trials_left, edit weights) { return false }
   }
 
   true
@@ -105,14 +113,21 @@ fn solution_on(board: Board) -> Solution? {
   if is_solved(digits) { Solution { digits } } else { none }
 }
 
-// Of the needs that no written digit meets yet, one with the fewest options.
-fn tightest_need(board: Board) -> Need {
-  var tightest = all_needs[0], fewest = 10
-  for need in all_needs {
+// Of the needs that no written digit meets yet, one with the fewest options for its weight. The
+// weights steer the search to where it keeps getting stuck, so that it doesn't run into the same
+// dead end again after each of many guesses that have nothing to do with it.
+fn tightest_need(board: Board, edit weights: Weights) -> Need {
+  var tightest = all_needs[0], fewest = 10, weight: u32 = 0
+  for i, need in all_needs {
     count = board.option_count(need)
-    if count >= fewest or board.has_met(need) { continue }
-    if count <= 1 { return need }
-    (tightest, fewest) = (need, count)
+    is_tighter = count <= 1 or count * Int(weight) < fewest * Int(weights[i])
+    if not is_tighter or board.has_met(need) { continue }
+    if count <= 1 {
+      weights[i] = weights[i].saturating_add(1)
+      return need
+    }
+
+    (tightest, fewest, weight) = (need, count, weights[i])
   }
 
   tightest
