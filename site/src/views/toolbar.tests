@@ -76,3 +76,10 @@ test "earlier puzzles are listed latest first, without blanks, examples or the o
   tab.click("Open")
   expect text_of(tab, ".earlier") == "2 clues, 0 entries"
 }
+
+test "Backspace in the Open menu doesn't erase a clue" {
+  tab = typed("123")
+  tab.click("Open")
+  for key in ["g", "backspace"] { tab.press(key) }
+  expect digits_shown(tab).starts_with("123.")
+}
