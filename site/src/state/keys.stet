@@ -51,6 +51,8 @@ pub live commands = if player.mode == :typing {
 var listener = shortcuts.Listener()
 
 pub fn press(key: KeyEvent) {
+  // A dialog keeps every key to itself, but a menu passes on those that it has no use for.
+  if not Window.find("[role=menu]", "role").is_empty() { return }
   if @listener.press(key, @commands) is some(move) {
     make(move)
   } else if player.mode == :typing {

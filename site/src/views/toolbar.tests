@@ -82,4 +82,6 @@ test "Backspace in the Open menu doesn't erase a clue" {
   tab.click("Open")
   for key in ["g", "backspace"] { tab.press(key) }
   expect digits_shown(tab).starts_with("123.")
+  for key in ["escape", "4"] { tab.press(key) }
+  expect digits_shown(tab).starts_with("1234.")
 }
