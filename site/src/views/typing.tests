@@ -102,3 +102,20 @@ test "someone who comes back to a finished set of clues is typing entries" {
   tab.press("1")
   expect tab.is_visible("A1, your entry 1")
 }
+
+test "after a new puzzle is undone, an entry is still an entry" {
+  tab = open_tab("/#{easy.clues}")
+  tab.click("New puzzle")
+  tab.click("Undo")
+  click_square(tab, "A1")
+  tab.press("3")
+  expect text_of(tab, ".finding strong") == "Your entry in A1 is wrong"
+}
+
+test "after a new puzzle is undone, the next clue goes where the typing had got to" {
+  tab = typed("123")
+  tab.click("New puzzle")
+  tab.click("Undo")
+  tab.press("4")
+  expect digits_shown(tab).starts_with("1234.")
+}
