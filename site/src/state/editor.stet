@@ -5,15 +5,18 @@ import widgets/toasts
 import ../examples { Example }
 import ../explain/names { square_name }
 import ../rules/earlier { Earlier }
-import ../rules/grid { Digit, Square, all_squares, column_of, row_of }
+import ../rules/grid { Digit, Square, column_of, row_of }
 import ../rules/puzzle { Cell, Puzzle, parse_puzzle }
 import ../rules/review { review }
 
 pub type Pen = clue | entry
 
+// Undo brings back the pen and the cursor too, so that typing goes on from where it was.
+data Version { puzzle: Puzzle, pen: Pen, cursor: Square }
+
 // Undo would otherwise wipe out what another tab has typed.
 live saved = storage.slot("puzzle", Text(), on.outside_change: @history.clear())
-var history = undo.History<Puzzle>.new()
+var history = undo.History<Version>.new()
 
 // Undo ends with its tab, so a puzzle that's replaced is saved as well.
 live replaced = storage.slot("earlier", Earlier {})
@@ -96,23 +99,23 @@ pub fn open(other: Puzzle) {
 
 fn change_to(changed: Puzzle) {
   if changed == @puzzle { return }
-  @history.record(@puzzle)
+  @history.record(current_version())
   @saved.set(changed.to_text())
 }
 
 pub fn undo_change() {
-  var current = copy @puzzle
-  if @history.undo(edit current) { restore(current) }
+  var version = current_version()
+  if @history.undo(edit version) { restore(version) }
 }
 
 pub fn redo_change() {
-  var current = copy @puzzle
-  if @history.redo(edit current) { restore(current) }
+  var version = current_version()
+  if @history.redo(edit version) { restore(version) }
 }
 
-// The cursor goes to the square that changes, so that it can be typed again.
-fn restore(version: Puzzle) {
-  changed = all_squares.filter(square => version.cells[square] != @puzzle.cells[square])
-  if changed is [square] { @cursor = square }
-  @saved.set(version.to_text())
+fn current_version() -> Version { Version { puzzle: @puzzle, pen: @pen, cursor: @cursor } }
+
+fn restore(version: Version) {
+  (@pen, @cursor) = (version.pen, version.cursor)
+  @saved.set(version.puzzle.to_text())
 }
