@@ -6,7 +6,7 @@ experimental, and it has only been tried in Chromium.
 
 - **Type it in.** Copy the clues, and then your own entries. The page says if the clues don't have
   exactly one solution, or if an entry is wrong. You can also paste a puzzle, open an example or
-  share a link.
+  an earlier puzzle, or share a link.
 - **One square.** Each empty square says how many steps away it is. Choose one to replay only those
   steps, and the rest of the puzzle stays unsolved.
 - **Whole puzzle.** Go forward and back with the buttons, the arrow keys or the timeline. Each step
@@ -100,6 +100,10 @@ the buttons is only tested.
 **The reasoning always ends.** Checking a puzzle, solving it, trimming a replay and counting steps
 are proved to end, and not to panic, unless they run out of stack or memory. Reading a pasted puzzle
 is proved not to panic. Nothing proves how long any of them takes.
+
+**A replaced puzzle is kept.** It's proved that adding one to the earlier puzzles puts it first, and
+can push out only the oldest of ten. That each way of opening a puzzle adds the last one is only
+tested.
 
 The picture of a board before or after a replay is proved to have exactly that board's pencil marks.
 The rest of the drawing, the wording, the controls, saving and links are only tested. One thing is
