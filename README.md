@@ -13,12 +13,31 @@ experimental, and it has only been tried in Chromium.
   lights up its evidence, and you can try out each way that a pattern could turn out.
 
 The techniques, from the easiest, are naked single, hidden single, pointing, claiming, naked pair,
-hidden pair, naked triple, hidden triple, X-wing, Y-wing and swordfish.
+hidden pair, naked triple, hidden triple, X-wing, Y-wing, swordfish, X-chain, XY-chain and mixed
+chain.
 
     stet run --watch    # serves the page, and prints its address
     stet test           # needs Node 22.15 or later, and Chromium for a few tests
     stet prove
     stet release        # writes the site to site/dist
+
+## Chains
+
+An *either-or* is a square's only two candidates, or a digit's only two places in a row, a column or
+a box. Two marks *clash* if they're different digits in one square, or the same digit in squares that
+see each other. A *chain* is two to five either-ors in order, where the second mark of each clashes
+with the first of the next, so at least one of its two ends is true.
+
+- An X-chain's marks are all one digit, and an XY-chain's either-ors are all squares. Any other chain
+  is mixed.
+- A chain is used only when every easier technique, and every shorter chain of its kind, finds
+  nothing. The page runs out only when no chain of up to five would cross anything out.
+- Its step crosses out every mark that clashes with both ends, and no other. Its either-ors are all
+  on the board that's shown, in a square's replay too.
+- The words give each either-or a numbered line. If both a box and a row or column make it one, they
+  name the box. On the grid an either-or is a solid line, and a clash is a dashed one.
+- There are two ways to try out: the first mark is true, or it isn't and each second mark is.
+- Chains only add to the end of a replay. A square that's reached without them keeps its replay.
 
 ## One square's replay
 
