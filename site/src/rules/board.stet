@@ -1,6 +1,6 @@
 // A puzzle partway through: the digits that are written, and the marks that are still possible.
 import ./grid {
-  Digit, House, Mark, Ninth, PartGrid, Solution, Square, all_digits, all_houses, all_squares, clash,
+  Digit, EitherOr, House, Mark, Ninth, PartGrid, Solution, Square, all_digits, all_houses, all_squares, clash,
   has_a_home, houses_of, is_rising, ninths, sees,
 }
 
@@ -166,6 +166,35 @@ pub fn Board.leaves_only(self, mark: Mark, need: Need) -> Bool {
   }
 
   every slot in 0..9 { need.mark(slot) == mark or not @has(need.mark(slot)) }
+}
+
+// The two marks are all the options that the need has left.
+pub spec fn Board.leaves_two(self, either_or: EitherOr, need: Need) -> Bool {
+  EitherOr { first, second } = either_or
+  first != second and every mark: Mark {
+    (need.is_met_by(mark) and @has(mark)) == (mark == first or mark == second)
+  }
+}
+
+pub spec fn Board.offers(self, either_or: EitherOr) -> Bool {
+  any need: Need { @leaves_two(either_or, need) }
+}
+
+// If the need has just two options, they're an either-or both ways round.
+pub fn Board.either_ors_for(self, need: Need) -> List<EitherOr> {
+  claim every it: EitherOr { result.has(it) == @leaves_two(it, need) }
+
+  [a, b] = @options(need) else return []
+  [EitherOr { first: a, second: b }, EitherOr { first: b, second: a }]
+}
+
+// The need that makes it an either-or. A box comes before a row or a column.
+pub fn Board.need_behind(self, either_or: EitherOr) -> Need {
+  proved require @offers(either_or)
+  claim @leaves_two(either_or, result)
+
+  needs_met_by(either_or.first).first_where(need => @either_ors_for(need).has(either_or))
+    else panic("the board offers it")
 }
 
 pub fn Board.has_met(self, need: Need) -> Bool { ninths.any(slot => @has_written(need.mark(slot))) }

@@ -2,9 +2,10 @@
 // all be met at once. One of those ways is right, so a mark that clashes with each of them is
 // wrong.
 //
-// A technique only chooses which needs to look at. It can't make a deduction false.
+// A technique only chooses which needs to look at. It can't make a deduction false. A chain is the
+// special case in which each need has two options, and every way has one of the chain's two ends.
 import ./board { Board, Need, marks_are_exact, needs_met_by, options_are_exact }
-import ./grid { House, Mark, Solution, all_marks, clash, is_listed }
+import ./grid { EitherOr, House, Mark, Solution, all_marks, clash, is_listed }
 
 // What a technique notices: meeting these needs uses up the targets, whose other marks can then go.
 pub data Pattern { needs: List<Need>, targets: List<Need> }
@@ -61,6 +62,13 @@ pub spec fn Reason.leaves_out(self, mark: Mark) -> Bool {
   @need.is_met_by(mark) and not @options.has(mark)
 }
 
+pub spec fn Reason.is_between(self, either_or: EitherOr) -> Bool {
+  EitherOr { first, second } = either_or
+  @need.is_met_by(first)
+    and @need.is_met_by(second)
+    and every mark: Mark { @options.has(mark) == (mark == first or mark == second) }
+}
+
 pub type Deduction {
   pub readonly reasons: List<Reason>,
   pub readonly targets: List<Need>,
@@ -69,6 +77,8 @@ pub type Deduction {
   // This includes marks that were already crossed out, since a trimmed replay may still have them.
   pub readonly rules_out: List<Mark>,
   pub readonly placed: Mark?,
+  // For a chain, each reason's two options in the order that they're walked. Otherwise it's empty.
+  pub readonly chain: List<EitherOr> = [],
 }
   // A deduction is never a guess. What it relies on forces what it concludes, in any sudoku at all.
   claim every solution: Solution {
@@ -85,6 +95,13 @@ pub type Deduction {
     @reasons is [reason]
       and is_last_option(mark, reason.need, @relies_on)
       and every other in @rules_out { clash(mark, other) }
+  }
+  // A chain has a reason for each either-or, and rules out just what clashes with both of its ends.
+  claim if not @chain.is_empty() {
+    @placed is none
+      and @reasons.size == @chain.size
+      and (every i in 0..@chain.size { @reasons[i].is_between(@chain[i]) })
+      and every mark: Mark { @rules_out.has(mark) == clashes_with_ends(@chain, mark) }
   }
 
 spec fn is_last_option(mark: Mark, need: Need, gone: [Mark]) -> Bool {
@@ -108,7 +125,7 @@ spec fn meets(solution: Solution, reasons: [Reason]) -> Bool {
 
 pub fn Deduction.new(board: Board, pattern: Pattern) -> Deduction {
   claim result.follows_from(board)
-  claim result.placed == pattern.places(board)
+  claim result.placed == pattern.places(board) and result.chain.is_empty()
   claim if result.placed is some(placed) {
     every mark: Mark {
       result.rules_out.has(mark) == (pattern.aims_at(mark) and clash(placed, mark))
@@ -161,6 +178,34 @@ pub fn Deduction.single(need: Need, mark: Mark) -> Deduction {
     rules_out: all_marks.filter(other => clash(mark, other)),
     placed: mark,
   }
+}
+
+// If the chain's first mark is wrong, each second mark is right in turn, up to the far end.
+pub fn Deduction.along(board: Board, chain: [EitherOr]) -> Deduction {
+  proved require not chain.is_empty() and every it in chain { board.offers(it) }
+  proved require every i in 1..chain.size { clash(chain[i - 1].second, chain[i].first) }
+  claim result.chain == chain and result.follows_from(board)
+
+  needs = chain.map(it => board.need_behind(it))
+  Deduction {
+    reasons: needs.map(need => Reason { need, options: board.options(need) }),
+    targets: [],
+    relies_on: needs.flat_map(need => lost_options(board, need)),
+    rules_out: all_marks.filter(mark => clashes_with_ends(chain, mark)),
+    placed: none,
+    chain,
+  }
+}
+
+pub fn ends_of(chain: [EitherOr]) -> (Mark, Mark) {
+  require not chain.is_empty()
+
+  (chain[0].first, chain[chain.size - 1].second)
+}
+
+pub fn clashes_with_ends(chain: [EitherOr], mark: Mark) -> Bool {
+  (near, far) = ends_of(chain)
+  clash(near, mark) and clash(far, mark)
 }
 
 fn lost_options(board: Board, need: Need) -> List<Mark> {

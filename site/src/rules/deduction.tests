@@ -1,5 +1,6 @@
 import ./board { square_needs }
-import ./helpers { at, grid_of, mark, pencil_marks }
+import ./helpers { at, chain_of, grid_of, mark, pencil_marks }
+import ./puzzles
 
 // All that follows from the needs, anywhere on the board.
 fn deduce(board: Board, needs: List<Need>) -> Deduction {
@@ -47,4 +48,22 @@ test "only the targets lose marks" {
   needs: List<Need> = [:digit_for(at("H1")), :digit_for(at("I1"))]
   deduction = Deduction(board, Pattern { needs, targets: [:digit_for(at("G3"))] })
   expect deduction.crossed_out(board) == [mark("G3", 8), mark("G3", 9)]
+}
+
+test "a chain crosses out what clashes with both ends, and relies on the rest of its houses" {
+  board = Board(grid_of(puzzles.with_x_chain.clues))
+  deduction = Deduction.along(board, chain_of("I5:3 C5:3, C7:3 G7:3"))
+  expect deduction.reasons.map(it => it.need) == [:home_in(:row(4), 3), :home_in(:row(6), 3)]
+  expect deduction.relies_on.size == 14 and deduction.follows_from(board)
+  expect deduction.crossed_out(board) == [mark("G4", 3), mark("I9", 3)]
+
+  // A square's replay may still have marks that this board has lost.
+  expect deduction.rules_out == ["G4", "G5", "G6", "I7", "I8", "I9"].map(name => mark(name, 3))
+}
+
+test "ends of different digits each rule their digit out of the other's square" {
+  board = Board(grid_of(puzzles.with_mixed_chain.clues))
+  deduction = Deduction.along(board, chain_of("E1:8 I1:8, I1:2 H1:2, H7:2 E7:2"))
+  expect deduction.houses() == [:row(0), :box(2), :row(6)]
+  expect deduction.rules_out == [mark("E1", 2), mark("E7", 8)]
 }

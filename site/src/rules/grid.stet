@@ -15,6 +15,9 @@ pub type House = row(Ninth) | column(Ninth) | box(Ninth)
 // One digit in one square, whether it's penciled in or written.
 pub data Mark { square: Square, digit: Digit }
 
+// Two marks, of which one is right. Their order is the order in which a chain passes through them.
+pub data EitherOr { first: Mark, second: Mark }
+
 pub const ninths: List<Ninth> = [0, 1, 2, 3, 4, 5, 6, 7, 8]
 pub const all_digits: List<Digit> = [1, 2, 3, 4, 5, 6, 7, 8, 9]
 pub const all_squares: List<Square> = List.filled_by(81, square => Square(square))

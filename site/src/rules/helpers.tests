@@ -1,5 +1,5 @@
 import ./board { Board }
-import ./grid { Digit, Mark, PartGrid, Square, all_digits }
+import ./grid { Digit, EitherOr, Mark, PartGrid, Square, all_digits }
 import ./puzzle { Puzzle, parse_puzzle }
 
 // Reads digits in reading order, with a dot for a blank. Spaces are ignored, and any squares that
@@ -14,6 +14,13 @@ pub fn grid_of(text: Str) -> PartGrid {
 pub fn at(name: Str) -> Square { (Int(name[1]) - 49) * 9 + Int(name[0]) - 65 }
 
 pub fn mark(name: Str, digit: Digit) -> Mark { Mark { square: at(name), digit } }
+
+// Reads a chain such as "I5:3 C5:3, C7:3 G7:3".
+pub fn chain_of(text: Str) -> List<EitherOr> {
+  text.split_text(", ").list().map(it => EitherOr { first: named(it[..4]), second: named(it[5..]) })
+}
+
+fn named(text: Str) -> Mark { mark(text[..2], Int(text[3]) - 48) }
 
 pub fn pencil_marks(board: Board, name: Str) -> List<Digit> { board.candidates(at(name)) }
 

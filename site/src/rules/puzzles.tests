@@ -26,6 +26,18 @@ pub const with_swordfish = Known {
   solution: "718425936539716284246893715192657843487231659365948127973582461854169372621374598",
 }
 
+// Its first step is an X-chain of two.
+pub const with_x_chain = Known {
+  clues: "6384179254958327161..9564382.6.8....94.26587.....4.6.251.674.89..4.9..67769.281..",
+  solution: "638417925495832716127956438276189543943265871851743692512674389384591267769328154",
+}
+
+// It begins with an X-chain, and then a mixed chain.
+pub const with_mixed_chain = Known {
+  clues: ".9.1.3...18.67294.2....51..724319856951...374368457219..97....181.534.9......1.8.",
+  solution: "495183762183672945276945138724319856951826374368457219539768421812534697647291583",
+}
+
 // The techniques run out with 35 squares empty.
 pub const too_hard = Known {
   clues: "..3..719..6.8..4....9.5..2..46.1......5...3......4.65..5..8.2....8..5.3..249..5..",
