@@ -1,6 +1,7 @@
 // Puzzles that are drawn at random, each from a solution of its own.
 import random
-import ./grid { Digit, FullGrid, PartGrid, Solution, all_digits, all_squares, sees }
+import ./board { Board }
+import ./grid { Digit, FullGrid, PartGrid, Solution, all_digits, all_marks, all_squares, sees }
 import ./puzzle { Puzzle }
 import ./search { solutions_of }
 
@@ -40,6 +41,18 @@ pub fn draw(seed: u64, kind: Kind) -> Drawn {
   }
 
   Drawn { clues, solution }
+}
+
+// A solve seldom meets a fish or a wing, but they're common once marks are crossed out at random.
+pub fn thinned_board(seed: u64) -> Board {
+  drawn = draw(seed, :minimal)
+  var rng = random.new(seed), board = Board(drawn.clues)
+  share = 0.1 + 0.4 * rng.float()
+  for wrong in all_marks.filter(it => not drawn.solution.has(it)) {
+    if rng.chance(share) { board.cross_out(wrong) }
+  }
+
+  board
 }
 
 fn draw_solution(edit rng: random.Rng) -> Solution {

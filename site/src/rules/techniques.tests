@@ -1,6 +1,5 @@
-import random
-import ./drawn { Kind, draw }
-import ./grid { Mark, all_marks }
+import ./drawn { Kind, draw, thinned_board }
+import ./grid { Mark }
 import ./helpers { grid_of, mark }
 import ./puzzles
 import ./replay { solve }
@@ -57,18 +56,6 @@ test "a drawn puzzle's steps are the textbook's easiest, until it too runs out" 
     expected = textbook.finds(step.technique, board)
     expect findings(step.deduction, board).all(found => expected.has(found))
   }
-}
-
-// A solve seldom meets a fish or a wing, but they're common once marks are crossed out at random.
-fn thinned_board(seed: u64) -> Board {
-  drawn = draw(seed, :minimal)
-  var rng = random.new(seed), board = Board(drawn.clues)
-  share = 0.1 + 0.4 * rng.float()
-  for wrong in all_marks.filter(it => not drawn.solution.has(it)) {
-    if rng.chance(share) { board.cross_out(wrong) }
-  }
-
-  board
 }
 
 test "on a thinned board too, each technique finds just what the textbook says" (seed: u64) {

@@ -1,8 +1,9 @@
 // The techniques as a sudoku book states them. This is a slow model to check the real ones against,
 // so it uses none of their needs or patterns.
 import ./board { Board }
+import ./chains { ChainKind }
 import ./grid {
-  Digit, House, Mark, Square, all_digits, all_houses, all_marks, all_squares, boxes, columns, rows,
+  Digit, EitherOr, House, Mark, Square, all_digits, all_houses, all_marks, all_squares, boxes, columns, rows,
   sees,
 }
 import ./techniques { Technique }
@@ -116,4 +117,73 @@ fn y_wings(board: Board, marks: [Mark]) -> List<Mark> {
 
 fn wings(board: Board, pivot: Square, a: Digit, b: Digit) -> List<Square> {
   all_squares.filter(it => sees(pivot, it) and board.candidates(it) == [min(a, b), max(a, b)])
+}
+
+fn are_rivals(a: Mark, b: Mark) -> Bool {
+  (a.square == b.square and a.digit != b.digit) or (a.digit == b.digit and sees(a.square, b.square))
+}
+
+fn penciled(board: Board) -> List<Mark> { all_marks.filter(mark => board.is_penciled(mark)) }
+
+fn either_ors(board: Board) -> List<EitherOr> {
+  marks = penciled(board)
+  in_squares = all_squares.map(square => marks.filter(it => it.square == square))
+  in_houses = all_houses.flat_map(house => inside(house, marks).group_by(it => it.digit).values())
+  var found = List<EitherOr>()
+  for group in in_squares + in_houses {
+    [a, b] = group else continue
+    found.push_unique(EitherOr { first: a, second: b })
+    found.push_unique(EitherOr { first: b, second: a })
+  }
+
+  found
+}
+
+pub fn is_chain(chain: [EitherOr], board: Board) -> Bool {
+  on_board = either_ors(board)
+  2 <= chain.size <= 5
+    and chain.all(it => on_board.has(it))
+    and every i in 1..chain.size { are_rivals(chain[i - 1].second, chain[i].first) }
+}
+
+pub fn kind_of(chain: [EitherOr]) -> ChainKind {
+  digits = Set.of(chain.flat_map(it => [it.first.digit, it.second.digit]))
+  if digits.size == 1 { return :one_digit }
+  if chain.all(it => it.first.square == it.second.square) { :squares } else { :mixed }
+}
+
+pub fn lost_to_ends(near: Mark, far: Mark, board: Board) -> List<Mark> {
+  penciled(board).filter(mark => are_rivals(mark, near) and are_rivals(mark, far))
+}
+
+// The fewest either-ors in a chain of this kind that crosses something out.
+pub fn fewest_either_ors(kind: ChainKind, board: Board) -> Int? {
+  shortest_chains(kind, board).map(found => found.0)
+}
+
+// That size, and all that the chains of that size cross out. It walks forward from each either-or,
+// and treats two walks as one if they have the same ends and kind.
+fn shortest_chains(kind: ChainKind, board: Board) -> (Int, List<Mark>)? {
+  all = either_ors(board).filter(it => kind == :mixed or kind_of([it]) == kind)
+  marks = penciled(board)
+  rivals = Map.of(marks, mark => (mark, marks.filter(it => are_rivals(mark, it))))
+  after = Map.of(marks, mark => (mark, all.filter(it => are_rivals(mark, it.first))))
+  var walks = all.map(it => [it].list())
+  for size in 2..=5 {
+    var longer = Map<(Mark, Mark, ChainKind), List<EitherOr>>()
+    for walk in walks {
+      for next in after[walk[size - 2].second] {
+        chain = walk + [next]
+        longer[(chain[0].first, next.second, kind_of(chain))] = chain
+      }
+    }
+
+    walks = longer.values().filter(chain => kind == :mixed or kind_of(chain) == kind)
+    lost = walks.filter(chain => kind_of(chain) == kind).flat_map(
+      chain => rivals[chain[0].first].filter(it => are_rivals(it, chain[size - 1].second))
+    )
+    if not lost.is_empty() { return (size, lost) }
+  }
+
+  none
 }
