@@ -1,9 +1,9 @@
 // Puts a step into words.
 import ../rules/board { Board, Need }
-import ../rules/deduction { Deduction, Reason }
-import ../rules/grid { House, Mark }
+import ../rules/deduction { Deduction, Reason, ends_of }
+import ../rules/grid { EitherOr, House, Mark }
 import ../rules/techniques { Step }
-import ./names { house_names, listed, square_names }
+import ./names { house_name, house_names, listed, square_name, square_names }
 
 // What the step does to the board before it, in a few words.
 pub fn outcome(step: Step, board: Board) -> Text {
@@ -59,6 +59,61 @@ fn forcing(pivot: Reason, wing: Reason) -> Text {
   forced = wing.options.filter(mark => not shared.has(mark))
   "If it's {digits_in(shared)}, then {squares_in(forced)} is {digits_in(forced)}."
 }
+
+// A line for each either-or of a chain, in order. Other steps have none.
+pub fn chain_walk(deduction: Deduction) -> List<Text> {
+  var lines = List<Text>()
+  for i, either_or in deduction.chain {
+    EitherOr { first, second } = either_or
+    (square, digit) = (square_name(first.square), first.digit)
+    follows = if i == 0 {
+      "If {square} isn't {digit}, then"
+    } else if deduction.chain[i - 1].second.digit == digit {
+      "{square} sees that {digit} in {square_name(deduction.chain[i - 1].second.square)}, so"
+    } else {
+      "{square} can't also be {digit}, so"
+    }
+
+    lines.push("{choice(either_or, deduction.reasons[i].need)}. {follows} {holding(second)}.")
+  }
+
+  lines
+}
+
+fn choice(either_or: EitherOr, need: Need) -> Text {
+  EitherOr { first, second } = either_or
+  match need {
+    :digit_for(_) => "{holding(first)} or {second.digit}"
+    :home_in(house, digit) => "The {digit} in {house_name(house)} is in "
+      + "{square_name(first.square)} or {square_name(second.square)}"
+  }
+}
+
+// What the walk has shown, and why that crosses the marks out.
+fn chain_argument(deduction: Deduction, board: Board) -> Text {
+  (near, far) = ends_of(deduction.chain)
+  gone = deduction.crossed_out(board)
+  why = if near.digit == far.digit {
+    "{squares_in(gone)} {if gone.size == 1 { "sees" } else { "see" }} both, and can't be "
+      + "{near.digit} either way."
+  } else if near.square == far.square {
+    "Either way, it can't be {digits_in(gone, last_word: "or")}."
+  } else {
+    gone
+      .map(it => if it.square == near.square { taken(it, near, far) } else { taken(it, far, near) })
+      .join(" ")
+  }
+
+  "So at least one end is true: {holding(near)}, or {holding(far)}. {why}"
+}
+
+// The mark has the square of one end, and the digit of the other.
+fn taken(mark: Mark, own: Mark, seen: Mark) -> Text {
+  "{square_name(mark.square)} can't be {mark.digit}, since either it's {own.digit} or it sees the "
+    + "{seen.digit} in {square_name(seen.square)}."
+}
+
+fn holding(mark: Mark) -> Text { "{square_name(mark.square)} is {mark.digit}" }
 
 fn squares_in(marks: [Mark]) -> Text {
   var squares = marks.map(mark => mark.square).sorted()

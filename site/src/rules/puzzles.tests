@@ -32,6 +32,12 @@ pub const with_x_chain = Known {
   solution: "638417925495832716127956438276189543943265871851743692512674389384591267769328154",
 }
 
+// Its first step is an XY-chain of four.
+pub const with_xy_chain = Known {
+  clues: "78...13963...7982...93.857.428136759537294168.9...74329..7.32.5.7..159.3853942617",
+  solution: "782451396345679821169328574428136759537294168691587432914763285276815943853942617",
+}
+
 // It begins with an X-chain, and then a mixed chain.
 pub const with_mixed_chain = Known {
   clues: ".9.1.3...18.67294.2....51..724319856951...374368457219..97....181.534.9......1.8.",
