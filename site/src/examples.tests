@@ -11,4 +11,4 @@ fn hardest(example: Example) -> Technique? {
 expect Example.all.all(example => review(example.puzzle()).verdict == :proper([]))
 
 expect Example.all.map(hardest)
-  == [:naked_pair, :hidden_single, :hidden_pair, :y_wing, :swordfish, none]
+  == [:naked_pair, :hidden_single, :hidden_pair, :y_wing, :swordfish, :x_chain, none]

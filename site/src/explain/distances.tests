@@ -32,12 +32,17 @@ fn ceilings(example: Example) -> List<Int> {
       12, 11, 13, 38, 37, 2, 1, 23, 22, 10, 10, 1, 21, 43, 46, 11, 13, 2, 44, 5, 1, 46, 9, 39, 45,
       7, 42, 17, 42, 39, 4, 6,
     ]
-    :too_hard => [1, 9, 1, 8, 7, 2, 1, 3, 18, 2, 18, 12, 1, 10, 17, 16, 11, 3]
+    :extreme => [
+      29, 1, 9, 28, 27, 36, 33, 25, 24, 1, 26, 8, 7, 26, 27, 2, 28, 31, 1, 3, 18, 2, 30, 30, 27, 18,
+      30, 26, 12, 29, 26, 1, 32, 27, 25, 31, 38, 34, 29, 10, 39, 17, 32, 28, 27, 29, 16, 11, 33, 26,
+      28, 40, 3,
+    ]
+    :too_hard => [2, 1, 2, 3, 1, 1, 1, 4, 1]
   }
 }
 
 test "each square's count is the length of its replay, and is never over its ceiling" {
-  example = Example.all[each(0..6)]
+  example = Example.all[each(0..7)]
   whole = review(example.puzzle()).replay else panic("it's proper")
   found = distances(whole).sorted_by(distance => distance.square)
   expect found.size == ceilings(example).size

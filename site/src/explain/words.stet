@@ -17,7 +17,7 @@ pub fn outcome(step: Step, board: Board) -> Text {
 }
 
 // Why it's so.
-pub fn argument(step: Step) -> Text {
+pub fn argument(step: Step, board: Board) -> Text {
   deduction = step.deduction
   marks = deduction.options()
   (squares, digits) = (squares_in(marks), digits_in(marks))
@@ -43,6 +43,7 @@ pub fn argument(step: Step) -> Text {
       "In {here}, every place for {digits} lies in {there}. Each of those will get its "
         + "{digits} from one of these squares, so it can't have one anywhere else."
     :y_wing => y_wing_argument(deduction.reasons)
+    :x_chain | :xy_chain | :mixed_chain => chain_argument(deduction, board)
   }
 }
 
@@ -69,7 +70,7 @@ pub fn chain_walk(deduction: Deduction) -> List<Text> {
     follows = if i == 0 {
       "If {square} isn't {digit}, then"
     } else if deduction.chain[i - 1].second.digit == digit {
-      "{square} sees that {digit} in {square_name(deduction.chain[i - 1].second.square)}, so"
+      "{square} sees the {digit} in {square_name(deduction.chain[i - 1].second.square)}, so"
     } else {
       "{square} can't also be {digit}, so"
     }

@@ -9,7 +9,7 @@ import ../rules/techniques { Technique }
 fn told(puzzle: Known, technique: Technique) -> Text {
   replay = solve(Board(grid_of(puzzle.clues)))
   i = replay.steps.find_where(step => step.technique == technique) else panic("it's used")
-  "{outcome(replay.steps[i], replay.boards[i])}. {argument(replay.steps[i])}"
+  "{outcome(replay.steps[i], replay.boards[i])}. {argument(replay.steps[i], replay.boards[i])}"
 }
 
 // A separate solver gave the same outcomes.
@@ -68,7 +68,7 @@ fn walked(clues: Str, chain: Str) -> List<Text> {
 
 expect walked(with_x_chain.clues, "I5:3 C5:3, C7:3 G7:3") == [
   "The 3 in row 5 is in I5 or C5. If I5 isn't 3, then C5 is 3.",
-  "The 3 in row 7 is in C7 or G7. C7 sees that 3 in C5, so G7 is 3.",
+  "The 3 in row 7 is in C7 or G7. C7 sees the 3 in C5, so G7 is 3.",
   "So at least one end is true: I5 is 3, or G7 is 3. "
     + "G4 and I9 see both, and can't be 3 either way.",
 ]
@@ -76,16 +76,16 @@ expect walked(with_x_chain.clues, "I5:3 C5:3, C7:3 G7:3") == [
 expect walked(with_mixed_chain.clues, "E1:8 I1:8, I1:2 H1:2, H7:2 E7:2") == [
   "The 8 in row 1 is in E1 or I1. If E1 isn't 8, then I1 is 8.",
   "The 2 in the top right box is in I1 or H1. I1 can't also be 2, so H1 is 2.",
-  "The 2 in row 7 is in H7 or E7. H7 sees that 2 in H1, so E7 is 2.",
+  "The 2 in row 7 is in H7 or E7. H7 sees the 2 in H1, so E7 is 2.",
   "So at least one end is true: E1 is 8, or E7 is 2. "
     + "E7 can't be 8, since either it's 2 or it sees the 8 in E1.",
 ]
 
 expect walked(with_xy_chain.clues, "E3:2 E3:6, E7:6 E7:8, D8:8 D8:6, A8:6 A8:2") == [
   "E3 is 2 or 6. If E3 isn't 2, then E3 is 6.",
-  "E7 is 6 or 8. E7 sees that 6 in E3, so E7 is 8.",
-  "D8 is 8 or 6. D8 sees that 8 in E7, so D8 is 6.",
-  "A8 is 6 or 2. A8 sees that 6 in D8, so A8 is 2.",
+  "E7 is 6 or 8. E7 sees the 6 in E3, so E7 is 8.",
+  "D8 is 8 or 6. D8 sees the 8 in E7, so D8 is 6.",
+  "A8 is 6 or 2. A8 sees the 6 in D8, so A8 is 2.",
   "So at least one end is true: E3 is 2, or A8 is 2. " + "A3 sees both, and can't be 2 either way.",
 ]
 

@@ -1,7 +1,7 @@
 // A puzzle partway through: the digits that are written, and the marks that are still possible.
 import ./grid {
-  Digit, EitherOr, House, Mark, Ninth, PartGrid, Solution, Square, all_digits, all_houses, all_squares, clash,
-  has_a_home, houses_of, is_rising, ninths, sees,
+  Digit, EitherOr, House, Mark, Ninth, PartGrid, Solution, Square, all_digits, all_houses,
+  all_squares, clash, has_a_home, houses_of, is_rising, ninths, sees,
 }
 
 part proofs/board

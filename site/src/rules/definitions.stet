@@ -1,7 +1,7 @@
 // What each technique means, in terms of the pencil marks that a person sees. Claims are stated in
 // these terms, so they use none of the code's needs, patterns or deductions.
 import ./board { Board }
-import ./grid { Digit, House, Mark, Ninth, Square, is_rising, ninths, sees }
+import ./grid { Digit, EitherOr, House, Mark, Ninth, Square, clash, is_rising, ninths, sees }
 import ./techniques { Technique }
 
 // Whether the technique can place the mark, if it's a single, or else cross it out.
@@ -20,6 +20,9 @@ pub spec fn yields(technique: Technique, board: Board, mark: Mark) -> Bool {
     :x_wing => is_lost_to_fish(board, mark, 2)
     :y_wing => is_lost_to_y_wing(board, mark)
     :swordfish => is_lost_to_fish(board, mark, 3)
+    :x_chain | :xy_chain | :mixed_chain => any chain: List<EitherOr> {
+      technique_of(chain) == technique and is_lost_to_chain(board, mark, chain)
+    }
   }
 }
 
@@ -213,4 +216,43 @@ pub spec fn has_just(board: Board, square: Square, a: Digit, b: Digit) -> Bool {
     and every digit: Digit {
       digit == a or digit == b or not board.is_penciled(Mark { square, digit })
     }
+}
+
+// It clashes with both of the chain's ends.
+pub spec fn is_lost_to_chain(board: Board, mark: Mark, chain: [EitherOr]) -> Bool {
+  is_chain(board, chain)
+    and board.is_penciled(mark)
+    and clash(chain[0].first, mark)
+    and clash(chain[chain.size - 1].second, mark)
+}
+
+pub spec fn is_chain(board: Board, chain: [EitherOr]) -> Bool {
+  2 <= chain.size <= 5
+    and (every it in chain { is_either_or(board, it) })
+    and every i in 1..chain.size { clash(chain[i - 1].second, chain[i].first) }
+}
+
+// They're a square's only two candidates, or a digit's only two places in some house.
+pub spec fn is_either_or(board: Board, either_or: EitherOr) -> Bool {
+  opaque
+
+  EitherOr { first, second } = either_or
+  (first.square == second.square and has_just(board, first.square, first.digit, second.digit))
+    or any house: House { are_only_places(board, first, second, house) }
+}
+
+pub spec fn are_only_places(board: Board, first: Mark, second: Mark, house: House) -> Bool {
+  first != second and every mark: Mark {
+    is_place(board, mark, first.digit, house) == (mark == first or mark == second)
+  }
+}
+
+pub spec fn technique_of(chain: [EitherOr]) -> Technique {
+  if every it in chain { it.first.digit == chain[0].first.digit == it.second.digit } {
+    :x_chain
+  } else if every it in chain { it.first.square == it.second.square } {
+    :xy_chain
+  } else {
+    :mixed_chain
+  }
 }

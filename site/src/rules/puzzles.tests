@@ -44,10 +44,19 @@ pub const with_mixed_chain = Known {
   solution: "495183762183672945276945138724319856951826374368457219539768421812534697647291583",
 }
 
-// The techniques run out with 35 squares empty.
-pub const too_hard = Known {
+// Without chains, the techniques would run out with 35 squares empty.
+pub const extreme = Known {
   clues: "..3..719..6.8..4....9.5..2..46.1......5...3......4.65..5..8.2....8..5.3..249..5..",
   solution: "583427196261839475479156823746513982815692347932748651657384219198265734324971568",
 }
 
-pub const all: List<Known> = [singles_only, with_triples, with_wings, with_swordfish, too_hard]
+// After three mixed chains, the techniques run out with 40 squares empty.
+pub const too_hard = Known {
+  clues: "4.1.3..52....4.6..6.32.7....3.4..7.5.4.....2.8.6..2.1....9.35.6..9.6....36..2.1.7",
+  solution: "471836952285149673693257841932481765147695328856372419724913586519768234368524197",
+}
+
+pub const all: List<Known> = [
+  singles_only, with_triples, with_wings, with_swordfish, with_x_chain, with_xy_chain,
+  with_mixed_chain, extreme, too_hard,
+]

@@ -24,11 +24,11 @@ test "a board with nothing to deduce has no steps" {
 }
 
 test "hard puzzles are solved" {
-  puzzle = each(puzzles.with_triples, puzzles.with_wings, puzzles.with_swordfish)
+  puzzle = each(puzzles.with_triples, puzzles.with_wings, puzzles.with_swordfish, puzzles.extreme)
   expect solve(Board(grid_of(puzzle.clues))).end().digits == grid_of(puzzle.solution)
 }
 
 test "when the techniques run out, the rest stays empty" {
   replay = solve(Board(grid_of(puzzles.too_hard.clues)))
-  expect replay.end().digits.count(digit => digit is none) == 35
+  expect replay.end().digits.count(digit => digit is none) == 40
 }

@@ -23,7 +23,7 @@ test "clues that clash have none" {
 }
 
 test "a search that runs out of trials says that it doesn't know" {
-  expect solutions_of(grid_of(puzzles.too_hard.clues), trials: 20) == :unknown
+  expect solutions_of(grid_of(puzzles.extreme.clues), trials: 20) == :unknown
 }
 
 test "famously hard puzzles take at most a tenth of the trials" {

@@ -1,5 +1,6 @@
 // The techniques, and the rule for choosing among them.
 import ./board { Board }
+import ./chains { ChainKind, shortest_chain }
 import ./deduction { Deduction, Pattern }
 import ./definitions { yields, yields_nothing }
 import ./grid { Mark, Square, clash }
@@ -18,6 +19,16 @@ pub table Technique | title: Str {
   x_wing            | "X-wing"
   y_wing            | "Y-wing"
   swordfish         | "Swordfish"
+  x_chain           | "X-chain"
+  xy_chain          | "XY-chain"
+  mixed_chain       | "Mixed chain"
+}
+
+pub table Technique.chain_kind(self) -> ChainKind? {
+  :x_chain     => :one_digit
+  :xy_chain    => :squares
+  :mixed_chain => :mixed
+  else         => none
 }
 
 pub data Step { technique: Technique, deduction: Deduction }
@@ -48,7 +59,9 @@ pub spec fn Step.is_easiest_on(self, board: Board) -> Bool {
   }
 }
 
+// There are too many chains to list, so `find` searches for those.
 pub fn Technique.patterns(self, board: Board) -> List<Pattern> {
+  proved require @chain_kind() is none
   claim if @is_single() { are_singles(result, board) } else { place_nothing(result, board) }
   claim if board.is_tidy() {
     every mark: Mark {
@@ -69,6 +82,7 @@ pub fn Technique.patterns(self, board: Board) -> List<Pattern> {
     :x_wing => patterns.fish(board, 2)
     :y_wing => patterns.y_wings(board)
     :swordfish => patterns.fish(board, 3)
+    :x_chain | :xy_chain | :mixed_chain => never
   }
 }
 
@@ -80,6 +94,10 @@ pub fn Technique.find(self, board: Board) -> Deduction? {
 
   claim if board.is_tidy() {
     if result is some(found) { @explains(found, board) } else { yields_nothing(self, board) }
+  }
+
+  if @chain_kind() is some(kind) {
+    return Deduction.along(board, try shortest_chain(board, kind))
   }
 
   noticed = @patterns(board)

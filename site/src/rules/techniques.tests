@@ -8,7 +8,7 @@ import ./textbook
 // The claims take "easier" from the table's order, so they wouldn't notice if that changed.
 expect Technique.all.map(it => it.title).join(", ")
   == "Naked single, Hidden single, Pointing, Claiming, Naked pair, Hidden pair, Naked triple, "
-    + "Hidden triple, X-wing, Y-wing, Swordfish"
+    + "Hidden triple, X-wing, Y-wing, Swordfish, X-chain, XY-chain, Mixed chain"
 
 // Four 1s leave the top left box just A1 for its own.
 const cornered = "......... ...1..... ......1.. .1....... ......... ......... ..1......"
@@ -30,8 +30,10 @@ fn findings(deduction: Deduction, board: Board) -> List<Mark> {
   if deduction.placed is some(placed) { [placed] } else { deduction.crossed_out(board) }
 }
 
+// Chains have no patterns to list, and are compared with the textbook in chains.tests.
 fn expect_as_in_textbook(board: Board) {
   for technique in Technique.all {
+    if technique.chain_kind() is not none { continue }
     found = technique.patterns(board).flat_map(it => findings(Deduction(board, it), board))
     expect (technique, Set.of(found)) == (technique, Set.of(textbook.finds(technique, board)))
   }
@@ -39,7 +41,7 @@ fn expect_as_in_textbook(board: Board) {
 
 test "all through a solve, each technique finds just what the textbook says" {
   set_time_limit(120s)
-  puzzle = puzzles.all[each(0..5)]
+  puzzle = puzzles.all[each(0..9)]
   for board in solve(Board(grid_of(puzzle.clues))).boards { expect_as_in_textbook(board) }
 }
 
@@ -55,6 +57,13 @@ test "a drawn puzzle's steps are the textbook's easiest, until it too runs out" 
     step = replay.steps.get(i) else break
     expected = textbook.finds(step.technique, board)
     expect findings(step.deduction, board).all(found => expected.has(found))
+    if step.technique.chain_kind() is some(chain_kind) {
+      chain = step.deduction.chain
+      (near, far) = (chain[0].first, chain[chain.size - 1].second)
+      expect textbook.is_chain(chain, board) and textbook.kind_of(chain) == chain_kind
+      expect chain.size == textbook.fewest_either_ors(chain_kind, board)
+      expect step.deduction.crossed_out(board) == textbook.lost_to_ends(near, far, board)
+    }
   }
 }
 

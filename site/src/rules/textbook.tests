@@ -3,12 +3,13 @@
 import ./board { Board }
 import ./chains { ChainKind }
 import ./grid {
-  Digit, EitherOr, House, Mark, Square, all_digits, all_houses, all_marks, all_squares, boxes, columns, rows,
-  sees,
+  Digit, EitherOr, House, Mark, Square, all_digits, all_houses, all_marks, all_squares, boxes,
+  columns, rows, sees,
 }
 import ./techniques { Technique }
 
-// All that the technique could place, for a single, or else cross out.
+// All that the technique could place, for a single, or else cross out. Of the chains, only the
+// shortest count.
 pub fn finds(technique: Technique, board: Board) -> List<Mark> {
   marks = all_marks.filter(mark => board.is_penciled(mark))
   match technique {
@@ -23,6 +24,9 @@ pub fn finds(technique: Technique, board: Board) -> List<Mark> {
     :x_wing => all_digits.flat_map(digit => fish(of_digit(digit, marks), 2))
     :y_wing => y_wings(board, marks)
     :swordfish => all_digits.flat_map(digit => fish(of_digit(digit, marks), 3))
+    :x_chain => lost_to_shortest(:one_digit, board)
+    :xy_chain => lost_to_shortest(:squares, board)
+    :mixed_chain => lost_to_shortest(:mixed, board)
   }
 }
 
@@ -161,6 +165,10 @@ pub fn fewest_either_ors(kind: ChainKind, board: Board) -> Int? {
   shortest_chains(kind, board).map(found => found.0)
 }
 
+fn lost_to_shortest(kind: ChainKind, board: Board) -> List<Mark> {
+  shortest_chains(kind, board).map(found => found.1) else []
+}
+
 // That size, and all that the chains of that size cross out. It walks forward from each either-or,
 // and treats two walks as one if they have the same ends and kind.
 fn shortest_chains(kind: ChainKind, board: Board) -> (Int, List<Mark>)? {
@@ -179,9 +187,11 @@ fn shortest_chains(kind: ChainKind, board: Board) -> (Int, List<Mark>)? {
     }
 
     walks = longer.values().filter(chain => kind == :mixed or kind_of(chain) == kind)
-    lost = walks.filter(chain => kind_of(chain) == kind).flat_map(
-      chain => rivals[chain[0].first].filter(it => are_rivals(it, chain[size - 1].second))
-    )
+    lost = walks
+      .filter(chain => kind_of(chain) == kind)
+      .flat_map(
+        chain => rivals[chain[0].first].filter(it => are_rivals(it, chain[size - 1].second))
+      )
     if not lost.is_empty() { return (size, lost) }
   }
 

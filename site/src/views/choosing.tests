@@ -66,7 +66,7 @@ test "a square can be chosen with the keyboard" {
 test "a square that the techniques never reach gets no answer" {
   tab = typed(puzzles.too_hard.clues)
   tab.click("Explain one square")
-  expect squares_with(tab, " .beyond").words().list().size == 35
+  expect squares_with(tab, " .beyond").words().list().size == 40
   click_square(tab, squares_with(tab, " .beyond")[..2])
   expect text_of(tab, "h2").ends_with(" is out of reach") and squares_with(tab, " .deduced") == ""
 }
@@ -171,11 +171,11 @@ test "a long replay can end with another single than the whole replay uses" {
   expect text_of(tab, ".kicker") == "Step 8 of 8 · Hidden single"
 }
 
-test "the hardest example has 28 steps, and leaves 35 squares out of reach" {
+test "the hardest example has 16 steps, and leaves 40 squares out of reach" {
   tab = opened(:too_hard)
-  expect text_of(tab, "h2") == "28 steps, and then the techniques run out"
-  click_square(tab, "A1")
-  expect text_of(tab, "h2") == "A1 is out of reach" and tab.count(css(".board .beyond")) == 35
+  expect text_of(tab, "h2") == "16 steps, and then the techniques run out"
+  click_square(tab, "D1")
+  expect text_of(tab, "h2") == "D1 is out of reach" and tab.count(css(".board .beyond")) == 40
 }
 
 test "each square of a drawn puzzle gets the replay that the grid promised, and the right digit" {

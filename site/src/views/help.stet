@@ -15,6 +15,9 @@ table definition(technique: Technique) -> Str {
   :x_wing        => "A digit's places in two rows lie in two columns, or the other way round."
   :y_wing        => "Both of a square's candidates force the same digit into a square that it sees."
   :swordfish     => "Like an X-wing, with three rows and three columns."
+  :x_chain       => "A chain whose marks are all one digit."
+  :xy_chain      => "A chain in which each either-or is a square's two candidates."
+  :mixed_chain   => "Any other chain."
 }
 
 pub view HelpDialog(on.close) {
@@ -40,6 +43,17 @@ pub view HelpDialog(on.close) {
           <li><b>"{technique.title}. "</b>{definition(technique)}</li>
         }
       </ol>
+      <p>
+        "An " <i>"either-or"</i> " is a square's only two candidates, or a digit's only two places "
+        "in a row, a column or a box. Two marks " <i>"clash"</i> " if they're different digits in "
+        "one square, or the same digit in squares that see each other."
+      </p>
+      <p>
+        "A " <i>"chain"</i> " is two to five either-ors in order, where the second mark of each "
+        "clashes with the first of the next. If its first mark is false, each second mark is true "
+        "in turn. So at least one end is true, and a mark that clashes with both ends can go. The "
+        "shortest chain of each kind is used first."
+      </p>
       <h3>"Keys on this screen"</h3>
       <shortcuts.Sheet commands={keys.commands}/>
     </div>

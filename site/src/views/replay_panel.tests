@@ -70,9 +70,9 @@ test "when the techniques run out, the page says so and leaves the rest empty" {
   expect text_of(tab, "h2").ends_with("and then the techniques run out")
   tab.click("Go to the end")
   expect text_of(tab, "h2") == "The techniques have run out"
-  expect text_of(tab, ".argument").contains(" 35 squares are still empty")
-  expect digits_shown(tab).bytes.count(byte => byte == '.') == 35
-  expect tab.count(css(".tried")) == 11
+  expect text_of(tab, ".argument").contains(" 40 squares are still empty")
+  expect digits_shown(tab).bytes.count(byte => byte == '.') == 40
+  expect tab.count(css(".tried")) == 14
 }
 
 test "a finished puzzle has no steps, and a broken one has no replay" {

@@ -5,6 +5,10 @@
 .chips .tried { color: var(--muted-foreground); text-decoration: line-through; }
 .chips .found { background: var(--green); color: var(--sheet); font-weight: 600; }
 
+.walk { display: grid; gap: 0.3rem; margin: 0; padding-inline-start: 1.4rem; line-height: 1.35; }
+.walk li { margin: 0; }
+.walk li::marker { color: var(--pen); font-weight: 700; }
+
 .cases [aria-pressed="true"] { background: var(--highlighter); box-shadow: 0 0 0 2px var(--amber); color: var(--print); }
 
 .ladder { display: grid; gap: 0.4rem; padding-top: 0.7rem; border-top: 1px solid var(--light-rule); }

@@ -2,7 +2,7 @@
 import ../explain/cases { case_name, cases_of }
 import ../explain/evidence { evidence_for }
 import ../explain/names { square_name }
-import ../explain/words { argument, outcome }
+import ../explain/words { argument, chain_walk, outcome }
 import ../rules/grid { Mark, Square }
 import ../rules/replay { Replay }
 import ../rules/techniques { Technique }
@@ -53,7 +53,8 @@ pub view StepCard(replay: Replay, position: Int) {
     "Step {position + 1} of {replay.steps.size} · " <b>{@step.technique.title}</b>
   </p>
   <h2>{outcome(@step, replay.boards[position])}</h2>
-  <p class="argument">{argument(@step)}</p>
+  <Walk lines={chain_walk(@step.deduction)}/>
+  <p class="argument">{argument(@step, replay.boards[position])}</p>
   <Cases choices={cases_of(@step)}/>
   if not @builds_on.is_empty() {
     <p class="chips builds-on">
@@ -74,6 +75,13 @@ pub view StepCard(replay: Replay, position: Int) {
   } else {
     <Ladder found={@step.technique} origin={player.trimmed?.origins[position]}/>
   }
+}
+
+view Walk(lines: [Text]) {
+  if lines.is_empty() { return }
+  <ol class="walk">
+    for i, line in lines key i { <li>{line}</li> }
+  </ol>
 }
 
 view Cases(choices: [List<Mark>]) {
