@@ -1,5 +1,5 @@
-// Finds the shortest chain that crosses something out. There can be millions of chains, but all
-// that matters about a part of one is where it starts and what its far end clashes with.
+// Finds the shortest chain that crosses something out. There are too many chains to list. So for
+// each mark, it only follows which either-ors can be reached from those that clash with that mark.
 import ./board { Board, house_needs, square_needs }
 import ./grid { EitherOr, Mark, all_marks, clash }
 
@@ -12,14 +12,15 @@ pub type ChainKind = one_digit | squares | mixed
 // kinds find nothing, and they're always tried first.
 pub fn shortest_chain(board: Board, kind: ChainKind) -> List<EitherOr>? {
   web = Web(board, kind)
-  var shortest: List<EitherOr>? = none
-  for mark in all_marks {
-    if not board.is_penciled(mark) { continue }
-    limit = shortest.map(chain => chain.size - 1) else longest_chain
-    if web.shortest_against(mark, limit) is some(chain) { shortest = chain }
+  marks = all_marks.filter(mark => board.is_penciled(mark))
+  starts = marks.map(mark => web.starts_against(mark))
+  for size in 2..=longest_chain {
+    for i, mark in marks {
+      if web.walk(starts[i], size, mark) is some(chain) { return chain }
+    }
   }
 
-  shortest
+  none
 }
 
 fn ChainKind.can_use(self, either_or: EitherOr) -> Bool {
@@ -41,40 +42,46 @@ type Web { kind: ChainKind, either_ors: List<EitherOr>, next: List<List<Int>> }
 fn Web.new(board: Board, kind: ChainKind) -> Web {
   all = (square_needs + house_needs).flat_map(need => board.either_ors_for(need))
   either_ors = all.filter(it => kind.can_use(it))
-  Web { kind, either_ors, next: either_ors.map(it => followers(it, either_ors, kind)) }
+  next = either_ors.map(before => positions_where(either_ors, it => kind.can_join(before, it)))
+  Web { kind, either_ors, next }
 }
 
-fn followers(before: EitherOr, either_ors: [EitherOr], kind: ChainKind) -> List<Int> {
+fn positions_where(either_ors: [EitherOr], fits: fn(EitherOr) -> Bool) -> List<Int> {
   var positions = List<Int>()
-  for i, after in either_ors {
-    if kind.can_join(before, after) { positions.push(i) }
+  for i, either_or in either_ors {
+    if fits(either_or) { positions.push(i) }
   }
 
   positions
 }
 
-// A tail is the last few either-ors of a chain whose far end clashes with some mark. Each either-or
-// needs just one tail of each size that starts with it, since any other would do no better.
-type Tail = List<EitherOr>
+fn Web.starts_against(self, mark: Mark) -> List<Int> {
+  positions_where(@either_ors, it => clash(it.first, mark))
+}
 
-// The shortest chain whose ends both clash with the mark, if it has at most `limit` either-ors.
-fn Web.shortest_against(self, mark: Mark, limit: Int) -> List<EitherOr>? {
-  var tails: List<Tail?> =
-    @either_ors.map(it => if clash(it.second, mark) { some([it]) } else { none })
-  for _ in 1..limit {
-    tails = List.filled_by(@either_ors.size, i => @longer_tail(i, tails))
-    for tail in tails {
-      if tail is some(chain) and clash(chain[0].first, mark) { return chain }
+// That many either-ors in a row, from one of the starts to a far end that clashes with the mark.
+fn Web.walk(self, starts: [Int], size: Int, mark: Mark) -> List<EitherOr>? {
+  if starts.is_empty() { return none }
+  if size == 1 {
+    last = try starts.first_where(i => clash(@either_ors[i].second, mark))
+    return [@either_ors[last]]
+  }
+
+  rest = try @walk(@following(starts), size - 1, mark)
+  first = starts.first_where(i => @kind.can_join(@either_ors[i], rest[0])) else never
+  [@either_ors[first]] + rest
+}
+
+// Those that can follow any of these. Each comes once, which keeps a long walk from multiplying.
+fn Web.following(self, positions: [Int]) -> List<Int> {
+  var found = List<Int>(), is_found = List.filled(@either_ors.size, false)
+  for position in positions {
+    for next in @next[position] {
+      if is_found[next] { continue }
+      is_found[next] = true
+      found.push(next)
     }
   }
 
-  none
-}
-
-fn Web.longer_tail(self, start: Int, tails: [Tail?]) -> Tail? {
-  for next in @next[start] {
-    if tails[next] is some(tail) { return [@either_ors[start]] + tail }
-  }
-
-  none
+  found
 }
