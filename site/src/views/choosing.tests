@@ -178,14 +178,19 @@ test "the hardest example has 16 steps, and leaves 40 squares out of reach" {
   expect text_of(tab, "h2") == "D1 is out of reach" and tab.count(css(".board .beyond")) == 40
 }
 
+fn counts_shown(tab: BrowserTab) -> List<Text> {
+  all_names().map(name => text_of(tab, "[data-square={name}] .reach"))
+}
+
 test "each square of a drawn puzzle gets the replay that the grid promised, and the right digit" {
   set_time_limit(120s)
   (seed, kind) = each((3, Kind.minimal), (2, Kind.ambiguous))
   drawn = draw(u64(seed), kind)
   tab = open_tab("/#{drawn.puzzle().to_text()}")
   tab.click("One square")
+  promises = counts_shown(tab)
   for square, name in all_names() {
-    promised = text_of(tab, "[data-square={name}] .reach")
+    promised = promises[square]
     expect promised.is_empty() == (drawn.clues[square] is not none)
     if promised.is_empty() { continue }
     click_square(tab, name)
@@ -197,6 +202,8 @@ test "each square of a drawn puzzle gets the replay that the grid promised, and 
     tab.click("Go to the end")
     expect text_of(tab, "h2") == "That's why {name} is {drawn.solution.digits[square]}"
     expect tab.count(css(".recap li")).with_noun("step", "steps") == promised
-    tab.click("Choose another")
   }
+
+  if tab.is_visible("Choose another") { tab.click("Choose another") }
+  expect counts_shown(tab) == promises
 }
