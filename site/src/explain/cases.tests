@@ -5,6 +5,11 @@ import ../rules/puzzles
 import ../rules/review { fewest_clues, review }
 import ../rules/trim { trim }
 
+fn shows_ruling_out(picture: Picture, mark: Mark, gone: Mark) -> Bool {
+  clash(mark, gone)
+    and (mark.square == gone.square or picture.links.has(Link { from: mark.square, to: gone }))
+}
+
 // This looks at the pictures, which is past where the proofs end.
 fn expect_true_pictures(puzzle: Puzzle, replay: Replay, solution: Puzzle) {
   for i, step in replay.steps {
@@ -19,8 +24,11 @@ fn expect_true_pictures(puzzle: Puzzle, replay: Replay, solution: Puzzle) {
       cases_of(step).count(marks => marks.all(it => solution.cells[it.square].digit() == it.digit))
     expect right_cases == 1
     for marks in cases_of(step) {
-      squares = case_picture(puzzle, replay, i, marks).squares
-      expect squares.count(it => it.written?.ink == :supposed) == marks.size
+      picture = case_picture(puzzle, replay, i, marks)
+      expect picture.squares.count(it => it.written?.ink == :supposed) == marks.size
+      for gone in step.deduction.crossed_out(replay.boards[i]) {
+        expect marks.any(mark => shows_ruling_out(picture, mark, gone))
+      }
     }
   }
 }

@@ -61,6 +61,14 @@ fn forcing(pivot: Reason, wing: Reason) -> Text {
   "If it's {digits_in(shared)}, then {squares_in(forced)} is {digits_in(forced)}."
 }
 
+pub fn case_prompt(step: Step) -> Text {
+  if step.deduction.chain.first() is some(start) {
+    "Try both ways: {holding(start.first)}, or it isn't. The same marks go every time."
+  } else {
+    "Try each way that it could turn out. The same marks go every time."
+  }
+}
+
 // A line for each either-or of a chain, in order. Other steps have none.
 pub fn chain_walk(deduction: Deduction) -> List<Text> {
   var lines = List<Text>()

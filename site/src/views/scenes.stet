@@ -2,7 +2,7 @@
 import ../explain/cases { case_name, cases_of }
 import ../explain/evidence { evidence_for }
 import ../explain/names { square_name }
-import ../explain/words { argument, chain_walk, outcome }
+import ../explain/words { argument, case_prompt, chain_walk, outcome }
 import ../rules/grid { Mark, Square }
 import ../rules/replay { Replay }
 import ../rules/techniques { Technique }
@@ -55,7 +55,7 @@ pub view StepCard(replay: Replay, position: Int) {
   <h2>{outcome(@step, replay.boards[position])}</h2>
   <Walk lines={chain_walk(@step.deduction)}/>
   <p class="argument">{argument(@step, replay.boards[position])}</p>
-  <Cases choices={cases_of(@step)}/>
+  <Cases choices={cases_of(@step)} prompt={case_prompt(@step)}/>
   if not @builds_on.is_empty() {
     <p class="chips builds-on">
       <span class="muted">"Builds on"</span>
@@ -84,9 +84,9 @@ view Walk(lines: [Text]) {
   </ol>
 }
 
-view Cases(choices: [List<Mark>]) {
+view Cases(choices: [List<Mark>], prompt: Str) {
   if choices.is_empty() { return }
-  <p class="muted">"Try each way that it could turn out. The same marks go every time."</p>
+  <p class="muted">{prompt}</p>
   <p class="chips cases">
     for i, marks in choices key i {
       <button

@@ -1,0 +1,36 @@
+// Chains, as the page shows them.
+import test_tabs { BrowserTab, css, open_tab }
+import ../page_helpers { squares_with, text_of }
+import ../rules/puzzles { with_mixed_chain, with_x_chain }
+
+with test_tabs
+
+fn at_step(clues: Str, step: Int) -> BrowserTab {
+  tab = open_tab("/#{clues}")
+  tab.click("Whole puzzle")
+  tab.type("Step", "{step}")
+  tab
+}
+
+test "a chain has just two ways to try, and each shows what rules the marks out" {
+  tab = at_step(with_x_chain.clues, 1)
+  before = tab.screen()
+  expect text_of(tab, ".cases button") == "I5 = 3 | C5 = 3, G7 = 3"
+  expect tab.is_visible("Try both ways: I5 is 3, or it isn't. The same marks go every time.")
+  for (way, squares) in [("I5 = 3", "I5"), ("C5 = 3, G7 = 3", "C5 G7")] {
+    tab.click(way)
+    expect squares_with(tab, " .supposed") == squares and tab.count(css(".links line")) == 2
+    expect squares_with(tab, " .crossed_out") == "G4 I9"
+  }
+
+  tab.click("C5 = 3, G7 = 3")
+  expect tab.screen() == before
+}
+
+test "a far end can rule a mark out of its own square" {
+  tab = at_step(with_mixed_chain.clues, 2)
+  tab.click("I1 = 8, H1 = 2, E7 = 2")
+  expect tab.is_visible("E7, supposing 2, crossing out 8") and tab.count(css(".links line")) == 0
+  tab.click("E1 = 8")
+  expect squares_with(tab, " .supposed") == "E1" and tab.count(css(".links line")) == 1
+}
