@@ -42,6 +42,7 @@ h2 { margin: 0; }
 /* A pencil mark, in each of the parts that it can play in a step. */
 .mark { display: grid; place-content: center; border-radius: 50%; color: var(--pencil); line-height: 1; }
 .mark.option { background: var(--green); color: var(--sheet); font-weight: 700; }
+.mark.chain_end { background: var(--pen); box-shadow: 0 0 0 1px var(--sheet), 0 0 0 2.5px var(--pen); color: var(--sheet); font-weight: 700; }
 
 .mark:is(.crossed_out, .erased) {
   background-image: linear-gradient(135deg, transparent 47%, currentColor 48% 52%, transparent 53%);

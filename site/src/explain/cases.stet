@@ -24,6 +24,9 @@ pub fn case_name(marks: [Mark]) -> Text {
 // other squares.
 pub fn case_picture(puzzle: Puzzle, replay: Replay, position: Int, supposed: [Mark]) -> Picture {
   var picture = step_picture(puzzle, replay, position)
+
+  // The sketched digits take the place of the marks that a chain's lines join.
+  picture.strands = []
   for mark in supposed {
     picture.squares[mark.square].written = Written { digit: mark.digit, ink: :supposed }
     picture.squares[mark.square].marks.retain(it => it.role == :crossed_out)

@@ -15,7 +15,7 @@ fn expect_true_pictures(puzzle: Puzzle, replay: Replay, solution: Puzzle) {
   for i, step in replay.steps {
     for shown in step_picture(puzzle, replay, i).squares {
       right = solution.cells[shown.square].digit()
-      standing = shown.marks.filter(mark => mark.role is :bystander | :option)
+      standing = shown.marks.filter(mark => mark.role is :bystander | :option | :chain_end)
       expect shown.written?.digit == right or standing.any(mark => right == mark.digit)
     }
 

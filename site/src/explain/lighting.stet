@@ -1,16 +1,18 @@
 // Lights up a step's evidence on the board that it starts from.
-import ../rules/deduction { Deduction }
-import ../rules/grid { Mark, column_of, ninths, row_of }
+import ../rules/deduction { Deduction, ends_of }
+import ../rules/grid { EitherOr, Mark, column_of, ninths, row_of }
 import ../rules/puzzle { Puzzle }
 import ../rules/replay { Replay }
 import ./evidence { Witness, evidence_for }
-import ./picture { Beam, Penciled, Picture, Role, Written, board_picture }
+import ./picture { Beam, Penciled, Picture, Role, Strand, Written, board_picture }
 
 pub fn step_picture(puzzle: Puzzle, replay: Replay, position: Int) -> Picture {
   deduction = replay.steps[position].deduction
   evidence = evidence_for(replay, position)
   var picture = board_picture(puzzle, replay, position)
-  light_houses(edit picture, deduction)
+
+  // A chain's houses would cover much of the board, and hide its lines.
+  if deduction.chain.is_empty() { light_houses(edit picture, deduction) }
   for mark in deduction.options() { picture.squares[mark.square].light = :pattern }
   cast(edit picture, deduction.options(), :option)
   cast(edit picture, deduction.crossed_out(replay.boards[position]), :crossed_out)
@@ -18,6 +20,7 @@ pub fn step_picture(puzzle: Puzzle, replay: Replay, position: Int) -> Picture {
 
   // A larger pattern's witnesses would light up half of the board.
   if deduction.reasons.size == 1 { light_witnesses(edit picture, evidence.witnesses) }
+  if not deduction.chain.is_empty() { draw_chain(edit picture, deduction.chain) }
   if deduction.placed is some(mark) { write_answer(edit picture, mark) }
   picture
 }
@@ -42,6 +45,18 @@ fn cast(edit picture: Picture, marks: [Mark], role: Role) {
     penciled.retain(other => other.digit != mark.digit)
     penciled.push(Penciled { digit: mark.digit, role })
     penciled.sort_by(other => other.digit)
+  }
+}
+
+fn draw_chain(edit picture: Picture, chain: [EitherOr]) {
+  (near, far) = ends_of(chain)
+  cast(edit picture, [near, far], :chain_end)
+  for i, it in chain {
+    if i > 0 {
+      picture.strands.push(Strand { bond: :clash, from: chain[i - 1].second, to: it.first })
+    }
+
+    picture.strands.push(Strand { bond: :either_or, from: it.first, to: it.second })
   }
 }
 

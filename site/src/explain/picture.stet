@@ -16,7 +16,7 @@ pub table Ink | label: Str {
 pub data Written { digit: Digit, ink: Ink }
 
 // A pencil mark's part in the step. One that's `erased` was crossed out by an earlier step.
-pub type Role = bystander | option | crossed_out | erased
+pub type Role = bystander | option | chain_end | crossed_out | erased
 pub data Penciled { key digit: Digit, role: Role = :bystander }
 
 pub type Light = unlit | house | pattern | witness | answer | wrong
@@ -38,6 +38,10 @@ pub data Beam { from: Square, to: Square }
 // A line from a supposed digit to a mark that it would rule out.
 pub data Link { from: Square, to: Mark }
 
+// A line of a chain. It joins the two marks of an either-or, or two that clash.
+pub type Bond = either_or | clash
+pub data Strand { bond: Bond, from: Mark, to: Mark }
+
 pub data Picture {
   squares: List<SquarePicture>,
   // The houses that the step looks at, and those that it crosses marks out of.
@@ -45,6 +49,7 @@ pub data Picture {
   cleared: List<House> = [],
   beams: List<Beam> = [],
   links: List<Link> = [],
+  strands: List<Strand> = [],
 }
 
 pub fn typed_picture(puzzle: Puzzle, wrong: [Square]) -> Picture {
@@ -97,7 +102,11 @@ fn as_typed(cell: Cell) -> Written? {
 pub fn SquarePicture.label(self) -> Text {
   var parts: List<Text> = [square_name(@square)]
   if @written is some(written) { parts.push("{written.ink.label} {written.digit}") }
-  if @digits_with([:bystander, :option]) is some(digits) { parts.push("candidates {digits}") }
+  if @digits_with([:bystander, :option, :chain_end]) is some(digits) {
+    parts.push("candidates {digits}")
+  }
+
+  if @digits_with([:chain_end]) is some(digits) { parts.push("chain ends at {digits}") }
   if @digits_with([:crossed_out]) is some(digits) { parts.push("crossing out {digits}") }
   if @light == :wrong { parts.push("wrong") }
   if @reach is some(reach) { parts.push(reach.label()) }

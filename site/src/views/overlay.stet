@@ -1,6 +1,7 @@
 // The lines that are drawn over the grid. Each square is 100 units wide.
 import ../explain/picture { Beam, Link, Picture }
-import ../rules/grid { Digit, House, Square, column_of, row_of }
+import ../rules/grid { House }
+import ./curves { Curve, corner, curves_of, spot }
 
 pub view Overlay(picture: Picture) {
   <svg viewBox="0 0 900 900" aria-hidden="true">
@@ -15,6 +16,9 @@ pub view Overlay(picture: Picture) {
     </g>
     <g class="links">
       for i, link in picture.links key i { <LinkView link={link}/> }
+    </g>
+    <g class="strands">
+      for i, curve in curves_of(picture) key i { <CurveView curve={curve}/> }
     </g>
   </svg>
 }
@@ -49,10 +53,12 @@ view LinkView(link: Link) {
   <line x1={x + 32.0 * dx} y1={y + 32.0 * dy} x2={to_x - 16.0 * dx} y2={to_y - 16.0 * dy}/>
 }
 
-// Where a digit is penciled in its square. A 5 is in the middle.
-fn spot(square: Square, digit: Digit) -> (F64, F64) {
-  (x, y) = corner(square)
-  (F64(x + 21 + (digit - 1) % 3 * 29), F64(y + 21 + (digit - 1) / 3 * 29))
-}
+view CurveView(curve: Curve) {
+  Curve { strand, start, control, end } = curve
 
-fn corner(square: Square) -> (Int, Int) { (column_of(square) * 100, row_of(square) * 100) }
+  <path
+    data-bond={strand.bond.name}
+    class.short={strand.from.square == strand.to.square}
+    d="M {start.0} {start.1} Q {control.0} {control.1} {end.0} {end.1}"
+  />
+}

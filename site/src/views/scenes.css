@@ -6,7 +6,7 @@
 .chips .found { background: var(--green); color: var(--sheet); font-weight: 600; }
 
 .walk { display: grid; gap: 0.3rem; margin: 0; padding-inline-start: 1.4rem; line-height: 1.35; }
-.walk li { margin: 0; }
+.walk li { margin: 0; text-wrap: pretty; }
 .walk li::marker { color: var(--pen); font-weight: 700; }
 
 .cases [aria-pressed="true"] { background: var(--highlighter); box-shadow: 0 0 0 2px var(--amber); color: var(--print); }
