@@ -53,3 +53,13 @@ test "a chain of five fits a phone, with its longest way to try" {
   expect not tab.overflows_horizontally(css("html"))
     and not tab.overflows_horizontally(css(".scene"))
 }
+
+test "a chain is a harder step on the timeline, and its bar fits there" {
+  tab = at_step(with_mixed_chain.clues, 1)
+  for (step, height) in [(1, "88%"), (2, "100%")] {
+    tab.type("Step", "{step}")
+    expect (tab.attribute(css(".bar.pattern.current"), "style") else "").contains(
+      "height: {height}"
+    )
+  }
+}

@@ -1,6 +1,7 @@
 import icons { Icon }
 import ../rules/grid { Square }
 import ../rules/replay { Replay }
+import ../rules/techniques { Technique }
 import ../state/keys
 import ../state/player
 import ./choosing { TargetBar }
@@ -74,7 +75,7 @@ view Timeline(replay: Replay) {
         class.pattern={step.deduction.placed is none}
         class.done={i < player.position}
         class.current={player.scene == :step(i)}
-        style.height="{25 + Int(step.technique) * 7}%"
+        style.height="{25 + 75 * Int(step.technique) / (Technique.all.size - 1)}%"
       ></span>
     }
     <span class="bookend" class.current={player.scene == :ending}></span>

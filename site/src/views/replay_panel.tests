@@ -153,7 +153,7 @@ test "a pencil mark has its own place in the square" {
 test "the timeline has a bar for each step, which is taller for a harder technique" {
   tab = open_tab("/")
   expect (tab.count(css(".bar")), tab.count(css(".bar.pattern"))) == (37, 3)
-  for (step, height) in [(2, "32%"), (6, "53%"), (7, "25%")] {
+  for (step, height) in [(2, "30%"), (6, "48%"), (7, "25%")] {
     tab.type("Step", "{step}")
     expect style_of(tab, ".bar.current").contains(height) and tab.count(css(".bar.done")) == step
   }
