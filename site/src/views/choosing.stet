@@ -12,7 +12,8 @@ pub view ChoosingPanel() {
     if player.target is some(square) {
       <h2>"{square_name(square)} is out of reach"</h2>
       <p class="argument">
-        "The techniques run out before they get to it, and this page doesn't guess."
+        "The techniques run out before they get to it, and this page doesn't guess. It follows "
+        "chains of up to five either-ors."
       </p>
     } else {
       <h2>"Which square are you stuck on?"</h2>

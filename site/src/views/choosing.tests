@@ -176,6 +176,7 @@ test "the hardest example has 16 steps, and leaves 40 squares out of reach" {
   expect text_of(tab, "h2") == "16 steps, and then the techniques run out"
   click_square(tab, "D1")
   expect text_of(tab, "h2") == "D1 is out of reach" and tab.count(css(".board .beyond")) == 40
+  expect text_of(tab, ".argument").ends_with("follows chains of up to five either-ors.")
 }
 
 fn counts_shown(tab: BrowserTab) -> List<Text> {

@@ -71,6 +71,7 @@ test "when the techniques run out, the page says so and leaves the rest empty" {
   tab.click("Go to the end")
   expect text_of(tab, "h2") == "The techniques have run out"
   expect text_of(tab, ".argument").contains(" 40 squares are still empty")
+  expect text_of(tab, ".argument").contains("follows chains of up to five either-ors.")
   expect digits_shown(tab).bytes.count(byte => byte == '.') == 40
   expect tab.count(css(".tried")) == 14
 }

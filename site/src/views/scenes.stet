@@ -107,8 +107,9 @@ pub view Ending(replay: Replay) {
   if @empty > 0 {
     <h2>"The techniques have run out"</h2>
     <p class="argument">
-      "None of them finds anything more, and {@empty} squares are still empty. Going on would take "
-      "a technique that this page doesn't know, or a guess, so it stops here."
+      "None of them finds anything more, and {@empty} squares are still empty. This page follows "
+      "chains of up to five either-ors. Going on would take a longer one, a technique that it "
+      "doesn't know, or a guess, so it stops here."
     </p>
     <Ladder found={none}/>
   } else if replay.steps.is_empty() {
