@@ -141,3 +141,17 @@ test "nor does any square of a drawn puzzle" (seed: u64, kind: Kind) {
   set_time_limit(120s)
   expect_nothing_given_away(Board(draw(seed, kind).clues))
 }
+
+test "a square that's reached before the first chain has the replay that it would without chains" (
+  seed: u64,
+  kind: Kind,
+) {
+  set_time_limit(120s)
+  whole = solve(Board(draw(seed, kind).clues))
+  first_chain = whole.steps.find_where(step => not step.deduction.chain.is_empty()) else return
+  var before = Replay(whole.start())
+  for step in whole.steps[..first_chain] { before.add(step) }
+  for square in all_squares.filter(it => not before.end().is_open(it)) {
+    expect trim(whole, square) == trim(before, square)
+  }
+}
