@@ -180,11 +180,41 @@ pub spec fn Board.offers(self, either_or: EitherOr) -> Bool {
   any need: Need { @leaves_two(either_or, need) }
 }
 
+pub fn Board.either_ors(self) -> List<EitherOr> {
+  claim every it: EitherOr { result.has(it) == @offers(it) }
+
+  prove every need: Need { square_needs.has(need) or house_needs.has(need) } by {
+    need_is_listed(need)
+  }
+
+  @either_ors_among(square_needs) + @either_ors_among(house_needs)
+}
+
+fn Board.either_ors_among(self, needs: [Need]) -> List<EitherOr> {
+  claim every it: EitherOr {
+    result.has(it) == any need in needs { @leaves_two(it, need) }
+  }
+
+  needs.flat_map(need => @either_ors_for(need))
+}
+
 // If the need has just two options, they're an either-or both ways round.
-pub fn Board.either_ors_for(self, need: Need) -> List<EitherOr> {
+fn Board.either_ors_for(self, need: Need) -> List<EitherOr> {
   claim every it: EitherOr { result.has(it) == @leaves_two(it, need) }
 
-  [a, b] = @options(need) else return []
+  proof options_are_exact(self, need)
+  options = @options(need)
+  prove if options.size > 2 {
+    options[0] != options[1] and options[0] != options[2] and options[1] != options[2]
+  }
+
+  prove every it: EitherOr {
+    if @leaves_two(it, need) {
+      options.has(it.first) and options.has(it.second) and options.size == 2
+    }
+  }
+
+  [a, b] = options else return []
   [EitherOr { first: a, second: b }, EitherOr { first: b, second: a }]
 }
 

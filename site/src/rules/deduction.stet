@@ -101,7 +101,10 @@ pub type Deduction {
     @placed is none
       and @reasons.size == @chain.size
       and (every i in 0..@chain.size { @reasons[i].is_between(@chain[i]) })
-      and every mark: Mark { @rules_out.has(mark) == clashes_with_ends(@chain, mark) }
+      and every mark: Mark {
+        @rules_out.has(mark)
+          == (clash(@chain[0].first, mark) and clash(@chain[@chain.size - 1].second, mark))
+      }
   }
 
 spec fn is_last_option(mark: Mark, need: Need, gone: [Mark]) -> Bool {
@@ -186,26 +189,87 @@ pub fn Deduction.along(board: Board, chain: [EitherOr]) -> Deduction {
   proved require every i in 1..chain.size { clash(chain[i - 1].second, chain[i].first) }
   claim result.chain == chain and result.follows_from(board)
 
-  needs = chain.map(it => board.need_behind(it))
-  Deduction {
-    reasons: needs.map(need => Reason { need, options: board.options(need) }),
-    targets: [],
-    relies_on: needs.flat_map(need => lost_options(board, need)),
-    rules_out: all_marks.filter(mark => clashes_with_ends(chain, mark)),
-    placed: none,
-    chain,
+  reasons = chain.map(it => reason_for(board, it))
+  relies_on = left_out_by(board, reasons)
+  prove every i in 0..chain.size { reasons[i].is_between(chain[i]) }
+  prove every solution: Solution {
+    if meets(solution, reasons) {
+      solution.has(chain[0].first) or solution.has(chain[chain.size - 1].second)
+    }
+  } by {
+    has_an_end(solution, reasons, chain, chain.size - 1)
   }
+
+  rules_out = rivals_of_ends(chain)
+  Deduction { reasons, targets: [], relies_on, rules_out, placed: none, chain }
+}
+
+fn reason_for(board: Board, either_or: EitherOr) -> Reason {
+  proved require board.offers(either_or)
+  claim result.is_between(either_or) and result.options == board.options(result.need)
+
+  need = board.need_behind(either_or)
+  proof options_are_exact(board, need)
+  Reason { need, options: board.options(need) }
+}
+
+fn left_out_by(board: Board, reasons: [Reason]) -> List<Mark> {
+  proved require every reason in reasons { reason.options == board.options(reason.need) }
+  claim every mark in result { not board.has(mark) }
+  claim every mark: Mark {
+    result.has(mark) == any reason in reasons { reason.leaves_out(mark) }
+  }
+
+  claim every solution: Solution {
+    if has_none_of(solution, result) { meets(solution, reasons) }
+  }
+
+  lost = reasons.flat_map(reason => lost_options(board, reason.need))
+  prove every reason in reasons {
+    every mark: Mark {
+      reason.leaves_out(mark) == lost_options(board, reason.need).has(mark)
+    }
+  } by {
+    options_are_exact(board, reason.need)
+  }
+
+  prove every solution: Solution {
+    if has_none_of(solution, lost) { meets(solution, reasons) }
+  } by {
+    prove every reason in reasons { has_none_of(solution, lost_options(board, reason.need)) }
+  }
+
+  lost
+}
+
+fn rivals_of_ends(chain: [EitherOr]) -> List<Mark> {
+  proved require not chain.is_empty()
+  claim every mark: Mark {
+    result.has(mark) == (clash(chain[0].first, mark) and clash(chain[chain.size - 1].second, mark))
+  }
+
+  prove every mark: Mark { all_marks.has(mark) } by { is_listed(mark) }
+  (near, far) = ends_of(chain)
+  all_marks.filter(mark => clash(near, mark) and clash(far, mark))
+}
+
+proof fn has_an_end(solution: Solution, reasons: [Reason], chain: [EitherOr], last: Int) {
+  require 0 <= last < chain.size and reasons.size == chain.size and meets(solution, reasons)
+  require every i in 0..chain.size { reasons[i].is_between(chain[i]) }
+  require every i in 1..chain.size { clash(chain[i - 1].second, chain[i].first) }
+  claim solution.has(chain[0].first) or solution.has(chain[last].second)
+
+  prove reasons[last].is_between(chain[last])
+  prove any mark in reasons[last].options { solution.has(mark) }
+  prove solution.has(chain[last].first) or solution.has(chain[last].second)
+
+  if last > 0 { has_an_end(solution, reasons, chain, last - 1) }
 }
 
 pub fn ends_of(chain: [EitherOr]) -> (Mark, Mark) {
   require not chain.is_empty()
 
   (chain[0].first, chain[chain.size - 1].second)
-}
-
-pub fn clashes_with_ends(chain: [EitherOr], mark: Mark) -> Bool {
-  (near, far) = ends_of(chain)
-  clash(near, mark) and clash(far, mark)
 }
 
 fn lost_options(board: Board, need: Need) -> List<Mark> {

@@ -1,9 +1,9 @@
 // The techniques, and the rule for choosing among them.
 import ./board { Board }
-import ./chains { ChainKind, shortest_chain }
+import ./chains { ChainKind, kinds_are_as_defined, shortest_chain }
 import ./deduction { Deduction, Pattern }
-import ./definitions { yields, yields_nothing }
-import ./grid { Mark, Square, clash }
+import ./definitions { is_chain, is_lost_to_chain, technique_of, yields, yields_nothing }
+import ./grid { EitherOr, Mark, Square, clash }
 import ./patterns { are_singles, cross_out, has_lone_candidate, place, place_nothing }
 
 // From the easiest to the hardest.
@@ -52,11 +52,28 @@ pub spec fn Technique.explains(self, deduction: Deduction, board: Board) -> Bool
   }
 }
 
+// A chain's step shows a chain of its own kind, and no shorter one of that kind crosses anything
+// out. Other steps show none.
+pub spec fn Technique.shows(self, chain: [EitherOr], board: Board) -> Bool {
+  opaque
+
+  if @chain_kind() is none { return chain.is_empty() }
+  is_chain(board, chain) and technique_of(chain) == self and every other: List<EitherOr> {
+    every mark: Mark {
+      if technique_of(other) == self and is_lost_to_chain(board, mark, other) {
+        chain.size <= other.size
+      }
+    }
+  }
+}
+
 // It's what its technique's name says, and no easier technique has anything to find.
 pub spec fn Step.is_easiest_on(self, board: Board) -> Bool {
-  @technique.explains(@deduction, board) and every easier: Technique {
-    if Int(easier) < Int(@technique) { yields_nothing(easier, board) }
-  }
+  @technique.explains(@deduction, board)
+    and @technique.shows(@deduction.chain, board)
+    and every easier: Technique {
+      if Int(easier) < Int(@technique) { yields_nothing(easier, board) }
+    }
 }
 
 // There are too many chains to list, so `find` searches for those.
@@ -93,12 +110,14 @@ pub fn Technique.find(self, board: Board) -> Deduction? {
   claim if self == :naked_single and has_lone_candidate(board) { result is not none }
 
   claim if board.is_tidy() {
-    if result is some(found) { @explains(found, board) } else { yields_nothing(self, board) }
+    if result is some(found) {
+      @may_find_an_easier_chain(board) or (@explains(found, board) and @shows(found.chain, board))
+    } else {
+      yields_nothing(self, board)
+    }
   }
 
-  if @chain_kind() is some(kind) {
-    return Deduction.along(board, try shortest_chain(board, kind))
-  }
+  if @chain_kind() is some(kind) { return @find_chain(board, kind) }
 
   noticed = @patterns(board)
   for i, pattern in noticed {
@@ -111,6 +130,38 @@ pub fn Technique.find(self, board: Board) -> Deduction? {
   }
 
   none
+}
+
+// `next_step` never looks for a mixed chain on such a board.
+spec fn Technique.may_find_an_easier_chain(self, board: Board) -> Bool {
+  self == :mixed_chain
+    and not (yields_nothing(:x_chain, board) and yields_nothing(:xy_chain, board))
+}
+
+fn Technique.find_chain(self, board: Board, kind: ChainKind) -> Deduction? {
+  proved require @chain_kind() == kind
+  claim if result is some(found) { found.follows_from(board) and found.is_news(board) }
+  claim if board.is_tidy() {
+    if result is some(found) {
+      @may_find_an_easier_chain(board) or (@explains(found, board) and @shows(found.chain, board))
+    } else {
+      yields_nothing(self, board)
+    }
+  }
+
+  prove every chain: List<EitherOr> {
+    every mark: Mark {
+      if board.is_tidy() {
+        kind.crosses_out(chain, board, mark)
+          == (is_lost_to_chain(board, mark, chain)
+            and (kind == :mixed or technique_of(chain) == self))
+      }
+    }
+  } by {
+    kinds_are_as_defined(board, kind, chain, mark)
+  }
+
+  Deduction.along(board, try shortest_chain(board, kind))
 }
 
 pub fn next_step(board: Board) -> Step? {
