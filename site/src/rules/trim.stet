@@ -1,11 +1,15 @@
 // Cuts a replay down to the steps that one square needs.
 import ./board { Board, Need, options_are_exact }
-import ./deduction { Deduction }
-import ./definitions { a_single_has_no_rival, are_singles_in_turn, has_no_rival, is_single }
-import ./grid { Mark, Solution, Square, clash }
+import ./deduction { Deduction, Reason }
+import ./definitions {
+  a_single_has_no_rival, are_only_places, are_singles_in_turn, has_just, has_no_rival, is_chain,
+  is_either_or, is_single,
+}
+import ./grid { Digit, EitherOr, Mark, Solution, Square, clash }
 import ./replay { Replay, fills_once, is_by_the_book }
 import ./techniques { Step }
 
+part proofs/excerpt
 part proofs/singles
 part proofs/trim
 
@@ -123,6 +127,34 @@ pub proof fn takes_the_fewest_singles(whole: Replay, run: [Mark], square: Square
   goal = whole.steps.find_where(step => step.deduction.placed == answer) else never
   openings = openings_of(whole)
   some_opening_leads_to(whole, openings, openings[0], run, goal)
+}
+
+// A square's replay has other pencil marks than the whole replay, but its chains are there to see.
+pub proof fn chains_are_on_their_boards(whole: Replay, square: Square) {
+  require is_by_the_book(whole)
+  claim if trim(whole, square) returns some(trimmed) {
+    every i in 0..trimmed.replay.steps.size {
+      has_its_chain(trimmed.replay.steps[i].deduction, trimmed.replay.boards[i])
+    }
+  }
+
+  if trim(whole, square) returns some(trimmed) {
+    prove every i in 0..trimmed.replay.steps.size {
+      has_its_chain(trimmed.replay.steps[i].deduction, trimmed.replay.boards[i])
+    } by {
+      if not has_only_singles(trimmed.replay.steps) {
+        excerpt_has_its_chain(whole, trimmed.replay, trimmed.origins, i)
+      }
+    }
+  }
+}
+
+// Any chain is one on this board, and each square or house that it names has just those two marks.
+spec fn has_its_chain(deduction: Deduction, board: Board) -> Bool {
+  chain = deduction.chain
+  chain.is_empty()
+    or (is_chain(board, chain)
+      and every k in 0..chain.size { board.leaves_two(chain[k], deduction.reasons[k].need) })
 }
 
 // A single is argued afresh, since the whole replay's reason for it may not hold on this board.
