@@ -208,12 +208,6 @@ fn Board.either_ors_for(self, need: Need) -> List<EitherOr> {
     options[0] != options[1] and options[0] != options[2] and options[1] != options[2]
   }
 
-  prove every it: EitherOr {
-    if @leaves_two(it, need) {
-      options.has(it.first) and options.has(it.second) and options.size == 2
-    }
-  }
-
   [a, b] = options else return []
   [EitherOr { first: a, second: b }, EitherOr { first: b, second: a }]
 }

@@ -1,6 +1,6 @@
 // Finds the shortest chain that crosses something out. There are too many chains to list. So for
 // each mark, it only follows which either-ors can be reached from those that clash with that mark.
-import ./board { Board, Need, options_are_penciled }
+import ./board { Board, Need }
 import ./definitions { are_only_places, has_just, is_either_or, is_lost_to_chain, technique_of }
 import ./grid { Digit, EitherOr, House, Mark, all_marks, clash, is_listed }
 
@@ -49,6 +49,8 @@ pub fn shortest_chain(board: Board, kind: ChainKind) -> List<EitherOr>? {
   none
 }
 
+// It's a chain that the search for this kind looks through, and both of its ends clash with the
+// mark.
 pub spec fn ChainKind.crosses_out(self, chain: [EitherOr], board: Board, mark: Mark) -> Bool {
   2 <= chain.size <= longest_chain
     and (every it in chain { board.offers(it) and @can_use(it) })
@@ -133,7 +135,6 @@ fn Web.walk(self, starts: [Int], size: Int, mark: Mark) -> List<EitherOr>? {
   } by {
     if chain.size == size and @is_walk(chain, starts, mark) {
       rest: List<EitherOr> = chain[1..]
-      prove @either_ors.has(chain[1]) and @kind.can_join(chain[0], chain[1])
       prove @is_walk(rest, later, mark)
     }
   }
@@ -159,15 +160,11 @@ fn Web.following(self, positions: [Int]) -> List<Int> {
   }
 
   var found = List<Int>(), is_found = List.filled(@either_ors.size, false)
-  for i, position in positions {
+  for position in positions {
     invariant every k in 0..is_found.size { is_found[k] == found.has(k) }
-    invariant every k: Int {
-      found.has(k) == any done in positions[..i] { @next[done].has(k) }
-    }
 
     spec earlier = found
     for n, next in @next[position] {
-      invariant every k in 0..is_found.size { is_found[k] == found.has(k) }
       invariant every k: Int {
         found.has(k) == (earlier.has(k) or @next[position][..n].has(k))
       }

@@ -224,7 +224,6 @@ fn left_out_by(board: Board, reasons: [Reason]) -> List<Mark> {
     if has_none_of(solution, result) { meets(solution, reasons) }
   }
 
-  lost = reasons.flat_map(reason => lost_options(board, reason.need))
   prove every reason in reasons {
     every mark: Mark {
       reason.leaves_out(mark) == lost_options(board, reason.need).has(mark)
@@ -233,13 +232,7 @@ fn left_out_by(board: Board, reasons: [Reason]) -> List<Mark> {
     options_are_exact(board, reason.need)
   }
 
-  prove every solution: Solution {
-    if has_none_of(solution, lost) { meets(solution, reasons) }
-  } by {
-    prove every reason in reasons { has_none_of(solution, lost_options(board, reason.need)) }
-  }
-
-  lost
+  reasons.flat_map(reason => lost_options(board, reason.need))
 }
 
 fn rivals_of_ends(chain: [EitherOr]) -> List<Mark> {
@@ -259,9 +252,8 @@ proof fn has_an_end(solution: Solution, reasons: [Reason], chain: [EitherOr], la
   require every i in 1..chain.size { clash(chain[i - 1].second, chain[i].first) }
   claim solution.has(chain[0].first) or solution.has(chain[last].second)
 
-  prove reasons[last].is_between(chain[last])
+  // If the second mark before it is right, this first mark is wrong, which leaves its second.
   prove any mark in reasons[last].options { solution.has(mark) }
-  prove solution.has(chain[last].first) or solution.has(chain[last].second)
 
   if last > 0 { has_an_end(solution, reasons, chain, last - 1) }
 }

@@ -2,8 +2,8 @@
 import ./board { Board, Need, options_are_exact }
 import ./deduction { Deduction, Reason }
 import ./definitions {
-  a_single_has_no_rival, are_only_places, are_singles_in_turn, has_just, has_no_rival, is_chain,
-  is_either_or, is_single,
+  a_single_has_no_rival, are_only_places, are_singles_in_turn, has_no_rival, is_chain, is_either_or,
+  is_single,
 }
 import ./grid { Digit, EitherOr, Mark, Solution, Square, clash }
 import ./replay { Replay, fills_once, is_by_the_book }

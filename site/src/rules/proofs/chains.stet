@@ -9,16 +9,9 @@ proof fn offers_the_either_ors(board: Board, either_or: EitherOr) {
   prove every house: House {
     board.leaves_two(either_or, :home_in(house, first.digit))
       == are_only_places(board, first, second, house)
-  } by {
-    pencils_two(board, either_or, :home_in(house, first.digit))
   }
 
   two_in_a_square(board, either_or)
-  prove every need: Need {
-    if board.leaves_two(either_or, need) {
-      need.is_met_by(first) and is_either_or(board, either_or)
-    }
-  }
 }
 
 proof fn two_in_a_square(board: Board, either_or: EitherOr) {
@@ -29,27 +22,8 @@ proof fn two_in_a_square(board: Board, either_or: EitherOr) {
   claim board.leaves_two(either_or, :digit_for(first.square))
     == (second.square == first.square and has_just(board, first.square, first.digit, second.digit))
 
-  pencils_two(board, either_or, :digit_for(first.square))
   prove every digit: Digit {
     Need.digit_for(first.square).is_met_by(Mark { square: first.square, digit })
-  }
-}
-
-proof fn pencils_two(board: Board, either_or: EitherOr, need: Need) {
-  require board.is_tidy()
-  claim board.leaves_two(either_or, need)
-    == (either_or.first != either_or.second and every mark: Mark {
-      (need.is_met_by(mark) and board.is_penciled(mark))
-        == (mark == either_or.first or mark == either_or.second)
-    })
-
-  EitherOr { first, second } = either_or
-  if need.is_met_by(first) and board.is_penciled(first) { options_are_penciled(board, need, first) }
-  if board.leaves_two(either_or, need) {
-    prove clash(first, second)
-      and board.has(first)
-      and board.has(second)
-      and board.is_penciled(first)
   }
 }
 

@@ -10,9 +10,6 @@ proof fn excerpt_has_its_chain(whole: Replay, part: Replay, origins: [Int], at: 
 
   step = part.steps[at]
   if step.deduction.chain.is_empty() { return }
-  prove step.deduction.placed is none and step == whole.steps[origins[at]]
-  prove step.technique.shows(step.deduction.chain, whole.boards[origins[at]])
-  prove is_chain(whole.boards[origins[at]], step.deduction.chain)
   keeps_its_marks(whole, part, origins, at)
   chain_carries_over(step.deduction, whole.boards[origins[at]], part.boards[at])
 }
@@ -29,6 +26,7 @@ proof fn keeps_its_marks(whole: Replay, part: Replay, origins: [Int], at: Int) {
   require 0 <= at < part.steps.size
   claim has_marks_of(part.boards[at], whole.boards[origins[at]])
 
+  // They start from the same board.
   if at == 0 {
     only_loses_marks(whole, 0, origins[0])
     return
@@ -63,10 +61,6 @@ proof fn chain_carries_over(deduction: Deduction, narrow: Board, wide: Board) {
   prove every k in 0..chain.size {
     wide.leaves_two(chain[k], deduction.reasons[k].need) and is_either_or(wide, chain[k])
   } by {
-    prove every mark: Mark {
-      if deduction.reasons[k].leaves_out(mark) { not wide.has(mark) }
-    }
-
     either_or_carries_over(deduction.reasons[k], chain[k], narrow, wide)
   }
 }
@@ -81,13 +75,8 @@ proof fn either_or_carries_over(reason: Reason, either_or: EitherOr, narrow: Boa
   claim wide.leaves_two(either_or, reason.need) and is_either_or(wide, either_or)
 
   EitherOr { first, second } = either_or
-  prove first != second and narrow.is_penciled(first) and narrow.is_penciled(second)
-  prove wide.leaves_two(either_or, reason.need)
   match reason.need {
     :digit_for(square) => {
-      prove first == (Mark { square, digit: first.digit })
-        and second == (Mark { square, digit: second.digit })
-      prove wide.is_penciled(first) and wide.is_penciled(second)
       prove every digit: Digit {
         digit == first.digit or digit == second.digit or not wide.has(Mark { square, digit })
       } by {
@@ -95,8 +84,6 @@ proof fn either_or_carries_over(reason: Reason, either_or: EitherOr, narrow: Boa
           or digit == second.digit
           or reason.leaves_out(Mark { square, digit })
       }
-
-      prove has_just(wide, square, first.digit, second.digit)
     }
     :home_in(house, _) => prove are_only_places(wide, first, second, house)
   }
