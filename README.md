@@ -24,19 +24,21 @@ chain.
 ## Chains
 
 An *either-or* is a square's only two candidates, or a digit's only two places in a row, a column or
-a box. Two marks *clash* if they're different digits in one square, or the same digit in squares that
-see each other. A *chain* is two to five either-ors in order, where the second mark of each clashes
-with the first of the next, so at least one of its two ends is true.
+a box. Two marks *clash* if they're different digits in one square, or the same digit in squares
+that see each other. A *chain* is two to five either-ors in order, where the second mark of each
+clashes with the first of the next, so at least one of its two ends is true.
 
-- An X-chain's marks are all one digit, and an XY-chain's either-ors are all squares. Any other chain
-  is mixed.
+- An X-chain's marks are all one digit, and an XY-chain's either-ors are all squares. Any other
+  chain is mixed.
 - A chain is used only when every easier technique, and every shorter chain of its kind, finds
   nothing. The page runs out only when no chain of up to five would cross anything out.
 - Its step crosses out every mark that clashes with both ends, and no other. Its either-ors are all
   on the board that's shown, in a square's replay too.
 - The words give each either-or a numbered line. If both a box and a row or column make it one, they
-  name the box. On the grid an either-or is a solid line, and a clash is a dashed one.
-- There are two ways to try out: the first mark is true, or it isn't and each second mark is.
+  name the box. On the grid an either-or is a solid line, and a clash is a dashed one. The houses
+  aren't outlined, since they would hide the lines.
+- There are two ways to try out: the first mark is true, or it isn't and each second mark is. While
+  one is being tried, its sketched digits take the place of the chain's lines.
 - Chains only add to the end of a replay. A square that's reached without them keeps its replay.
 
 ## One square's replay
@@ -71,10 +73,10 @@ lasts until the page is reloaded or another tab changes the puzzle.
 ## The rules that it keeps
 
 The proofs are about the plain functions that the page calls, and stop before its state and views.
-They rest on two statements that a reader has to agree with: the rule of sudoku in rules/grid.stet,
-and what each technique means in rules/definitions.stet. The tests have a separate textbook version
-of the techniques. A drawn puzzle is made from a random solution, and has no clue to spare, some
-extra clues or too few.
+They rest on two statements that a reader has to agree with: the rule of sudoku and what a clash is
+in rules/grid.stet, and what each technique means in rules/definitions.stet. The tests have a
+separate textbook version of the techniques. A drawn puzzle is made from a random solution, and has
+no clue to spare, some extra clues or too few.
 
 **No deduction removes a digit of the solution.** This is proved for every board of a whole or a
 trimmed replay, for any clues and any entries, right or wrong.
@@ -88,9 +90,16 @@ That the search doesn't give up on a good puzzle is only tested, on drawn ones a
 of famously hard ones.
 
 **A harder technique is used only when every easier one finds nothing.** This is proved for each
-step of the whole replay, by the definitions of all eleven techniques. So is that a step places or
+step of the whole replay, by the definitions of all fourteen techniques. So is that a step places or
 crosses out only what its named technique allows, and leaves no mark that a digit blocks. The order
 of the techniques is only tested.
+
+**A chain can be checked on its board.** It's proved that a chain's either-ors and clashes are on
+the board before it, in a square's replay too, and that the square or house behind each either-or
+has just those two marks. It crosses out exactly the marks that clash with both ends. In the whole
+replay it's of the kind that it's called, and no shorter chain of that kind crosses anything out.
+Its words, its lines and its two ways to try are only tested. So is that a square which is reached
+before the first chain keeps its replay.
 
 **It never guesses.** It's proved that every digit on a replay's boards was typed or was placed by a
 step, that each step is forced by the marks that were gone before it, and that the whole replay
@@ -102,7 +111,8 @@ by filling the chosen square. Each mark that a step relies on being gone is gone
 before it. Each single places a digit that the whole replay places, and is called hidden only if its
 square could hold another. Each harder step is one of the whole replay's, and a replay that has one
 keeps that replay's order. There's one for every square that the whole replay fills. That every
-candidate which a step mentions is still on its board is only tested.
+candidate which a step mentions is still on its board is proved for chains, and otherwise only
+tested.
 
 **A square's replay gives away no more than it needs.** It's proved that no single could place the
 square's digit before the last step, and that the later steps don't follow if any one is left out.
@@ -133,11 +143,11 @@ checked at run time: the search tests each full grid against the rule of sudoku 
 | In site/src | What it has |
 |-|-|
 | rules/ | Sudoku, the techniques, replays and trimming. Start at deduction.stet, which has the one argument that all the techniques share |
-| rules/patterns/ | Where each family of techniques looks on a board |
+| rules/patterns/ | Where each family of techniques looks on a board. Chains are searched for in rules/chains.stet |
 | rules/proofs/ | Lemmas, which the rest can be read without |
 | explain/ | Plain functions that turn a step into words and a picture |
 | state/ | The saved puzzle, the place in the replay, and the keys |
-| views/ | Markup and styles |
+| views/ | Markup, styles, and the geometry of the lines on the grid |
 
 The page uses Stet's look, icons, tabs, menus, dialogs, toasts, tooltips, shortcuts and extra/undo.
 It leaves extra/data_table, whose grid is for records to sort and filter. A sudoku is a fixed
