@@ -5,8 +5,8 @@ the steps that one square needs. It has no server. It's written in Stet, whose p
 experimental, and it has only been tried in Chromium.
 
 - **Type it in.** Copy the clues, and then your own entries. The page says if the clues don't have
-  exactly one solution, or if an entry is wrong. You can also paste a puzzle, open an example or
-  an earlier puzzle, or share a link.
+  exactly one solution, or if an entry is wrong, and one press corrects the wrong entries. You can
+  also paste a puzzle, open an example or an earlier puzzle, or share a link.
 - **One square.** Each empty square says how many steps away it is. Choose one to replay only those
   steps, and the rest of the puzzle stays unsolved.
 - **Whole puzzle.** Go forward and back with the buttons, the arrow keys or the timeline. Each step
@@ -20,6 +20,22 @@ chain.
     stet test           # needs Node 22.15 or later, and Chromium for a few tests
     stet prove
     stet release        # writes the site to site/dist
+
+## Correcting wrong entries
+
+The notice that names wrong entries has a button on every tab, "Correct it" or "Correct them". No
+other notice has one.
+
+- It replaces each wrong entry with the digit that belongs there. It never writes a wrong digit, and
+  changes no square but those that were named.
+- The new digits are entries like any that were typed, whichever pen is in use. The replays start
+  over from them, on the same tab.
+- The page lists what changed, in reading order and on every tab, until the puzzle next changes or
+  the page is reloaded. Undo, Redo and a change in another browser tab all count, so Redo brings
+  back the digits without the list.
+- It's one change for Undo and Redo, and one Undo brings back exactly what was typed.
+- It adds no earlier puzzle. Open leaves out the puzzle that's on the grid, so one that was already
+  kept there shows again once it's been corrected, as it does after any typing.
 
 ## Chains
 
@@ -61,7 +77,8 @@ Here a single is a naked or a hidden single.
 
 - **What if an entry is wrong?** Reasoning from it would cross out true digits. So a trial-and-error
   search checks the entries, and wrong ones are named and left out. The page calls that a search,
-  and never shows its solution.
+  and shows nothing of its solution but the digits that it's asked to correct. Those become entries,
+  and are never shown as deductions.
 - **What if the clues are wrong?** There's no replay if they clash, number fewer than 17, have no
   solution, or can't be settled in 50,000 trials. If they have several solutions, there's a
   warning, and a replay from the clues alone.
