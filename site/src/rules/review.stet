@@ -1,6 +1,7 @@
 // Checks what was typed in before any reasoning starts. Sound reasoning from a wrong entry would
 // cross out the solution's digits, so an entry is only used if it's known to be right.
 import ./board { Board, is_blocked }
+import ./corrections { Correction }
 import ./grid { Digit, Mark, PartGrid, Solution, Square, all_squares }
 import ./puzzle { Puzzle, is_repeated }
 import ./replay { Replay, is_by_the_book, is_simplest_first, solve }
@@ -17,8 +18,9 @@ pub type Verdict =
   | ambiguous
   | proper(wrong_entries: List<Square>)
 
-// The solution isn't kept, so the page can only show digits that a replay has reasoned out.
-pub data Review { verdict: Verdict, replay: Replay? = none }
+// The solution isn't kept. So the page can only show digits that a replay has reasoned out, and
+// those that belong in place of the wrong entries.
+pub data Review { verdict: Verdict, replay: Replay? = none, corrections: List<Correction> = [] }
 
 pub fn review(puzzle: Puzzle) -> Review {
   // Whatever the entries are, no board of the replay has lost a digit of a solution to the clues.
@@ -74,6 +76,7 @@ pub fn review(puzzle: Puzzle) -> Review {
     :one(solution) => Review {
       verdict: :proper(wrong_entries(puzzle, solution)),
       replay: solve(Board(right_digits(puzzle, solution))),
+      corrections: corrections_for(puzzle, solution),
     }
   }
 }
@@ -115,6 +118,14 @@ fn wrong_entries(puzzle: Puzzle, solution: Solution) -> List<Square> {
   all_squares.filter(
     square => puzzle.cells[square] is :entry(digit) and digit != solution.digits[square]
   )
+}
+
+fn corrections_for(puzzle: Puzzle, solution: Solution) -> List<Correction> {
+  wrong_entries(puzzle, solution).map(square => Correction {
+    square,
+    from: puzzle.cells[square].digit() else panic("a wrong entry has a digit"),
+    to: solution.digits[square],
+  })
 }
 
 fn right_digits(puzzle: Puzzle, solution: Solution) -> PartGrid {
