@@ -4,6 +4,7 @@ import extra/undo
 import widgets/toasts
 import ../examples { Example }
 import ../explain/names { square_name }
+import ../rules/corrections { corrected }
 import ../rules/earlier { Earlier }
 import ../rules/grid { Digit, Square, column_of, row_of }
 import ../rules/puzzle { Cell, Puzzle, parse_puzzle }
@@ -75,6 +76,8 @@ fn set_cell(cell: Cell) {
   changed.cells[@cursor] = cell
   change_to(changed)
 }
+
+pub fn correct_entries() { change_to(corrected(@puzzle, @reviewed.corrections)) }
 
 fn read_back(text: Str) -> Puzzle? {
   parse_puzzle(text) catch _ { none }

@@ -115,10 +115,13 @@ fn move_to(wanted: Int) {
 }
 
 // Picking up partway through another puzzle's replay would give its digits away.
-task start_over {
+task follow_puzzle {
   restart on editor.puzzle
 
-  if editor.is_first_visit { return }
+  if not editor.is_first_visit { start_over() }
+}
+
+pub fn start_over() {
   (@whole_position, @trimmed_position) = (0, 0)
   @target = none
   @supposed = []

@@ -15,6 +15,7 @@
 .digit-key { height: 3.25rem; padding: 0; font-size: 1.5rem; }
 
 .finding { padding: 0.7rem 1rem; border-radius: var(--radius); background: #8882; }
+.finding button { height: 2.5rem; margin-top: 0.5rem; }
 .finding[data-tone="success"] { background: var(--green-wash); }
 .finding[data-tone="warning"] { background: var(--highlighter); }
 .finding[data-tone="danger"] { background: var(--red-wash); }

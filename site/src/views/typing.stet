@@ -3,6 +3,7 @@ import ../explain/verdicts { finding }
 import ../rules/grid { all_digits }
 import ../state/editor { Pen }
 import ../state/keys
+import ../state/player
 
 fn take_up(pen: Pen) {
   editor.use_pen(pen)
@@ -60,9 +61,23 @@ view Keypad() {
 
 pub view FindingView() {
   live found = finding(editor.reviewed.verdict, editor.puzzle)
+  live wrong_count = editor.reviewed.corrections.size
+
+  // The button is about to go, so it hands the focus on. Where that belongs depends on the replay,
+  // which wouldn't start over by itself until afterward.
+  fn correct() {
+    editor.correct_entries()
+    player.start_over()
+    keys.focus_mode()
+  }
 
   <div class="finding" data-tone={@found.tone.name} role="status">
     <strong>{@found.headline}</strong>
     <p>{@found.detail}</p>
+    if @wrong_count > 0 {
+      <button on.click={correct()}>
+        if @wrong_count == 1 { "Correct it" } else { "Correct them" }
+      </button>
+    }
   </div>
 }

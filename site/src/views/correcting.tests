@@ -1,0 +1,162 @@
+import test_tabs { BrowserTab, css, open_tab }
+import ../page_helpers { click_square, digits_shown, enter, squares_with, text_of }
+import ../rules/puzzles
+
+with test_tabs
+
+const nearly_done = puzzles.with_x_chain
+const modes: List<Text> = ["Type it in", "One square", "Whole puzzle"]
+
+fn with_one_wrong() -> BrowserTab {
+  tab = open_tab("/#{nearly_done.clues}")
+  enter(tab, "G4", 3)
+  tab
+}
+
+// This starts from "Half done, and stuck". The entry in H6 is right.
+fn with_three_wrong() -> BrowserTab {
+  tab = open_tab("/")
+  tab.click("Type it in")
+  for (name, digit) in [("G1", 9), ("B3", 9), ("H6", 4), ("B1", 8)] { enter(tab, name, digit) }
+  tab
+}
+
+fn saved_puzzle(tab: BrowserTab) -> Text { tab.stored(:local, "puzzle") else panic("it's saved") }
+
+fn earlier_puzzles(tab: BrowserTab) -> Text {
+  tab.click("Open")
+  listed = text_of(tab, ".earlier")
+  tab.press("escape")
+  listed
+}
+
+test "a wrong entry is corrected, and the replay starts from its new digit" {
+  tab = with_one_wrong()
+  tab.click("Whole puzzle")
+  expect text_of(tab, "h2") == "27 steps to the solution"
+  tab.click("Type it in")
+  tab.click("Correct it")
+  expect tab.is_visible("G4, your entry 5") and tab.is_focused("G4, your entry 5")
+  expect text_of(tab, ".finding strong") == "This puzzle has one solution"
+  expect text_of(tab, ".finding p") == "It has 55 clues, and your entry is right."
+  expect tab.count(css(".finding button")) == 0
+  tab.click("Whole puzzle")
+  expect text_of(tab, ".tally li") == "Naked single × 25"
+}
+
+test "several are corrected on any tab, as one change for Undo and Redo" {
+  tab = with_three_wrong()
+  before = saved_puzzle(tab)
+  mode = modes[each(0..modes.size)]
+  tab.click(mode)
+  tab.click("Correct them")
+  expect text_of(tab, "[role=tab][aria-selected=true]") == mode
+  tab.click("Type it in")
+  expect text_of(tab, ".finding p") == "It has 28 clues, and your 23 entries are right."
+  for label in ["B1, your entry 9", "G1, your entry 8", "B3, your entry 8", "H6, your entry 4"] {
+    expect tab.is_visible(label)
+  }
+
+  after = saved_puzzle(tab)
+  tab.click("Undo")
+  expect saved_puzzle(tab) == before and tab.is_visible("H6, your entry 4")
+  expect text_of(tab, ".finding strong") == "Your entries in B1, G1 and B3 are wrong"
+  expect text_of(tab, ".finding button") == "Correct them"
+  tab.click("Redo")
+  expect saved_puzzle(tab) == after and tab.is_disabled("Redo")
+}
+
+test "the whole replay starts over, and its keys still work" {
+  tab = open_tab("/#{puzzles.singles_only.clues}")
+  enter(tab, "A1", 2)
+  tab.click("Whole puzzle")
+  for _ in 0..5 { tab.press("right") }
+  expect text_of(tab, ".kicker").starts_with("Step 5 of 47")
+  tab.click("Correct it")
+  expect tab.is_visible("A1, your entry 1")
+  expect text_of(tab, ".kicker") == "Before the first step"
+  expect text_of(tab, "h2") == "46 steps to the solution"
+  tab.press("right")
+  expect text_of(tab, ".kicker").starts_with("Step 1 of 46")
+}
+
+test "a square's replay goes back to the choice of square, and its keys still work" {
+  tab = with_one_wrong()
+  tab.click("One square")
+  expect tab.count(css("[data-square=G4] .reach")) == 1
+  click_square(tab, "D9")
+  tab.click("Correct it")
+  expect text_of(tab, "h2") == "Which square are you stuck on?"
+  expect tab.is_visible("G4, your entry 5") and tab.count(css("[data-square=G4] .reach")) == 0
+  tab.press("enter")
+  expect text_of(tab, "h2").starts_with("D9 needs")
+}
+
+test "correcting a full grid leaves nothing to solve" {
+  var text = ""
+  for i, clue in nearly_done.clues.bytes {
+    digit = match i {
+      19 => "7"
+      20 => "2"
+      else => nearly_done.solution[i..i + 1]
+    }
+
+    text.add(if clue == '.' { "+{digit}" } else { digit })
+  }
+
+  tab = open_tab("/#{text}")
+  expect squares_with(tab, "[data-light=wrong]") == "B3 C3"
+  tab.click("Correct them")
+  expect digits_shown(tab) == nearly_done.solution
+  tab.click("Whole puzzle")
+  expect text_of(tab, "h2") == "Nothing is left to solve"
+}
+
+test "a corrected digit is an entry in a link and after a reload, even with the pen for clues" {
+  tab = with_one_wrong()
+  tab.click(each("My entries", "Clues"))
+  tab.click("Correct it")
+  tab.click("Copy link")
+  link = tab.copied() else panic("it was copied")
+  expect open_tab("/#{link.cut('#').1 else ""}", browser: "friend").is_visible("G4, your entry 5")
+  tab.reload()
+  expect tab.is_visible("G4, your entry 5")
+}
+
+test "correcting adds no earlier puzzle" {
+  open_tab("/#1{".".repeat(80)}").close()
+  tab = with_one_wrong()
+  expect earlier_puzzles(tab) == "1 clue, 0 entries"
+  tab.click("Correct it")
+  expect earlier_puzzles(tab) == "1 clue, 0 entries"
+}
+
+test "nor does it take away one that was kept before" {
+  tab = with_one_wrong()
+  tab.click("New puzzle")
+  tab.click("Undo")
+  kept = tab.stored(:local, "earlier")
+  tab.click("Correct it")
+  expect tab.stored(:local, "earlier") == kept and earlier_puzzles(tab) == "55 clues, 1 entry"
+}
+
+test "no other notice has the button" {
+  four_solutions =
+    "+9923.57....6....323.82...5.965..3217731692845284571396...9.65.1...1.4...619758423"
+  notices: List<(Text, Text)> = [
+    ("/", "This puzzle has one solution"),
+    ("/#55+5{".".repeat(78)}", "Some clues clash"),
+    ("/#5+5{".".repeat(79)}", "Copy in the printed clues"),
+    ("/#9+9{puzzles.singles_only.clues[2..]}", "These clues have no solution"),
+    ("/#{four_solutions}", "These clues have more than one solution"),
+  ]
+
+  (address, headline) = notices[each(0..notices.size)]
+  tab = open_tab(address)
+  tab.click("Type it in")
+  expect text_of(tab, ".finding strong") == headline
+  for mode in modes {
+    tab.click(mode)
+    expect tab.count(css(".finding button")) == 0
+  }
+}
