@@ -11,7 +11,7 @@ import ./views/choosing { ChoosingPanel }
 import ./views/help { Legend }
 import ./views/replay_panel { ReplayPanel }
 import ./views/toolbar { Toolbar }
-import ./views/typing { FindingView, TypingPanel }
+import ./views/typing { CorrectedList, FindingView, TypingPanel }
 
 // The search guesses, so only the review may ask it anything.
 claim never uses solutions_of except [review]
@@ -68,6 +68,7 @@ view PanelContent() {
   if player.mode == :typing {
     <TypingPanel/>
   } else {
+    <CorrectedList/>
     if editor.reviewed.verdict is not :proper([]) { <FindingView/> }
     if player.is_choosing {
       <ChoosingPanel/>

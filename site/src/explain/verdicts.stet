@@ -1,8 +1,9 @@
 // What the page says about the puzzle that was typed in.
+import ../rules/corrections { Correction }
 import ../rules/grid { Square }
 import ../rules/puzzle { Puzzle }
 import ../rules/review { Verdict, fewest_clues }
-import ./names { square_names }
+import ./names { listed, square_name, square_names }
 
 pub type Tone = neutral | success | warning | danger
 pub data Finding { tone: Tone, headline: Text, detail: Text }
@@ -60,6 +61,11 @@ fn all_right(puzzle: Puzzle) -> Text {
     1 => "{clues}, and your entry is right."
     else => "{clues}, and your {puzzle.entry_count()} entries are right."
   }
+}
+
+pub fn what_was_corrected(corrections: [Correction]) -> Text {
+  changes = corrections.map(it => "{square_name(it.square)} from {it.from} to {it.to}")
+  "Corrected {listed(changes)}."
 }
 
 pub fn squares_at_fault(verdict: Verdict) -> List<Square> {

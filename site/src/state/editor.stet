@@ -4,7 +4,7 @@ import extra/undo
 import widgets/toasts
 import ../examples { Example }
 import ../explain/names { square_name }
-import ../rules/corrections { corrected }
+import ../rules/corrections { Correction, corrected }
 import ../rules/earlier { Earlier }
 import ../rules/grid { Digit, Square, column_of, row_of }
 import ../rules/puzzle { Cell, Puzzle, parse_puzzle }
@@ -15,8 +15,7 @@ pub type Pen = clue | entry
 // Undo brings back the pen and the cursor too, so that typing goes on from where it was.
 data Version { puzzle: Puzzle, pen: Pen, cursor: Square }
 
-// Undo would otherwise wipe out what another tab has typed.
-live saved = storage.slot("puzzle", Text(), on.outside_change: @history.clear())
+live saved = storage.slot("puzzle", Text(), on.outside_change: forget_changes())
 var history = undo.History<Version>.new()
 
 // Undo ends with its tab, so a puzzle that's replaced is saved as well.
@@ -32,6 +31,9 @@ pub live can_redo = @history.can_redo()
 
 pub var pen = likely_pen()
 pub var cursor: Square = 0
+
+// What the latest change to the puzzle corrected, if anything.
+pub var just_corrected: List<Correction> = []
 
 // Once the clues are all in, the next digit is probably an entry.
 fn likely_pen() -> Pen {
@@ -77,7 +79,11 @@ fn set_cell(cell: Cell) {
   change_to(changed)
 }
 
-pub fn correct_entries() { change_to(corrected(@puzzle, @reviewed.corrections)) }
+pub fn correct_entries() {
+  corrections = @reviewed.corrections
+  change_to(corrected(@puzzle, corrections))
+  @just_corrected = corrections
+}
 
 fn read_back(text: Str) -> Puzzle? {
   parse_puzzle(text) catch _ { none }
@@ -103,7 +109,18 @@ pub fn open(other: Puzzle) {
 fn change_to(changed: Puzzle) {
   if changed == @puzzle { return }
   @history.record(current_version())
+  save(changed)
+}
+
+fn save(changed: Puzzle) {
   @saved.set(changed.to_text())
+  @just_corrected = []
+}
+
+// Undo would otherwise wipe out what another tab has typed.
+fn forget_changes() {
+  @history.clear()
+  @just_corrected = []
 }
 
 pub fn undo_change() {
@@ -120,5 +137,5 @@ fn current_version() -> Version { Version { puzzle: @puzzle, pen: @pen, cursor: 
 
 fn restore(version: Version) {
   (@pen, @cursor) = (version.pen, version.cursor)
-  @saved.set(version.puzzle.to_text())
+  save(version.puzzle)
 }

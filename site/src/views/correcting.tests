@@ -1,4 +1,4 @@
-import test_tabs { BrowserTab, css, open_tab }
+import test_tabs { BrowserTab, css, open_tab, wait }
 import ../page_helpers { click_square, digits_shown, enter, squares_with, text_of }
 import ../rules/puzzles
 
@@ -36,6 +36,7 @@ test "a wrong entry is corrected, and the replay starts from its new digit" {
   expect text_of(tab, "h2") == "27 steps to the solution"
   tab.click("Type it in")
   tab.click("Correct it")
+  expect text_of(tab, ".corrected") == "Corrected G4 from 3 to 5."
   expect tab.is_visible("G4, your entry 5") and tab.is_focused("G4, your entry 5")
   expect text_of(tab, ".finding strong") == "This puzzle has one solution"
   expect text_of(tab, ".finding p") == "It has 55 clues, and your entry is right."
@@ -51,6 +52,8 @@ test "several are corrected on any tab, as one change for Undo and Redo" {
   tab.click(mode)
   tab.click("Correct them")
   expect text_of(tab, "[role=tab][aria-selected=true]") == mode
+  expect text_of(tab, ".corrected")
+    == "Corrected B1 from 8 to 9, G1 from 9 to 8 and B3 from 9 to 8."
   tab.click("Type it in")
   expect text_of(tab, ".finding p") == "It has 28 clues, and your 23 entries are right."
   for label in ["B1, your entry 9", "G1, your entry 8", "B3, your entry 8", "H6, your entry 4"] {
@@ -61,12 +64,12 @@ test "several are corrected on any tab, as one change for Undo and Redo" {
   tab.click("Undo")
   expect saved_puzzle(tab) == before and tab.is_visible("H6, your entry 4")
   expect text_of(tab, ".finding strong") == "Your entries in B1, G1 and B3 are wrong"
-  expect text_of(tab, ".finding button") == "Correct them"
+  expect text_of(tab, ".finding button") == "Correct them" and text_of(tab, ".corrected") == ""
   tab.click("Redo")
-  expect saved_puzzle(tab) == after and tab.is_disabled("Redo")
+  expect saved_puzzle(tab) == after and tab.is_disabled("Redo") and text_of(tab, ".corrected") == ""
 }
 
-test "the whole replay starts over, and its keys still work" {
+test "the whole replay starts over, its keys still work, and the list stays on every tab" {
   tab = open_tab("/#{puzzles.singles_only.clues}")
   enter(tab, "A1", 2)
   tab.click("Whole puzzle")
@@ -78,6 +81,14 @@ test "the whole replay starts over, and its keys still work" {
   expect text_of(tab, "h2") == "46 steps to the solution"
   tab.press("right")
   expect text_of(tab, ".kicker").starts_with("Step 1 of 46")
+  wait(1h)
+  for mode in modes.reversed() {
+    tab.click(mode)
+    expect text_of(tab, ".corrected") == "Corrected A1 from 2 to 1."
+  }
+
+  enter(tab, "B1", 9)
+  expect text_of(tab, ".corrected") == ""
 }
 
 test "a square's replay goes back to the choice of square, and its keys still work" {
@@ -107,6 +118,7 @@ test "correcting a full grid leaves nothing to solve" {
   tab = open_tab("/#{text}")
   expect squares_with(tab, "[data-light=wrong]") == "B3 C3"
   tab.click("Correct them")
+  expect text_of(tab, ".corrected") == "Corrected B3 from 7 to 2 and C3 from 2 to 7."
   expect digits_shown(tab) == nearly_done.solution
   tab.click("Whole puzzle")
   expect text_of(tab, "h2") == "Nothing is left to solve"
@@ -120,7 +132,63 @@ test "a corrected digit is an entry in a link and after a reload, even with the 
   link = tab.copied() else panic("it was copied")
   expect open_tab("/#{link.cut('#').1 else ""}", browser: "friend").is_visible("G4, your entry 5")
   tab.reload()
-  expect tab.is_visible("G4, your entry 5")
+  expect tab.is_visible("G4, your entry 5") and text_of(tab, ".corrected") == ""
+}
+
+test "the list outlasts whatever leaves the puzzle as it is" {
+  tab = with_one_wrong()
+  tab.click("Correct it")
+  enter(tab, "G4", 5)
+  enter(tab, "A1", 1)
+  tab.click("Copy link")
+  open_tab("/").close()
+  expect text_of(tab, ".corrected") == "Corrected G4 from 3 to 5."
+  tab.click("New puzzle")
+  expect text_of(tab, ".corrected") == ""
+}
+
+test "another browser tab sees the corrected digit, and its typing takes the list away" {
+  first = with_one_wrong()
+  second = open_tab("/")
+  expect second.is_visible("Correct it")
+  first.click("Correct it")
+  expect second.is_visible("G4, your entry 5") and not second.is_visible("Correct it")
+  expect text_of(first, ".corrected") == "Corrected G4 from 3 to 5."
+  enter(second, "B3", 2)
+  expect text_of(first, ".corrected") == "" and first.is_disabled("Undo")
+}
+
+test "the list is in sight on a short screen, even if the cursor is in the top row" {
+  tab = open_tab("/#+2{puzzles.singles_only.clues[1..]}")
+  tab.resize(360, 480)
+  tab.click(modes[each(0..modes.size)])
+  tab.click("Correct it")
+  list = tab.bounding_box(css(".corrected"))
+  expect 0.0 <= list.y and list.y + list.height <= 480.0
+}
+
+test "thirty corrections fit a phone" {
+  easy = puzzles.singles_only
+  var text = "", wrong = 0
+  for i, clue in easy.clues.bytes {
+    if clue == '.' and wrong < 30 {
+      text.add(if easy.solution[i] == '1' { "+2" } else { "+1" })
+      wrong += 1
+    } else {
+      text.push(clue)
+    }
+  }
+
+  tab = open_tab("/#{text}")
+  tab.resize(320, 740)
+  expect not tab.overflows_horizontally(css("html"))
+  tab.click("Correct them")
+  for mode in modes {
+    tab.click(mode)
+    expect text_of(tab, ".corrected").split_text(" from ").list().size == 31
+    expect not tab.overflows_horizontally(css("html"))
+    expect not tab.overflows_horizontally(css(".corrected"))
+  }
 }
 
 test "correcting adds no earlier puzzle" {

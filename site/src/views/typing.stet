@@ -1,5 +1,5 @@
 import icons { Icon }
-import ../explain/verdicts { finding }
+import ../explain/verdicts { finding, what_was_corrected }
 import ../rules/grid { all_digits }
 import ../state/editor { Pen }
 import ../state/keys
@@ -20,6 +20,7 @@ pub view TypingPanel() {
     </button>
   </div>
   <Keypad/>
+  <CorrectedList/>
   <FindingView/>
   if editor.reviewed.replay is not none {
     <div class="onward">
@@ -69,6 +70,9 @@ pub view FindingView() {
     editor.correct_entries()
     player.start_over()
     keys.focus_mode()
+
+    // On a phone, going to the grid can scroll the list off the screen.
+    Window.scroll_into_view("corrected")
   }
 
   <div class="finding" data-tone={@found.tone.name} role="status">
@@ -80,4 +84,9 @@ pub view FindingView() {
       </button>
     }
   </div>
+}
+
+pub view CorrectedList() {
+  if editor.just_corrected.is_empty() { return }
+  <p id="corrected" class="corrected" role="status">{what_was_corrected(editor.just_corrected)}</p>
 }
