@@ -228,3 +228,9 @@ test "no other notice has the button" {
     expect tab.count(css(".finding button")) == 0
   }
 }
+
+test "the help says what the button does" {
+  tab = open_tab("/")
+  tab.click("Help")
+  expect tab.has_text(css("dialog"), "“Correct them” replaces each wrong entry with the digit that")
+}

@@ -36,7 +36,11 @@ pub view HelpDialog(on.close) {
       <p>
         "Each step of the whole replay uses the first of these techniques that finds something. "
         "If none does, the replay stops. One square's replay takes the singles that it needs in "
-        "any order. Trial and error is only used to check what you've typed."
+        "any order. Trial and error is only used to check and correct what you've typed."
+      </p>
+      <p>
+        "“Correct it” or “Correct them” replaces each wrong entry with the digit that belongs there, "
+        "and lists what changed."
       </p>
       <ol>
         for technique in Technique.all {
