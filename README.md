@@ -106,6 +106,12 @@ digit blocks. Seventeen or more clues that have a solution get a replay, unless 
 That the search doesn't give up on a good puzzle is only tested, on drawn ones and on rearrangements
 of famously hard ones.
 
+**A correction never writes a wrong digit.** It's proved that correcting changes exactly the squares
+that were named as wrong, and that each becomes an entry with the solution's digit. So it changes
+nothing unless the clues have one solution. It's also proved that the corrections are in reading
+order, each with the digit that was typed and the one that belongs. The button, the list's words and
+how long they stay are only tested. So is that one Undo brings back exactly what was typed.
+
 **A harder technique is used only when every easier one finds nothing.** This is proved for each
 step of the whole replay, by the definitions of all fourteen techniques. So is that a step places or
 crosses out only what its named technique allows, and leaves no mark that a digit blocks. The order
@@ -118,10 +124,11 @@ replay it's of the kind that it's called, and no shorter chain of that kind cros
 Its words, its lines and its two ways to try are only tested. So is that a square which is reached
 before the first chain keeps its replay.
 
-**It never guesses.** It's proved that every digit on a replay's boards was typed or was placed by a
-step, that each step is forced by the marks that were gone before it, and that the whole replay
-stops only when no technique's definition applies anywhere. The compiler checks that only the review
-of what was typed calls the search. That the page says when the techniques have run out is tested.
+**It never guesses.** It's proved that every digit on a replay's boards is a clue or an entry or was
+placed by a step, that each step is forced by the marks that were gone before it, and that the whole
+replay stops only when no technique's definition applies anywhere. The compiler checks that only the
+review of what was typed calls the search. That the page says when the techniques have run out is
+tested.
 
 **A square's replay stands by itself.** It's proved to start where the whole replay does, and to end
 by filling the chosen square. Each mark that a step relies on being gone is gone from the board

@@ -1,8 +1,8 @@
 // Checks what was typed in before any reasoning starts. Sound reasoning from a wrong entry would
 // cross out the solution's digits, so an entry is only used if it's known to be right.
 import ./board { Board, is_blocked }
-import ./corrections { Correction }
-import ./grid { Digit, Mark, PartGrid, Solution, Square, all_squares }
+import ./corrections { Correction, corrected }
+import ./grid { Digit, Mark, PartGrid, Solution, Square, all_squares, is_rising }
 import ./puzzle { Puzzle, is_repeated }
 import ./replay { Replay, is_by_the_book, is_simplest_first, solve }
 import ./search { has_several_solutions, solutions_of }
@@ -62,6 +62,13 @@ pub fn review(puzzle: Puzzle) -> Review {
       }
   }
 
+  // There's a correction for each entry that's named as wrong, in reading order, and no other.
+  claim result.corrections.map(it => it.square) == named_entries(result.verdict)
+  claim is_rising(named_entries(result.verdict))
+  claim every solution: Solution {
+    if solution.completes(puzzle.clues()) { puts_right(result.corrections, puzzle, solution) }
+  }
+
   claim terminates
   claim never panics except ["deep recursion"]
 
@@ -78,6 +85,34 @@ pub fn review(puzzle: Puzzle) -> Review {
       replay: solve(Board(right_digits(puzzle, solution))),
       corrections: corrections_for(puzzle, solution),
     }
+  }
+}
+
+// What correcting does to the puzzle, square by square.
+pub proof fn correcting_does_no_harm(puzzle: Puzzle, solution: Solution, square: Square) {
+  spec found = review(puzzle)
+  spec before = puzzle.cells[square]
+  spec after = corrected(puzzle, found.corrections).cells[square]
+
+  // Only a square that was named changes, and a clue never does.
+  claim (after != before) == named_entries(found.verdict).has(square)
+  claim if before is not :entry(_) { after == before }
+
+  // No wrong digit is written, and with one solution, none is left.
+  claim if solution.completes(puzzle.clues()) {
+    if after != before or (before is :entry(_) and found.verdict is :proper(_)) {
+      after == :entry(solution.digits[square])
+    }
+  }
+}
+
+spec fn named_entries(verdict: Verdict) -> List<Square> {
+  if verdict is :proper(wrong) { wrong } else { [] }
+}
+
+spec fn puts_right(corrections: [Correction], puzzle: Puzzle, solution: Solution) -> Bool {
+  every it in corrections {
+    puzzle.cells[it.square] == :entry(it.from) and it.to == solution.digits[it.square]
   }
 }
 
@@ -113,6 +148,7 @@ spec fn trusted_digit(puzzle: Puzzle, verdict: Verdict, square: Square) -> Digit
 
 fn wrong_entries(puzzle: Puzzle, solution: Solution) -> List<Square> {
   claim names_wrong_entries(result, puzzle, solution)
+  claim is_rising(result)
 
   prove every square in 0..81 { all_squares[square] == square }
   all_squares.filter(
@@ -121,6 +157,9 @@ fn wrong_entries(puzzle: Puzzle, solution: Solution) -> List<Square> {
 }
 
 fn corrections_for(puzzle: Puzzle, solution: Solution) -> List<Correction> {
+  claim result.map(it => it.square) == wrong_entries(puzzle, solution)
+  claim puts_right(result, puzzle, solution)
+
   wrong_entries(puzzle, solution).map(square => Correction {
     square,
     from: puzzle.cells[square].digit() else panic("a wrong entry has a digit"),
