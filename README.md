@@ -89,14 +89,20 @@ lasts until the page is reloaded or another tab changes the puzzle.
 
 ## The rules that it keeps
 
-The proofs are about the plain functions that the page calls, and stop before its state and views.
-They rest on two statements that a reader has to agree with: the rule of sudoku and what a clash is
-in rules/grid.stet, and what each technique means in rules/definitions.stet. The tests have a
-separate textbook version of the techniques. A drawn puzzle is made from a random solution, and has
-no clue to spare, some extra clues or too few.
+The proofs cover the reasoning, and stop before the screen. The wording, the controls, saving, links
+and reading a pasted puzzle correctly are only tested. So is the drawing, except that the picture
+before or after a replay is proved to have exactly its board's pencil marks.
 
-**No deduction removes a digit of the solution.** This is proved for every board of a whole or a
-trimmed replay, for any clues and any entries, right or wrong.
+"The solution" always means the solution to the clues as they were typed. If a mistyped clue still
+leaves one solution, the page can't tell, and may call a right entry wrong and replace it.
+
+The proofs rest on two statements that a reader has to agree with: the rule of sudoku and what a
+clash is in rules/grid.stet, and what each technique means in rules/definitions.stet. The tests have
+a separate textbook version of the techniques. They also use *drawn* puzzles, which are made from a
+random solution, and have no clue to spare, some extra clues or too few.
+
+**No deduction removes a digit of the solution.** This is proved for every board of the whole replay
+and of a square's replay, for any clues and any entries, right or wrong.
 
 **What it finds about a typed puzzle is true.** It's proved that clues which are found to clash, to
 be too few, or to have no, one or several solutions really do. With one solution, the entries that
@@ -104,63 +110,57 @@ are called wrong are exactly the wrong ones, and the replay starts from every cl
 entry. With several, it starts from just the clues. Its first pencil marks are exactly those that no
 digit blocks. Seventeen or more clues that have a solution get a replay, unless the search gives up.
 That the search doesn't give up on a good puzzle is only tested, on drawn ones and on rearrangements
-of famously hard ones.
+of famously hard ones. That a grid which the search has filled obeys the rule of sudoku is checked
+every time, as the page runs.
 
 **A correction never writes a wrong digit.** It's proved that correcting changes exactly the squares
 that were named as wrong, and that each becomes an entry with the solution's digit. So it changes
 nothing unless the clues have one solution. It's also proved that the corrections are in reading
-order, each with the digit that was typed and the one that belongs. The button, the list's words and
-how long they stay are only tested. So is that one Undo brings back exactly what was typed.
+order, each with the digit that was typed and the one that belongs. That one Undo brings back
+exactly what was typed is only tested.
 
 **A harder technique is used only when every easier one finds nothing.** This is proved for each
 step of the whole replay, by the definitions of all fourteen techniques. So is that a step places or
-crosses out only what its named technique allows, and leaves no mark that a digit blocks. The order
-of the techniques is only tested.
+crosses out only what its named technique allows, and leaves no mark that a digit blocks. That the
+techniques are ranked as listed above is only tested. A square's replay skips what the square
+doesn't need, so its board may have an easier step elsewhere.
 
 **A chain can be checked on its board.** It's proved that a chain's either-ors and clashes are on
 the board before it, in a square's replay too, and that the square or house behind each either-or
 has just those two marks. It crosses out exactly the marks that clash with both ends. In the whole
 replay it's of the kind that it's called, and no shorter chain of that kind crosses anything out.
-Its words, its lines and its two ways to try are only tested. So is that a square which is reached
-before the first chain keeps its replay.
+Its two ways to try are only tested. So is that a square which is reached before the first chain has
+the replay that it would have without chains.
 
 **It never guesses.** It's proved that every digit on a replay's boards is a clue or an entry or was
-placed by a step, that each step is forced by the marks that were gone before it, and that the whole
-replay stops only when no technique's definition applies anywhere. The compiler checks that only the
-review of what was typed calls the search. That the page says when the techniques have run out is
-tested.
+placed by a step, and that each step is forced by the pencil marks on the board before it. The whole
+replay stops only when no technique applies anywhere. That the page then says so is only tested.
 
-**A square's replay stands by itself.** It's proved to start where the whole replay does, and to end
-by filling the chosen square. Each mark that a step relies on being gone is gone from the board
-before it. Each single places a digit that the whole replay places, and is called hidden only if its
-square could hold another. Each harder step is one of the whole replay's, and a replay that has one
-keeps that replay's order. There's one for every square that the whole replay fills. That every
-candidate which a step mentions is still on its board is proved for chains, and otherwise only
-tested.
+**A square's replay stands by itself.** It's proved that every square which the whole replay fills
+has one, which starts where the whole replay does and ends by filling that square. Each mark that a
+step needs to be gone is gone from the board before it. Each single places a digit that the whole
+replay places, and is called hidden only if its square could hold another. Each harder step is one
+of the whole replay's, and a replay that has one keeps that replay's order. That every candidate
+which a step mentions is still on its board is proved for chains, and otherwise only tested.
 
-**A square's replay gives away no more than it needs.** It's proved that no single could place the
-square's digit before the last step, and that the later steps don't follow if any one is left out.
-There a single follows if its digit has no rival in its square or in some house, and a harder step
-follows if its pattern has no candidates but those that it mentions. It's also proved that if any
-run of singles reaches the square, the replay has only singles, and is no longer than any such run
-of three or fewer. That it's never longer than the square's steps in the whole replay is only
-tested.
+**A square's replay has no spare step, but needn't be the shortest.** It's proved that no single
+could fill the square before the last step, and that if any step is left out, some later one no
+longer follows. If singles alone can reach the square, the replay has only singles, and if three or
+fewer can, it takes the fewest. Beyond three, it can fill in far more squares than another route
+would: one replay takes 36 steps where five would do. That it's never longer than the square's steps
+in the whole replay is only tested.
 
 **The counts match the replays.** It's proved that just the squares that have a replay get a count,
-that it's that replay's length, and that the nearest come first. Putting the counts on the grid and
-the buttons is only tested.
+that it's that replay's length, and that the nearest come first.
 
 **The reasoning always ends.** Checking a puzzle, solving it, trimming a replay and counting steps
-are proved to end, and not to panic, unless they run out of stack or memory. Reading a pasted puzzle
-is proved not to panic. Nothing proves how long any of them takes.
+are proved to end, and not to crash, unless they run out of stack or memory. Reading a pasted puzzle
+is proved not to crash. Nothing proves how long any of them takes.
 
-**A replaced puzzle is kept.** It's proved that adding one to the earlier puzzles puts it first, and
-can push out only the oldest of ten. That each way of opening a puzzle adds the last one is only
-tested.
-
-The picture of a board before or after a replay is proved to have exactly that board's pencil marks.
-The rest of the drawing, the wording, the controls, saving and links are only tested. One thing is
-checked at run time: the search tests each full grid against the rule of sudoku before counting it.
+**The last ten replaced puzzles are kept.** It's proved that adding one to the earlier puzzles puts
+it first, and can push out only the oldest of ten. That each way of opening a puzzle adds the last
+one is only tested. A puzzle that's reopened, changed and replaced again is kept as another copy,
+which counts toward the ten. One that Undo takes off the grid isn't added.
 
 ## The code
 
