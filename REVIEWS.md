@@ -43,3 +43,58 @@ All of it was on the built page, in Chromium.
    digit, fill the site's storage, press "New puzzle" and reload. The grid is blank, and Open has no
    earlier puzzle. The page does say "Your changes couldn't be saved on this device", but beside
    "To get your last puzzle back, choose it under “Open”."
+
+## 2027-01-08, a second review, at 34b222e
+
+**Two bugs found,** one in the keys and one in the drawing. Neither is in the reasoning. The five
+questions above are still open, and weren't tried again.
+
+### Bugs, worst first
+
+1. **After a click on Erase or Undo, Space takes away a good clue, and doesn't skip a blank.**
+   - Input: press "New puzzle", type 1, 2 and 3, click "Erase" with the mouse, and type Space and 4.
+   - Right answer: row 1 starts `12.4`, as it does with Backspace in place of the click. The line
+     under the button says "Space skips a blank", and the cursor's ring is still on the grid.
+   - What it did: row 1 starts `14`. The 2 is gone with no warning, and every clue typed afterward
+     lands two squares early. Copying "Gentle: singles only" with one such slip, after its first
+     two clues, ends in "Some clues clash", and the rest has to be typed again.
+   - A click on "Undo" does the same. After a click on the keypad's 5, Space writes a second 5.
+2. **In high-contrast mode the grid has no lines, and marks aren't crossed out.**
+   - Input: open the page with forced colors, which Windows' contrast themes turn on. This was seen
+     with Chromium emulating `forced-colors: active`, and not on Windows itself.
+   - Right answer: a grid with squares and boxes, on which a step "lights up the evidence", as
+     SPEC.md says.
+   - What it did: there's no line between any two squares or boxes, so "New puzzle" shows an empty
+     frame with a cursor. At a first visit's "Cross out 4 in D2 and E2", those two 4s look just
+     like the pattern's 4s in G2 and I2, which stay. A single's new digit looks like a clue. The
+     timeline can't be seen at all, and the chosen "Clues" button is black on dark blue.
+
+### What was tried
+
+All of it was on the released page, in Chromium, and all but the above held.
+
+- The lit evidence, in 1,402 replays of 355 drawn puzzles, with all fourteen techniques. For each
+  single, pointing and claiming, a ringed digit or a "went earlier" mark accounts for every missing
+  option, and no ringed digit is idle. Each "went earlier" mark went in a step under "Builds on".
+  All 5,906 ways to try were pressed, and Back restored every picture.
+- Nearly 4,000 random actions against a model of the editor. They mixed keys, the keypad, pens, Undo,
+  Redo, correcting, links, earlier puzzles and reloads. A restart of the browser kept the work.
+- The keys after a dialog, a menu or a button that turns itself off. Double clicks on buttons that
+  give way to others. Dark mode, a phone on its side, and ten earlier puzzles on a short screen.
+- Pastes that resemble a grid: with a title or a rating, twice over, from a spreadsheet, as a whole
+  link, and a million digits long. Each was refused with its count of squares.
+- Six famously hard or 17-clue puzzles, typed key by key. No key took 0.1 s, and the search never
+  gave up.
+
+### For the owner to decide, worst first
+
+1. **Backspace after retyping a clue can erase its neighbor.** In "Gentle: singles only", choose
+   "Clues" and C1, type 7 and press Backspace. The 7 stays, and the right clue in D1 goes, since the
+   cursor has moved on to it. Should Backspace always take back the clue that was just typed?
+2. **On a short phone, a notice covers the keypad just when it's needed.** At 375 × 667, with an
+   entry on the grid, press "New puzzle". "To get your last puzzle back…" lies over the digits,
+   Skip, Erase and Undo for about five seconds, and a tap there writes nothing. Should it go
+   somewhere else?
+3. **Ctrl+Z doesn't undo a correction on the two replay tabs.** Enter 2 in A1 of "Gentle: singles
+   only", go to "Whole puzzle", and press "Correct it" and then Ctrl+Z. Nothing happens. Undo is
+   only on "Type it in". Should it work wherever the button is?
