@@ -21,6 +21,13 @@ fn with_three_wrong() -> BrowserTab {
   tab
 }
 
+// The techniques fill B1 and H2 of this puzzle, and run out before they get to D1 or F1.
+fn too_hard_with(entries: [(Text, Int)]) -> BrowserTab {
+  tab = open_tab("/#{puzzles.too_hard.clues}")
+  for (name, digit) in entries { enter(tab, name, digit) }
+  tab
+}
+
 fn saved_puzzle(tab: BrowserTab) -> Text { tab.stored(:local, "puzzle") else panic("it's saved") }
 
 fn earlier_puzzles(tab: BrowserTab) -> Text {
@@ -67,6 +74,18 @@ test "several are corrected on any tab, as one change for Undo and Redo" {
   expect text_of(tab, ".finding button") == "Correct them" and text_of(tab, ".corrected") == ""
   tab.click("Redo")
   expect saved_puzzle(tab) == after and tab.is_disabled("Redo") and text_of(tab, ".corrected") == ""
+}
+
+test "a wrong entry that's out of reach has no button, and the replay still runs out" {
+  tab = too_hard_with([("D1", 6)])
+  for mode in modes {
+    tab.click(mode)
+    expect text_of(tab, ".finding strong") == "Your entry in D1 is wrong"
+    expect text_of(tab, ".finding button") == ""
+  }
+
+  tab.press("end")
+  expect text_of(tab, ".argument").contains(" 40 squares are still empty")
 }
 
 test "the whole replay starts over, its keys still work, and the list stays on every tab" {
