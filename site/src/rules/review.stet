@@ -69,6 +69,11 @@ pub fn review(puzzle: Puzzle) -> Review {
     if solution.completes(puzzle.clues()) { puts_right(result.corrections, puzzle, solution) }
   }
 
+  // The only digits that are kept outside the replay are those that its steps placed.
+  claim every it in result.corrections {
+    result.replay is some(replay) and has_reasoned_out(replay, it.square, it.to)
+  }
+
   claim terminates
   claim never panics except ["deep recursion"]
 
@@ -98,12 +103,23 @@ pub proof fn correcting_does_no_harm(puzzle: Puzzle, solution: Solution, square:
   claim (after != before) == named_entries(found.verdict).has(square)
   claim if before is not :entry(_) { after == before }
 
+  // No guess is written.
+  claim if after != before {
+    after is :entry(digit)
+      and found.replay is some(replay)
+      and has_reasoned_out(replay, square, digit)
+  }
+
   // No wrong digit is written, and with one solution, none is left.
   claim if solution.completes(puzzle.clues()) {
     if after != before or (before is :entry(_) and found.verdict is :proper(_)) {
       after == :entry(solution.digits[square])
     }
   }
+}
+
+spec fn has_reasoned_out(replay: Replay, square: Square, digit: Digit) -> Bool {
+  any step in replay.steps { step.deduction.placed == Mark { square, digit } }
 }
 
 spec fn named_entries(verdict: Verdict) -> List<Square> {
