@@ -5,8 +5,9 @@ the steps that one square needs. It has no server. It's written in Stet, whose p
 experimental, and it has only been tried in Chromium.
 
 - **Type it in.** Copy the clues, and then your own entries. The page says if the clues don't have
-  exactly one solution, or if an entry is wrong, and one press corrects the wrong entries. You can
-  also paste a puzzle, open an example or an earlier puzzle, or share a link.
+  exactly one solution, or if an entry is wrong, and one press corrects the wrong entries that its
+  techniques can reach. You can also paste a puzzle, open an example or an earlier puzzle, or share
+  a link.
 - **One square.** Each empty square says how many steps away it is. Choose one to replay only those
   steps, and the rest of the puzzle stays unsolved.
 - **Whole puzzle.** Go forward and back with the buttons, the arrow keys or the timeline. Each step
@@ -23,11 +24,14 @@ chain.
 
 ## Correcting wrong entries
 
-The notice that names wrong entries has a button on every tab, "Correct it" or "Correct them". No
-other notice has one.
+A wrong entry is *within reach* if the whole replay fills its square. The notice that names wrong
+entries has a button on every tab, "Correct it" or "Correct them", by how many are within reach.
+With none there's no button, and no other notice has one.
 
-- It replaces each wrong entry with the digit that belongs there. It never writes a wrong digit, and
-  changes no square but those that were named.
+- It replaces each wrong entry that's within reach with the digit that the whole replay puts there.
+  It never writes a wrong digit, and changes no other square.
+- The others stay as they were typed, named as wrong and left out. The notice says which are out of
+  reach, and that the page doesn't guess them.
 - The new digits are entries like any that were typed, whichever pen is in use. The replays start
   over from them, on the same tab.
 - The page lists what changed, in reading order and on every tab, until the puzzle next changes or
@@ -76,9 +80,8 @@ Here a single is a naked or a hidden single.
 ## Where the brief was open
 
 - **What if an entry is wrong?** Reasoning from it would cross out true digits. So a trial-and-error
-  search checks the entries, and wrong ones are named and left out. The page calls that a search,
-  and shows nothing of its solution but the digits that it's asked to correct. Those become entries,
-  and are never shown as deductions.
+  search checks the entries, and wrong ones are named and left out. The page calls that a search.
+  It only checks what was typed, and no digit of its solution is kept or shown.
 - **What if the clues are wrong?** There's no replay if they clash, number fewer than 17, have no
   solution, or can't be settled in 50,000 trials. If they have several solutions, there's a
   warning, and a replay from the clues alone.
@@ -113,11 +116,12 @@ That the search doesn't give up on a good puzzle is only tested, on drawn ones a
 of famously hard ones. That a grid which the search has filled obeys the rule of sudoku is checked
 every time, as the page runs.
 
-**A correction never writes a wrong digit.** It's proved that correcting changes exactly the squares
-that were named as wrong, and that each becomes an entry with the solution's digit. So it changes
-nothing unless the clues have one solution. It's also proved that the corrections are in reading
-order, each with the digit that was typed and the one that belongs. That one Undo brings back
-exactly what was typed is only tested.
+**A correction never writes a guess or a wrong digit.** It's proved that correcting changes exactly
+the squares that were named as wrong and that the whole replay fills. Each becomes an entry with the
+digit that a step placed there, which is the solution's. So it changes nothing unless the clues have
+one solution. It's also proved that the corrections are in reading order, each with the digit that
+was typed and the one that belongs. Which entries the notice calls out of reach is only tested. So
+is that one Undo brings back exactly what was typed.
 
 **A harder technique is used only when every easier one finds nothing.** This is proved for each
 step of the whole replay, by the definitions of all fourteen techniques. So is that a step places or

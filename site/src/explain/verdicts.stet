@@ -2,14 +2,14 @@
 import ../rules/corrections { Correction }
 import ../rules/grid { Square }
 import ../rules/puzzle { Puzzle }
-import ../rules/review { Verdict, fewest_clues }
+import ../rules/review { Review, Verdict, fewest_clues }
 import ./names { listed, square_name, square_names }
 
 pub type Tone = neutral | success | warning | danger
 pub data Finding { tone: Tone, headline: Text, detail: Text }
 
-pub fn finding(verdict: Verdict, puzzle: Puzzle) -> Finding {
-  match verdict {
+pub fn finding(reviewed: Review, puzzle: Puzzle) -> Finding {
+  match reviewed.verdict {
     :too_few_clues => Finding {
       tone: :neutral,
       headline: "Copy in the printed clues",
@@ -44,13 +44,24 @@ pub fn finding(verdict: Verdict, puzzle: Puzzle) -> Finding {
     :proper([square]) => Finding {
       tone: :danger,
       headline: "Your entry in {square_names([square])} is wrong",
-      detail: "A search found no solution that has it, so the replay leaves it out.",
+      detail: "A search found no solution that has it, so the replay leaves it out."
+        + not_guessed(reviewed.out_of_reach()),
     }
     :proper(squares) => Finding {
       tone: :danger,
       headline: "Your entries in {square_names(squares)} are wrong",
-      detail: "A search found no solution that has any of them, so the replay leaves them out.",
+      detail: "A search found no solution that has any of them, so the replay leaves them out."
+        + not_guessed(reviewed.out_of_reach()),
     }
+  }
+}
+
+fn not_guessed(out_of_reach: [Square]) -> Text {
+  names = square_names(out_of_reach)
+  match out_of_reach.size {
+    0 => ""
+    1 => " {names} is out of reach of the techniques, and this page doesn't guess it."
+    else => " {names} are out of reach of the techniques, and this page doesn't guess them."
   }
 }
 

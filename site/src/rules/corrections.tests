@@ -1,7 +1,11 @@
-import ./drawn { Kind, draw }
-import ./helpers { at, puzzle_of }
+import ./board { Board }
+import ./drawn { Drawn, Kind, draw }
+import ./grid { all_squares }
+import ./helpers { at, grid_of, puzzle_of }
 import ./puzzles
+import ./replay { solve }
 import ./review { review }
+import ./search { solutions_of }
 
 const easy = puzzles.singles_only
 
@@ -16,20 +20,53 @@ test "wrong entries are corrected in reading order, and a right one is left alon
   expect corrected(puzzle, corrections) == puzzle_of("+1+925+7{easy.clues[5..]}")
 }
 
-test "a drawn puzzle's entries all end up right, unless it has several solutions" (
+// Reasons from the clues and the right entries alone, to see which squares are within reach.
+fn expect_corrected_within_reach(drawn: Drawn, entries: [(Square, Digit)]) {
+  var puzzle = drawn.puzzle(), trusted = copy drawn.clues
+  for (square, digit) in entries {
+    if puzzle.cells[square] is not :blank { continue }
+    puzzle.cells[square] = :entry(digit)
+    if digit == drawn.solution.digits[square] { trusted[square] = digit }
+  }
+
+  replay = solve(Board(trusted))
+  var wanted = copy puzzle, beyond = List<Square>()
+  for square in all_squares.filter(it => puzzle.cells[it] is :entry(_)) {
+    if replay.end().is_open(square) {
+      beyond.push(square)
+    } else {
+      wanted.cells[square] = :entry(drawn.solution.digits[square])
+    }
+  }
+
+  found = review(puzzle)
+  expect corrected(puzzle, found.corrections) == wanted and found.out_of_reach() == beyond
+}
+
+test "a drawn puzzle's entries end up right if they're within reach, unless it has several solutions" (
   seed: u64,
   kind: Kind,
   entries: List<(Square, Digit)>,
 ) {
   set_time_limit(120s)
   drawn = draw(seed, kind)
-  var puzzle = drawn.puzzle(), right = drawn.puzzle()
-  for (square, digit) in entries {
-    if puzzle.cells[square] is not :blank { continue }
-    puzzle.cells[square] = :entry(digit)
-    right.cells[square] = :entry(drawn.solution.digits[square])
+  if kind != :ambiguous {
+    expect_corrected_within_reach(drawn, entries)
+    return
   }
 
-  expect corrected(puzzle, review(puzzle).corrections)
-    == if kind == :ambiguous { puzzle } else { right }
+  var puzzle = drawn.puzzle()
+  for (square, digit) in entries {
+    if puzzle.cells[square] is :blank { puzzle.cells[square] = :entry(digit) }
+  }
+
+  expect review(puzzle).corrections.is_empty() and review(puzzle).out_of_reach().is_empty()
+}
+
+// Few drawn puzzles are too hard for the techniques.
+test "so do those of a puzzle that's too hard" (entries: List<(Square, Digit)>) {
+  set_time_limit(120s)
+  clues = grid_of(puzzles.too_hard.clues)
+  if solutions_of(clues) is not :one(solution) { panic("it has one solution") }
+  expect_corrected_within_reach(Drawn { clues, solution }, entries)
 }

@@ -3,7 +3,7 @@
 import ./board { Board, count_falls }
 import ./deduction { Deduction }
 import ./definitions { yields_nothing }
-import ./grid { Solution, all_marks, all_squares, is_listed }
+import ./grid { Digit, Mark, Solution, Square, all_marks, all_squares, is_listed }
 import ./techniques { Step, Technique, next_step }
 
 part proofs/replay
@@ -26,6 +26,22 @@ pub fn Replay.new(start: Board) -> Replay { Replay { steps: [], boards: [start] 
 
 pub fn Replay.start(self) -> read Board { @boards[0] }
 pub fn Replay.end(self) -> read Board { @boards[@steps.size] }
+
+pub spec fn Replay.has_reasoned_out(self, square: Square, digit: Digit) -> Bool {
+  any step in @steps { step.deduction.placed == Mark { square, digit } }
+}
+
+pub fn Replay.digit_placed_in(self, square: Square) -> Digit? {
+  claim (result is none) == not @steps.any(step => step.fills(square))
+  claim if result is some(digit) { @has_reasoned_out(square, digit) }
+  claim every solution: Solution {
+    if @start().allows(solution) and result is some(digit) { digit == solution.digits[square] }
+  }
+
+  at = try @steps.find_where(step => step.fills(square))
+  prove @boards[at + 1].digits[square] == @steps[at].deduction.placed?.digit
+  @steps[at].deduction.placed?.digit
+}
 
 pub fn Replay.add(edit self, take step: Step) {
   proved require step.deduction.follows_from(@end())

@@ -1,7 +1,7 @@
 // Checks what was typed in before any reasoning starts. Sound reasoning from a wrong entry would
 // cross out the solution's digits, so an entry is only used if it's known to be right.
 import ./board { Board, is_blocked }
-import ./corrections { Correction, corrected }
+import ./corrections { Correction, corrected, corrections_for }
 import ./grid { Digit, Mark, PartGrid, Solution, Square, all_squares, is_rising }
 import ./puzzle { Puzzle, is_repeated }
 import ./replay { Replay, is_by_the_book, is_simplest_first, solve }
@@ -18,9 +18,14 @@ pub type Verdict =
   | ambiguous
   | proper(wrong_entries: List<Square>)
 
-// The solution isn't kept. So the page can only show digits that a replay has reasoned out, and
-// those that belong in place of the wrong entries.
+// The solution isn't kept, so the page can only show digits that a replay has reasoned out.
 pub data Review { verdict: Verdict, replay: Replay? = none, corrections: List<Correction> = [] }
+
+// The wrong entries whose squares the replay doesn't fill.
+pub fn Review.out_of_reach(self) -> List<Square> {
+  if @verdict is not :proper(wrong) { return [] }
+  wrong.filter(square => not @corrections.any(it => it.square == square))
+}
 
 pub fn review(puzzle: Puzzle) -> Review {
   // Whatever the entries are, no board of the replay has lost a digit of a solution to the clues.
@@ -62,8 +67,12 @@ pub fn review(puzzle: Puzzle) -> Review {
       }
   }
 
-  // There's a correction for each entry that's named as wrong, in reading order, and no other.
-  claim result.corrections.map(it => it.square) == named_entries(result.verdict)
+  // There's a correction for each wrong entry that's within reach, in reading order, and no other.
+  claim every square: Square {
+    result.corrections.any(it => it.square == square) == can_correct(result, square)
+  }
+
+  claim is_rising(result.corrections.map(it => it.square))
   claim is_rising(named_entries(result.verdict))
   claim every solution: Solution {
     if solution.completes(puzzle.clues()) { puts_right(result.corrections, puzzle, solution) }
@@ -71,7 +80,7 @@ pub fn review(puzzle: Puzzle) -> Review {
 
   // The only digits that are kept outside the replay are those that its steps placed.
   claim every it in result.corrections {
-    result.replay is some(replay) and has_reasoned_out(replay, it.square, it.to)
+    result.replay is some(replay) and replay.has_reasoned_out(it.square, it.to)
   }
 
   claim terminates
@@ -85,10 +94,11 @@ pub fn review(puzzle: Puzzle) -> Review {
     :zero => Review { verdict: :unsolvable }
     :unknown => Review { verdict: :undecided }
     :several => Review { verdict: :ambiguous, replay: solve(Board(puzzle.clues())) }
-    :one(solution) => Review {
-      verdict: :proper(wrong_entries(puzzle, solution)),
-      replay: solve(Board(right_digits(puzzle, solution))),
-      corrections: corrections_for(puzzle, solution),
+    :one(solution) => {
+      wrong = wrong_entries(puzzle, solution)
+      replay = solve(Board(right_digits(puzzle, solution)))
+      corrections = corrections_for(puzzle, wrong, replay)
+      Review { verdict: :proper(wrong), replay, corrections }
     }
   }
 }
@@ -99,27 +109,32 @@ pub proof fn correcting_does_no_harm(puzzle: Puzzle, solution: Solution, square:
   spec before = puzzle.cells[square]
   spec after = corrected(puzzle, found.corrections).cells[square]
 
-  // Only a square that was named changes, and a clue never does.
-  claim (after != before) == named_entries(found.verdict).has(square)
+  // Just the squares that were named and are within reach change, and a clue never does.
+  claim (after != before) == can_correct(found, square)
   claim if before is not :entry(_) { after == before }
 
   // No guess is written.
   claim if after != before {
     after is :entry(digit)
       and found.replay is some(replay)
-      and has_reasoned_out(replay, square, digit)
+      and replay.has_reasoned_out(square, digit)
   }
 
-  // No wrong digit is written, and with one solution, none is left.
+  // No wrong digit is written, and with one solution, none is left within reach.
   claim if solution.completes(puzzle.clues()) {
-    if after != before or (before is :entry(_) and found.verdict is :proper(_)) {
+    if after != before
+        or (before is :entry(_) and found.verdict is :proper(_) and is_in_reach(found, square)) {
       after == :entry(solution.digits[square])
     }
   }
 }
 
-spec fn has_reasoned_out(replay: Replay, square: Square, digit: Digit) -> Bool {
-  any step in replay.steps { step.deduction.placed == Mark { square, digit } }
+spec fn is_in_reach(found: Review, square: Square) -> Bool {
+  found.replay is some(replay) and any step in replay.steps { step.fills(square) }
+}
+
+spec fn can_correct(found: Review, square: Square) -> Bool {
+  named_entries(found.verdict).has(square) and is_in_reach(found, square)
 }
 
 spec fn named_entries(verdict: Verdict) -> List<Square> {
@@ -170,17 +185,6 @@ fn wrong_entries(puzzle: Puzzle, solution: Solution) -> List<Square> {
   all_squares.filter(
     square => puzzle.cells[square] is :entry(digit) and digit != solution.digits[square]
   )
-}
-
-fn corrections_for(puzzle: Puzzle, solution: Solution) -> List<Correction> {
-  claim result.map(it => it.square) == wrong_entries(puzzle, solution)
-  claim puts_right(result, puzzle, solution)
-
-  wrong_entries(puzzle, solution).map(square => Correction {
-    square,
-    from: puzzle.cells[square].digit() else panic("a wrong entry has a digit"),
-    to: solution.digits[square],
-  })
 }
 
 fn right_digits(puzzle: Puzzle, solution: Solution) -> PartGrid {

@@ -7,6 +7,13 @@ with test_tabs
 const nearly_done = puzzles.with_x_chain
 const modes: List<Text> = ["Type it in", "One square", "Whole puzzle"]
 
+const one_left_out = "A search found no solution that has it, so the replay leaves it out."
+
+const all_left_out =
+  "A search found no solution that has any of them, so the replay leaves them out."
+
+const d1_not_guessed = "D1 is out of reach of the techniques, and this page doesn't guess it."
+
 fn with_one_wrong() -> BrowserTab {
   tab = open_tab("/#{nearly_done.clues}")
   enter(tab, "G4", 3)
@@ -81,11 +88,49 @@ test "a wrong entry that's out of reach has no button, and the replay still runs
   for mode in modes {
     tab.click(mode)
     expect text_of(tab, ".finding strong") == "Your entry in D1 is wrong"
+    expect text_of(tab, ".finding p") == "{one_left_out} {d1_not_guessed}"
     expect text_of(tab, ".finding button") == ""
   }
 
   tab.press("end")
   expect text_of(tab, ".argument").contains(" 40 squares are still empty")
+}
+
+test "only the wrong entries within reach are corrected, and the button counts just those" {
+  tab = too_hard_with([("D1", 6), ("B1", 8)])
+  expect text_of(tab, ".finding strong") == "Your entries in B1 and D1 are wrong"
+  expect text_of(tab, ".finding p") == "{all_left_out} {d1_not_guessed}"
+  tab.click("Correct it")
+  expect text_of(tab, ".corrected") == "Corrected B1 from 8 to 7."
+  expect tab.is_visible("B1, your entry 7") and tab.is_visible("D1, your entry 6, wrong")
+  expect text_of(tab, ".finding strong") == "Your entry in D1 is wrong"
+  expect text_of(tab, ".finding p") == "{one_left_out} {d1_not_guessed}"
+  expect text_of(tab, ".finding button") == ""
+  tab.click("Whole puzzle")
+  tab.press("end")
+  expect text_of(tab, ".argument").contains(" 40 squares are still empty")
+  tab.click("Type it in")
+  tab.click("Undo")
+  expect tab.is_visible("B1, your entry 8, wrong")
+  enter(tab, "H2", 3)
+  tab.click("Correct them")
+  expect text_of(tab, ".corrected") == "Corrected B1 from 8 to 7 and H2 from 3 to 7."
+}
+
+test "a right entry of my own can bring a wrong one within reach" {
+  tab = too_hard_with([("F1", 9)])
+  expect text_of(tab, ".finding button") == ""
+  enter(tab, "D1", 8)
+  expect text_of(tab, ".finding p") == one_left_out
+  tab.click("Correct it")
+  expect text_of(tab, ".corrected") == "Corrected F1 from 9 to 6."
+}
+
+test "the notice names each entry that's out of reach" {
+  tab = too_hard_with([("F1", 9), ("D1", 6)])
+  expect text_of(tab, ".finding p")
+    == "{all_left_out} D1 and F1 are out of reach of the techniques, and this page doesn't guess them."
+  expect text_of(tab, ".finding button") == ""
 }
 
 test "the whole replay starts over, its keys still work, and the list stays on every tab" {
@@ -252,4 +297,6 @@ test "the help says what the button does" {
   tab = open_tab("/")
   tab.click("Help")
   expect tab.has_text(css("dialog"), "“Correct them” replaces each wrong entry with the digit that")
+  expect tab.has_text(css("dialog"), "One that's out of reach stays as you typed it.")
+  expect tab.has_text(css("dialog"), "Trial and error is only used to check what you've typed")
 }

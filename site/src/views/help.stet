@@ -36,11 +36,12 @@ pub view HelpDialog(on.close) {
       <p>
         "Each step of the whole replay uses the first of these techniques that finds something. "
         "If none does, the replay stops. One square's replay takes the singles that it needs in "
-        "any order. Trial and error is only used to check and correct what you've typed."
+        "any order. Trial and error is only used to check what you've typed, and no digit "
+        "that it finds is kept or shown."
       </p>
       <p>
-        "“Correct it” or “Correct them” replaces each wrong entry with the digit that belongs there, "
-        "and lists what changed."
+        "“Correct it” or “Correct them” replaces each wrong entry with the digit that the whole "
+        "replay puts there, and lists what changed. One that's out of reach stays as you typed it."
       </p>
       <ol>
         for technique in Technique.all {

@@ -61,8 +61,8 @@ view Keypad() {
 }
 
 pub view FindingView() {
-  live found = finding(editor.reviewed.verdict, editor.puzzle)
-  live wrong_count = editor.reviewed.corrections.size
+  live found = finding(editor.reviewed, editor.puzzle)
+  live correctable = editor.reviewed.corrections.size
 
   // The button is about to go, so it hands the focus on. Where that belongs depends on the replay,
   // which wouldn't start over by itself until afterward.
@@ -78,9 +78,9 @@ pub view FindingView() {
   <div class="finding" data-tone={@found.tone.name} role="status">
     <strong>{@found.headline}</strong>
     <p>{@found.detail}</p>
-    if @wrong_count > 0 {
+    if @correctable > 0 {
       <button on.click={correct()}>
-        if @wrong_count == 1 { "Correct it" } else { "Correct them" }
+        if @correctable == 1 { "Correct it" } else { "Correct them" }
       </button>
     }
   </div>

@@ -46,7 +46,7 @@ pub proof fn fills_once(replay: Replay, at: Int) {
   }
 }
 
-proof fn stays_filled(replay: Replay, square: grid.Square, at: Int, later: Int) {
+proof fn stays_filled(replay: Replay, square: Square, at: Int, later: Int) {
   require 0 <= at < later <= replay.steps.size and replay.steps[at].fills(square)
   claim not replay.boards[later].is_open(square)
 
