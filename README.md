@@ -140,6 +140,11 @@ the replay that it would have without chains.
 placed by a step, and that each step is forced by the pencil marks on the board before it. The whole
 replay stops only when no technique applies anywhere. That the page then says so is only tested.
 
+**The search only checks what was typed.** The compiler checks that the search is only reached
+through the verdict on the typed puzzle, and that no technique, and nothing else that makes a
+replay, can reach it. A verdict names squares and has no digits, so no digit of the search's
+solution is kept or shown.
+
 **A square's replay stands by itself.** It's proved that every square which the whole replay fills
 has one, which starts where the whole replay does and ends by filling that square. Each mark that a
 step needs to be gone is gone from the board before it. Each single places a digit that the whole

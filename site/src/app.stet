@@ -1,7 +1,7 @@
 import widgets/tabs
 import widgets/toasts
 import widgets/tooltips
-import ./rules/review { review }
+import ./rules/review { review, verdict_on }
 import ./rules/search { solutions_of }
 import ./state/editor
 import ./state/keys
@@ -13,8 +13,9 @@ import ./views/replay_panel { ReplayPanel }
 import ./views/toolbar { Toolbar }
 import ./views/typing { CorrectedList, FindingView, TypingPanel }
 
-// The search guesses, so only the review may ask it anything.
-claim never uses solutions_of except [review]
+// The search guesses, so all that it may give is the review's verdict on what was typed.
+claim never uses solutions_of except [verdict_on]
+claim never uses verdict_on except [review]
 
 view Page() {
   <div class="page" on.keydown={keys.press(event)}>

@@ -4,6 +4,7 @@ import ./board { Board, count_falls }
 import ./deduction { Deduction }
 import ./definitions { yields_nothing }
 import ./grid { Digit, Mark, Solution, Square, all_marks, all_squares, is_listed }
+import ./search { solutions_of }
 import ./techniques { Step, Technique, next_step }
 
 part proofs/replay
@@ -70,6 +71,7 @@ pub fn solve(start: Board) -> Replay {
   claim is_simplest_first(result)
   claim if start.is_tidy() { is_by_the_book(result) }
   claim terminates
+  claim never uses solutions_of
 
   var replay = Replay(start)
   while next_step(replay.end()) is some(step) {

@@ -86,20 +86,42 @@ pub fn review(puzzle: Puzzle) -> Review {
   claim terminates
   claim never panics except ["deep recursion"]
 
+  verdict = verdict_on(puzzle)
+  match verdict {
+    :ambiguous => Review { verdict, replay: solve(Board(puzzle.clues())) }
+    :proper(wrong) => {
+      replay = solve(Board(digits_without(puzzle, wrong)))
+      Review { verdict, replay, corrections: corrections_for(puzzle, wrong, replay) }
+    }
+    else => Review { verdict }
+  }
+}
+
+// Only this may ask the search. A verdict has no digits in it, so none of the solution's gets out.
+pub fn verdict_on(puzzle: Puzzle) -> Verdict {
+  claim is_true_of(result, puzzle)
+  claim is_rising(named_entries(result))
+  claim every solution: Solution {
+    if solution.completes(puzzle.clues()) and result is :proper(wrong) {
+      names_wrong_entries(wrong, puzzle, solution)
+    }
+  }
+
+  claim every solution: Solution {
+    if solution.completes(puzzle.clues()) and puzzle.clue_count() >= 17 {
+      result is :proper(_) | :ambiguous | :undecided
+    }
+  }
+
   clashing = puzzle.clashing_clues()
-  if not clashing.is_empty() { return Review { verdict: :clashing(clashing) } }
-  if puzzle.clue_count() < fewest_clues { return Review { verdict: :too_few_clues } }
+  if not clashing.is_empty() { return :clashing(clashing) }
+  if puzzle.clue_count() < fewest_clues { return :too_few_clues }
 
   match solutions_of(puzzle.clues()) {
-    :zero => Review { verdict: :unsolvable }
-    :unknown => Review { verdict: :undecided }
-    :several => Review { verdict: :ambiguous, replay: solve(Board(puzzle.clues())) }
-    :one(solution) => {
-      wrong = wrong_entries(puzzle, solution)
-      replay = solve(Board(right_digits(puzzle, solution)))
-      corrections = corrections_for(puzzle, wrong, replay)
-      Review { verdict: :proper(wrong), replay, corrections }
-    }
+    :zero => :unsolvable
+    :unknown => :undecided
+    :several => :ambiguous
+    :one(solution) => :proper(wrong_entries(puzzle, solution))
   }
 }
 
@@ -187,17 +209,14 @@ fn wrong_entries(puzzle: Puzzle, solution: Solution) -> List<Square> {
   )
 }
 
-fn right_digits(puzzle: Puzzle, solution: Solution) -> PartGrid {
-  claim solution.completes(result)
+fn digits_without(puzzle: Puzzle, wrong: [Square]) -> PartGrid {
   claim every square in 0..81 {
-    typed = puzzle.cells[square].digit()
-    result[square] == if typed == solution.digits[square] { typed } else { none }
+    result[square] == if wrong.has(square) { none } else { puzzle.cells[square].digit() }
   }
 
   var digits: PartGrid = [none; 81]
   for square in 0..81 {
-    typed = puzzle.cells[square].digit()
-    if typed == solution.digits[square] { digits[square] = typed }
+    if not wrong.has(square) { digits[square] = puzzle.cells[square].digit() }
   }
 
   digits

@@ -7,6 +7,7 @@ import ./definitions {
 }
 import ./grid { Digit, EitherOr, Mark, Solution, Square, clash }
 import ./replay { Replay, fills_once, is_by_the_book }
+import ./search { solutions_of }
 import ./techniques { Step }
 
 part proofs/excerpt
@@ -73,6 +74,7 @@ pub fn trim(whole: Replay, square: Square) -> Trimmed? {
 
   claim terminates
   claim never panics except ["deep recursion"]
+  claim never uses solutions_of
 
   goal = try whole.steps.find_where(step => step.fills(square))
   proof fills_once(whole, goal)
