@@ -1,8 +1,13 @@
 import test_tabs { BrowserTab, css, open_tab }
-import ../page_helpers { digits_shown, enter, text_of, typed }
+import ../page_helpers { all_names, digits_shown, enter, text_of, typed }
 import ../rules/puzzles
 
 with test_tabs
+
+const modes: List<Text> = ["Type it in", "One square", "Whole puzzle"]
+const buttons = "button:not(.square)"
+
+fn chosen_tab(tab: BrowserTab) -> Text { text_of(tab, "[role=tab][aria-selected=true]") }
 
 // The puzzle, the cursor and the place in the replay.
 fn state_of(tab: BrowserTab) -> Text {
@@ -45,6 +50,102 @@ test "after a click on the tab that's already chosen, an arrow takes a step" {
   tab = open_tab("/")
   tab.click("Whole puzzle")
   tab.press("right")
-  expect text_of(tab, "[role=tab][aria-selected=true]") == "Whole puzzle"
+  expect chosen_tab(tab) == "Whole puzzle"
   expect text_of(tab, ".kicker").starts_with("Step 2 of 37")
+}
+
+// It has a toast, a wrong entry, and a change for each of Undo and Redo.
+fn with_every_button() -> BrowserTab {
+  tab = typed("1")
+  tab.visit("/#{puzzles.singles_only.clues}")
+  for key in ["2", "right", "9", "ctrl+z"] { tab.press(key) }
+  tab
+}
+
+fn expect_space_to_skip(tab: BrowserTab, after: Str) {
+  puzzle = tab.stored(:local, "puzzle")
+  square = all_names().find_where(it => it == tab.attribute(css(".cursor"), "data-square"))
+  tab.press("space")
+  expect (after, tab.attribute(css(".cursor"), "data-square"))
+    == (after, all_names()[(square else panic("there's a cursor")) + 1])
+  expect tab.stored(:local, "puzzle") == puzzle and tab.count(css("[role=menu], dialog")) == 0
+}
+
+test "whichever button is clicked, Space then skips a blank and does nothing else" {
+  set_time_limit(120s)
+  tab = with_every_button()
+  labels = tab.texts(css(buttons))
+  label = labels[each(0..labels.size)]
+  tab.click(css(buttons, text: label))
+  if tab.count(css("[role=menu], dialog")) > 0 { tab.press("escape") }
+  if chosen_tab(tab) != "Type it in" { tab.click("Type it in") }
+  expect_space_to_skip(tab, after: label)
+}
+
+test "so it does after the click that closes a menu or a dialog, or one on a disabled button" {
+  set_time_limit(120s)
+  routes: List<List<Text>> = [
+    ["Help", "Close"],
+    ["Open", "Open"],
+    ["Open", "Paste a puzzle…", "Cancel"],
+    ["Open", "1 clue, 0 entries"],
+    ["Redo", "Redo"],
+  ]
+
+  route = routes[each(0..routes.size)]
+  tab = with_every_button()
+  for target in route {
+    tab.point_at(target, 8.0, 8.0)
+    tab.pointer_down()
+    tab.pointer_up()
+  }
+
+  expect_space_to_skip(tab, after: route.join(", "))
+}
+
+test "the keys do the same after a click on a tab, whichever tab was chosen before" {
+  set_time_limit(120s)
+  mode = modes[each(0..modes.size)]
+  key = each("left", "right", "home", "end", "space", "enter")
+  outcomes = modes.map(before => {
+    tab = open_tab("/", browser: before)
+    for target in [before, mode] { tab.click(target) }
+    tab.press(key)
+    "{chosen_tab(tab)} {state_of(tab)}"
+  })
+
+  expect outcomes[0].starts_with(mode) and outcomes == [outcomes[0], outcomes[0], outcomes[0]]
+}
+
+fn tab_to(tab: BrowserTab, target: Str) {
+  for _ in 0..40 {
+    if tab.is_focused(target) { return }
+    tab.press("tab")
+  }
+
+  panic("the Tab key never got to {target}")
+}
+
+test "Space presses a button that was reached by keyboard, even one that was just clicked" {
+  tab = typed("123")
+  was_clicked = each(false, true)
+  if was_clicked {
+    tab.click("Erase")
+    tab.press("shift+tab")
+  }
+
+  tab_to(tab, "Erase")
+  tab.press("space")
+  expect digits_shown(tab).starts_with(if was_clicked { "1.." } else { "12." })
+  expect tab.is_focused("Erase")
+}
+
+test "the arrows go on moving between tabs that were reached by keyboard" {
+  tab = open_tab("/")
+  if each(false, true) { tab.click("Whole puzzle") }
+  tab_to(tab, "Whole puzzle")
+  tab.press("left")
+  expect chosen_tab(tab) == "One square"
+  tab.press("left")
+  expect chosen_tab(tab) == "Type it in" and tab.is_focused("Type it in")
 }
