@@ -22,6 +22,15 @@ chain.
     stet prove
     stet release        # writes the site to site/dist
 
+## Keys
+
+Help lists the keys of each screen.
+
+- On "Type it in", Space skips a blank on the grid, and after any click, unless a menu or a dialog is
+  open. Once the Tab key has moved the focus to a button, Space presses it.
+- A click on a tab hands the keys to the grid, even if that tab was already chosen. The arrows move
+  between tabs that were reached by keyboard.
+
 ## Correcting wrong entries
 
 A wrong entry is *within reach* if the whole replay fills its square. The notice that names wrong

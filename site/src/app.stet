@@ -18,7 +18,12 @@ claim never uses solutions_of except [verdict_on]
 claim never uses verdict_on except [review]
 
 view Page() {
-  <div class="page" on.keydown={keys.press(event)}>
+  <div
+    class="page"
+    on.keydown={keys.press(event)}
+    on.keyup={keys.notice_tab(event)}
+    on.pointerdown={keys.notice_click()}
+  >
     <header class="masthead">
       <div>
         <h1>"Sudoku Reasoning Replay"</h1>
@@ -41,12 +46,22 @@ view Page() {
 view ModeTabs() {
   var is_clicking = false
 
-  fn select(mode: Mode) {
-    if @is_clicking { keys.switch_to(mode) } else { player.show(mode) }
-    @is_clicking = false
+  // A click on the tab that's already chosen selects nothing, and doesn't bubble.
+  fn release() {
+    @is_clicking = true
+    keys.focus_mode()
   }
 
-  <div class="tabs" on.keydown={keys.press_on_control(event)} on.pointerdown={@is_clicking = true}>
+  fn select(mode: Mode) {
+    if @is_clicking { keys.switch_to(mode) } else { player.show(mode) }
+  }
+
+  <div
+    class="tabs"
+    on.keydown={keys.press_on_control(event)}
+    on.mouseup={release()}
+    on.focusin={@is_clicking = false}
+  >
     <tabs.Tabs
       id="modes"
       aria-label="What to do"
@@ -60,7 +75,7 @@ view ModeTabs() {
 }
 
 view BoardArea() {
-  <div class="board-area" on.keydown={keys.press_on_grid(event)}>
+  <div class="board-area" on.focusin={keys.notice_grid()}>
     <BoardView picture={player.picture} cursor={player.cursor} on.pick={player.pick(value)}/>
   </div>
 }

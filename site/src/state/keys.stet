@@ -50,13 +50,26 @@ pub live commands = if player.mode == :typing {
 
 var listener = shortcuts.Listener()
 
+// Whether the focus is where a click left it, which isn't where the person chose to send the keys.
+var is_after_click = false
+
+pub fn notice_click() { @is_after_click = true }
+pub fn notice_grid() { @is_after_click = false }
+
+// A Tab from the browser's own bars, or out of a menu, is only heard as it's let go.
+pub fn notice_tab(key: KeyEvent) {
+  if key.key == "Tab" and not (key.ctrl or key.meta or key.alt) { @is_after_click = false }
+}
+
 pub fn press(key: KeyEvent) {
+  notice_tab(key)
+
   // A dialog keeps every key to itself, but a menu passes on those that it has no use for.
   if not Window.find("[role=menu]", "role").is_empty() { return }
   if @listener.press(key, @commands) is some(move) {
     make(move)
   } else if player.mode == :typing {
-    type_in(key)
+    if key.key == " " { press_space(key) } else { type_in(key) }
   }
 }
 
@@ -87,9 +100,9 @@ fn type_in(key: KeyEvent) {
   focus_cursor()
 }
 
-// Space is only heard on the grid, since anywhere else it presses a button.
-pub fn press_on_grid(key: KeyEvent) {
-  if key.key != " " or player.mode != :typing { return }
+// Space skips a blank, unless it's for a button that was reached by keyboard.
+fn press_space(key: KeyEvent) {
+  if not @is_after_click and Window.find("#grid:focus-within", "id").is_empty() { return }
   key.prevent_default()
   editor.move_on()
   focus_cursor()

@@ -23,7 +23,7 @@ test "no key reaches the puzzle or the replay while a menu or a dialog is open" 
   before = state_of(tab)
   tab.click(each("Open", "Help"))
   shortcuts = (moving + typing + replaying).map(command => command.keys.replace("mod", "ctrl"))
-  for key in shortcuts + ["5", "0", "."] {
+  for key in shortcuts + ["5", "0", ".", "space"] {
     tab.press(key)
     expect (key, state_of(tab)) == (key, before)
   }
@@ -94,8 +94,9 @@ test "so it does after the click that closes a menu or a dialog, or one on a dis
 
   route = routes[each(0..routes.size)]
   tab = with_every_button()
-  for target in route {
-    tab.point_at(target, 8.0, 8.0)
+  for i, target in route {
+    // An open menu has a backdrop over its button, so a second click is just in the same place.
+    if i == 0 or target != route[i - 1] { tab.point_at(target, 8.0, 8.0) }
     tab.pointer_down()
     tab.pointer_up()
   }
@@ -138,6 +139,12 @@ test "Space presses a button that was reached by keyboard, even one that was jus
   tab.press("space")
   expect digits_shown(tab).starts_with(if was_clicked { "1.." } else { "12." })
   expect tab.is_focused("Erase")
+}
+
+test "so it does if a screen reader goes there from the grid, with no Tab" {
+  tab = typed("123")
+  tab.press_in("Erase", "space")
+  expect digits_shown(tab).starts_with("12.") and tab.is_focused("Erase")
 }
 
 test "the arrows go on moving between tabs that were reached by keyboard" {
