@@ -1,5 +1,5 @@
 import test_tabs { BrowserTab, css, open_tab }
-import ../page_helpers { enter, typed }
+import ../page_helpers { all_names, digits_shown, enter, typed }
 import ../rules/puzzles
 
 with test_tabs
@@ -62,4 +62,46 @@ test "whatever replaces someone's work, they can have it back on a later visit" 
   tab.close()
   offered = links_on_offer(open_tab("/"))
   expect made.filter(link => not offered.has(link)).is_empty()
+}
+
+fn open_example(tab: BrowserTab, title: Str) {
+  tab.click("Open")
+  tab.click(title)
+  tab.click("Type it in")
+}
+
+test "going back and forth between two puzzles doesn't push out a third" {
+  set_time_limit(120s)
+  tab = open_tab("/")
+  starts: List<(Text, Text, Int)> = [
+    ("Gentle: singles only", "A1", 1),
+    ("Too hard for this page", "B1", 7),
+    ("Half done, and stuck", "H6", 4),
+  ]
+
+  for (title, name, digit) in starts {
+    open_example(tab, title)
+    enter(tab, name, digit)
+  }
+
+  for _ in 0..12 {
+    tab.click("Open")
+    tab.click(css(".earlier:first-of-type"))
+    empty = digits_shown(tab).find('.') else panic("a square is empty")
+    enter(tab, all_names()[empty], 1)
+  }
+
+  if each(false, true) { tab.reload() }
+  tab.click("Open")
+  expect tab.count(css(".earlier")) == 10
+  tab.click(css(".earlier:last-child"))
+  expect digits_shown(tab) == "1{easy.clues[1..]}" and tab.is_visible("A1, your entry 1")
+}
+
+test "of eleven puzzles that all have different clues, the first goes" {
+  set_time_limit(120s)
+  tab = open_tab("/")
+  for count in 1..=12 { tab.visit("/#{"1".repeat(count)}{"0".repeat(81 - count)}") }
+  tab.click("Open")
+  expect tab.texts(css(".earlier")) == List.filled_by(10, i => "{11 - i} clues, 0 entries")
 }
