@@ -1,5 +1,7 @@
 // The puzzles that others have replaced.
 import json { Json }
+import ./grid { PartGrid }
+import ./puzzle { parse_puzzle }
 
 const max_kept = 10
 
@@ -13,9 +15,27 @@ pub fn Earlier.add(edit self, replaced: Str) {
   // Only the oldest of ten ever has to make room.
   claim every i in 0..min((old @texts).size, 9) { @texts.has((old @texts)[i]) }
 
+  // No puzzle's latest copy goes while an older copy of any puzzle stays.
+  claim if (old @texts).size <= 10 and any i in 0..@texts.size { is_older_copy(@texts, i) } {
+    every i in 0..(old @texts).size {
+      @texts.has((old @texts)[i])
+        or is_older_copy(old @texts, i)
+        or clues_in((old @texts)[i]) == clues_in(replaced)
+    }
+  }
+
   @texts.retain(other => other != replaced)
   @texts.insert(0, replaced)
   @texts.truncate(max_kept)
+}
+
+spec fn is_older_copy(texts: [Text], at: Int) -> Bool {
+  any later in 0..at { clues_in(texts[later]) == clues_in(texts[at]) }
+}
+
+// Texts with the same clues are copies of one puzzle, whatever their entries.
+fn clues_in(text: Str) -> PartGrid? {
+  parse_puzzle(text).clues() catch _ { none }
 }
 
 test "the same puzzle is kept once, and an eleventh pushes out the oldest" {
