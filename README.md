@@ -95,9 +95,11 @@ Here a single is a naked or a hidden single.
   solution, or can't be settled in 50,000 trials. If they have several solutions, there's a
   warning, and a replay from the clues alone.
 
-The browser keeps one current puzzle, which its tabs share. Opening another replaces it, and the
-last ten that were replaced are kept under Open, apart from blank grids and untouched examples. Undo
-lasts until the page is reloaded or another tab changes the puzzle.
+The browser keeps one current puzzle, which its tabs share. Opening another replaces it, and ten
+that were replaced are kept under Open, apart from blank grids and untouched examples. When an
+eleventh comes, the one to go is the oldest that has a later one with the same clues, and the
+newcomer counts as later. Only if there's none does the oldest of all go. Undo lasts until the page
+is reloaded or another tab changes the puzzle.
 
 ## The rules that it keeps
 
@@ -175,10 +177,12 @@ that it's that replay's length, and that the nearest come first.
 are proved to end, and not to crash, unless they run out of stack or memory. Reading a pasted puzzle
 is proved not to crash. Nothing proves how long any of them takes.
 
-**The last ten replaced puzzles are kept.** It's proved that adding one to the earlier puzzles puts
-it first, and can push out only the oldest of ten. That each way of opening a puzzle adds the last
-one is only tested. A puzzle that's reopened, changed and replaced again is kept as another copy,
-which counts toward the ten. One that Undo takes off the grid isn't added.
+**Open never drops a puzzle's latest copy while it holds an older copy of any puzzle.** Two are
+copies of one puzzle if they have the same clues. This is proved of adding one to ten or fewer
+earlier puzzles. So is that the newcomer goes first, that at most ten are kept, and that only an
+outdated copy or the oldest of ten can be pushed out. That just one goes, and that it's the oldest
+of the outdated ones, is only tested. So are reading the clues from a saved puzzle, and that each
+way of opening a puzzle adds the last one. One that Undo takes off the grid isn't added.
 
 ## The code
 
