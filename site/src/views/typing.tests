@@ -27,6 +27,27 @@ test "Backspace takes back the last clue, and Undo and Redo go through the chang
   expect text_of(tab, ".finding p") == "A sudoku has at least 17, and this has 1 so far."
 }
 
+test "Backspace and Erase take back a clue that was retyped, and not the one after it" {
+  tab = open_tab("/#{easy.clues}")
+  tab.click("Clues")
+  click_square(tab, "C1")
+  tab.press("7")
+  if each(false, true) { tab.click("Erase") } else { tab.press("backspace") }
+  expect digits_shown(tab)[..9] == "...5.46.." and squares_with(tab, ".cursor") == "C1"
+  tab.press("2")
+  expect digits_shown(tab)[..9] == "..25.46.."
+}
+
+test "after a click on a square, Backspace erases that square" {
+  tab = open_tab("/#{easy.clues}")
+  tab.click("Clues")
+  click_square(tab, "C1")
+  tab.press("7")
+  click_square(tab, "D1")
+  tab.press("backspace")
+  expect digits_shown(tab)[..9] == "..7..46.."
+}
+
 test "the arrows move the cursor, and wrap round" {
   tab = typed("")
   for key in ["left", "down", "down", "up"] { tab.press(key) }
