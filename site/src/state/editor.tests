@@ -1,5 +1,6 @@
 import test_tabs { BrowserTab, css, open_tab }
-import ../page_helpers { click_square, text_of }
+import ../page_helpers { click_square, digits_shown, text_of }
+import ../rules/helpers { at }
 import ../rules/puzzles
 
 with test_tabs
@@ -41,4 +42,64 @@ test "Undo puts the puzzle, the pen and the cursor back as they were, and so doe
   expect state_of(tab) == before
   tab.click("Redo")
   expect state_of(tab) == after
+}
+
+// Row 1 has a clue, an entry and a blank after a clue, and the grid ends with three clues.
+fn with_clue_pen() -> BrowserTab {
+  tab = open_tab("/#12+34050067{"0".repeat(68)}189")
+  tab.click("Clues")
+  tab
+}
+
+fn press_erase(tab: BrowserTab, by_key: Bool) {
+  if by_key { tab.press("backspace") } else { tab.click("Erase") }
+}
+
+test "erasing straight after typing a clue blanks that square, and no other" {
+  set_time_limit(120s)
+  tab = with_clue_pen()
+  name = each("A1", "B1", "D1", "E1", "I1", "H9", "I9")
+  before = digits_shown(tab)
+  click_square(tab, name)
+  tab.press(each("1", "0"))
+  press_erase(tab, by_key: each(true, false))
+  expect digits_shown(tab) == "{before[..at(name)]}.{before[at(name) + 1..]}"
+  expect tab.attribute(css(".cursor"), "data-square") == name
+}
+
+type Interruption = arrows | skip | click | pen | tabs | undo_and_redo | other_tab | reopen
+
+fn interrupt(tab: BrowserTab, interruption: Interruption) {
+  match interruption {
+    :arrows => for key in ["down", "up"] { tab.press(key) }
+    :skip => tab.press("space")
+    :click => click_square(tab, "C1")
+    :pen => for pen in ["My entries", "Clues"] { tab.click(pen) }
+    :tabs => for mode in ["Whole puzzle", "Type it in"] { tab.click(mode) }
+    :undo_and_redo => for key in ["ctrl+z", "ctrl+shift+z"] { tab.press(key) }
+    :other_tab => open_tab("/#456{"0".repeat(78)}").close()
+    :reopen => tab.visit("/#45{"0".repeat(79)}")
+  }
+}
+
+test "once anything else has been done, erasing blanks the cursor's square" {
+  set_time_limit(120s)
+  tab = with_clue_pen()
+  click_square(tab, "B1")
+  tab.press("7")
+  interrupt(tab, Interruption.all[each(0..Interruption.all.size)])
+  before = digits_shown(tab)
+  square = at(tab.attribute(css(".cursor"), "data-square") else panic("there's a cursor"))
+  press_erase(tab, by_key: each(true, false))
+  expect digits_shown(tab) == "{before[..square]}.{before[square + 1..]}"
+}
+
+test "Delete never goes back, and a second Backspace goes back one more" {
+  tab = with_clue_pen()
+  for key in ["7", "delete"] { tab.press(key) }
+  expect digits_shown(tab).starts_with("7.34")
+  for key in ["8", "backspace"] { tab.press(key) }
+  expect digits_shown(tab).starts_with("7.34")
+  tab.press("backspace")
+  expect digits_shown(tab).starts_with("..34")
 }
