@@ -30,6 +30,10 @@ Help lists the keys of each screen.
   open. Once the Tab key has moved the focus to a button, Space presses it.
 - A click on a tab hands the keys to the grid, even if that tab was already chosen. The arrows move
   between tabs that were reached by keyboard.
+- Straight after a digit, a zero or a dot is typed with "Clues", Backspace or "Erase" goes back to
+  that square and blanks it. That ends once the cursor is moved, a pen is chosen, the tab changes or
+  the puzzle does. They then blank the cursor's square, or with "Clues", the one before it if that's
+  blank already. Delete never goes back.
 
 ## Correcting wrong entries
 

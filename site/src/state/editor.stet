@@ -35,19 +35,31 @@ pub var cursor: Square = 0
 // What the latest change to the puzzle corrected, if anything.
 pub var just_corrected: List<Correction> = []
 
+// The square that the pen for clues was in, if nothing has been done since it wrote there.
+var just_typed: Square? = none
+
 // Once the clues are all in, the next digit is probably an entry.
 fn likely_pen() -> Pen {
   if @reviewed.verdict is :proper(_) { :entry } else { :clue }
 }
 
-pub fn use_pen(chosen: Pen) { @pen = chosen }
-pub fn move_to(square: Square) { @cursor = square }
+pub fn stop_typing() { @just_typed = none }
 
-pub fn move_by(across: Int, down: Int) {
-  @cursor = (row_of(@cursor) + down).floor_mod(9) * 9 + (column_of(@cursor) + across).floor_mod(9)
+pub fn use_pen(chosen: Pen) {
+  @pen = chosen
+  stop_typing()
 }
 
-pub fn move_on() { @cursor = min(@cursor + 1, 80) }
+pub fn move_to(square: Square) {
+  @cursor = square
+  stop_typing()
+}
+
+pub fn move_by(across: Int, down: Int) {
+  move_to((row_of(@cursor) + down).floor_mod(9) * 9 + (column_of(@cursor) + across).floor_mod(9))
+}
+
+pub fn move_on() { move_to(min(@cursor + 1, 80)) }
 
 // Clues are copied in reading order, so the cursor moves on after each.
 pub fn write(digit: Digit?) {
@@ -57,12 +69,21 @@ pub fn write(digit: Digit?) {
     (some(it), :entry) => :entry(it)
   })
 
-  if @pen == :clue { move_on() }
+  if @pen == :clue {
+    square = @cursor
+    move_on()
+    @just_typed = square
+  }
 }
 
-// Among clues, erasing a blank erases the square before it, which takes back what was just typed.
+// Among clues, erasing takes back what was just typed, or else goes back from a blank.
 pub fn erase() {
-  if @pen == :clue and @puzzle.cells[@cursor] is :blank { @cursor = max(@cursor - 1, 0) }
+  if @just_typed is some(square) {
+    move_to(square)
+  } else if @pen == :clue and @puzzle.cells[@cursor] is :blank {
+    move_to(max(@cursor - 1, 0))
+  }
+
   erase_here()
 }
 
@@ -107,6 +128,7 @@ pub fn open(other: Puzzle) {
 }
 
 fn change_to(changed: Puzzle) {
+  stop_typing()
   if changed == @puzzle { return }
   @history.record(current_version())
   save(changed)
@@ -120,6 +142,7 @@ fn save(changed: Puzzle) {
 // Undo would otherwise wipe out what another tab has typed.
 fn forget_changes() {
   @history.clear()
+  stop_typing()
   @just_corrected = []
 }
 
@@ -136,6 +159,7 @@ pub fn redo_change() {
 fn current_version() -> Version { Version { puzzle: @puzzle, pen: @pen, cursor: @cursor } }
 
 fn restore(version: Version) {
-  (@pen, @cursor) = (version.pen, version.cursor)
+  use_pen(version.pen)
+  move_to(version.cursor)
   save(version.puzzle)
 }

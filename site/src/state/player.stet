@@ -78,6 +78,7 @@ fn current_picture() -> Picture {
 }
 
 pub fn show(chosen: Mode) {
+  editor.stop_typing()
   @mode = chosen
   @supposed = []
   @is_playing = false
