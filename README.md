@@ -19,6 +19,7 @@ chain.
 
     stet run --watch    # serves the page, and prints its address
     stet test           # needs Node 22.15 or later, and Chromium for a few tests
+    stet test --scripts # also reads the page's pixels with forced colors
     stet prove
     stet release        # writes the site to site/dist
 
@@ -53,6 +54,15 @@ With none there's no button, and no other notice has one.
 - It's one change for Undo and Redo, and one Undo brings back exactly what was typed.
 - It adds no earlier puzzle. Open leaves out the puzzle that's on the grid, so one that was already
   kept there shows again once it's been corrected, as it does after any typing.
+
+## High contrast
+
+With forced colors, light or dark, the grid, the legend and the timeline are drawn in the reader's
+own colors, and shapes tell apart what hues otherwise do. Each thing in the legend looks different
+from the rest, and as it does on the grid. A deduced digit is underlined, and the square that a step
+fills is inverted. On the timeline, the steps that are still to come are hollow.
+
+This is only tested, by the scripts in test/, with the two palettes that Chromium emulates.
 
 ## Chains
 

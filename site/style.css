@@ -74,3 +74,34 @@ h2 { margin: 0; }
   padding: 0;
   list-style: none;
 }
+
+/* Forced colors would take away the shadows and backgrounds that these are drawn with. So they keep
+   their drawing, and use the reader's colors for it. Shapes then have to tell apart what hues did. */
+@media (forced-colors: active) {
+  .board,
+  .legend,
+  .timeline {
+    forced-color-adjust: none;
+    color: CanvasText;
+    --paper: Canvas;
+    --sheet: Canvas;
+    --heavy-rule: CanvasText;
+    --light-rule: CanvasText;
+    --print: CanvasText;
+    --pencil: CanvasText;
+    --green: CanvasText;
+    --red: CanvasText;
+    --witness: CanvasText;
+    --muted-foreground: CanvasText;
+    --pen: LinkText;
+    --amber: Highlight;
+    --ring: Highlight;
+    --red-wash: Canvas;
+    --glow-color: color-mix(in srgb, Highlight 40%, Canvas);
+    --highlighter: color-mix(in srgb, Highlight 30%, Canvas);
+    --highlighter-wash: color-mix(in srgb, Highlight 14%, Canvas);
+  }
+
+  .deduced { text-decoration: underline max(0.06em, 2px); text-underline-offset: 0.1em; }
+  .mark.crossed_out { box-shadow: 0 0 0 2px; }
+}

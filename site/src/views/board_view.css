@@ -113,3 +113,17 @@
 @keyframes arrive {
   from { scale: 0.35; }
 }
+
+/* All the rules are one color here, and the cursor may be close to it. */
+@media (forced-colors: active) {
+  .board { box-shadow: none; }
+  .square:is(:nth-child(9n + 3), :nth-child(9n + 6)) { --right: inset -3px 0 var(--heavy-rule); }
+
+  .square:is(:nth-child(n + 19):nth-child(-n + 27), :nth-child(n + 46):nth-child(-n + 54)) {
+    --below: inset 0 -3px var(--heavy-rule);
+  }
+
+  .square.cursor { outline-width: 5px; outline-offset: -5px; }
+  [data-light="answer"] .digit { font-weight: normal; }
+  [data-light="answer"] .erased { outline-color: var(--sheet); outline-offset: 1px; }
+}

@@ -8,3 +8,8 @@ svg { position: absolute; inset: 0; width: 100%; height: 100%; overflow: visible
 .strands { fill: none; stroke: var(--pen); stroke-width: 6; opacity: 0.75; }
 .strands [data-bond="clash"] { stroke-width: 4.5; stroke-dasharray: 12 10; }
 .strands .short[data-bond="clash"] { stroke-dasharray: 7 6; }
+
+@media (forced-colors: active) {
+  .links,
+  .strands { opacity: 1; }
+}

@@ -27,3 +27,11 @@
   .timeline { gap: 1px; height: 1.5rem; margin-top: -0.3rem; }
   .scene { gap: 0.45rem; padding: 0.75rem 0.9rem; }
 }
+
+/* A faint bar would be hard to see, so one that's still to come is hollow. */
+@media (forced-colors: active) {
+  .timeline span { opacity: 1; }
+  .bar { border: 1px solid var(--green); }
+  .bar.pattern { border-color: var(--amber); }
+  .bar:not(.done, .current) { background: none; }
+}

@@ -28,3 +28,7 @@
 }
 
 .recap button:hover { background: #8882; }
+
+@media (forced-colors: active) {
+  .cases [aria-pressed="true"] { background: Highlight; box-shadow: none; color: HighlightText; }
+}

@@ -21,3 +21,7 @@
 .finding[data-tone="success"] { background: var(--green-wash); }
 .finding[data-tone="warning"] { background: var(--highlighter); }
 .finding[data-tone="danger"] { background: var(--red-wash); }
+
+@media (forced-colors: active) {
+  .pens span { color: inherit; }
+}
