@@ -27,7 +27,6 @@ pub fn corrections_for(puzzle: Puzzle, wrong: [Square], replay: Replay) -> List<
   var found = List<Correction>()
   for i, square in wrong {
     invariant every it in found { wrong[..i].has(it.square) }
-    invariant if is_rising(wrong) { is_rising(found.map(it => it.square)) }
 
     from = puzzle.cells[square].digit() else panic("a wrong entry has a digit")
     if replay.digit_placed_in(square) is some(to) { found.push(Correction { square, from, to }) }

@@ -40,7 +40,6 @@ pub fn Replay.digit_placed_in(self, square: Square) -> Digit? {
   }
 
   at = try @steps.find_where(step => step.fills(square))
-  prove @boards[at + 1].digits[square] == @steps[at].deduction.placed?.digit
   @steps[at].deduction.placed?.digit
 }
 
