@@ -27,8 +27,8 @@ chain.
 
 Help lists the keys of each screen.
 
-- On "Type it in", Space skips a blank on the grid, and after any click, unless a menu or a dialog is
-  open. Once the Tab key has moved the focus to a button, Space presses it.
+- On "Type it in", Space skips a blank on the grid, and after any click, unless a menu or a dialog
+  is open. Once the Tab key has moved the focus to a button, Space presses it.
 - A click on a tab hands the keys to the grid, even if that tab was already chosen. The arrows move
   between tabs that were reached by keyboard.
 - Straight after a digit, a zero or a dot is typed with "Clues", Backspace or "Erase" goes back to
@@ -161,9 +161,11 @@ replay it's of the kind that it's called, and no shorter chain of that kind cros
 Its two ways to try are only tested. So is that a square which is reached before the first chain has
 the replay that it would have without chains.
 
-**It never guesses.** It's proved that every digit on a replay's boards is a clue or an entry or was
-placed by a step, and that each step is forced by the pencil marks on the board before it. The whole
-replay stops only when no technique applies anywhere. That the page then says so is only tested.
+**It never guesses.** The page only fills a square with a digit that it was given, or that its
+techniques reached. That's proved of corrections, and of a replay's boards: every digit there is a
+clue or an entry or was placed by a step, and each step is forced by the pencil marks on the board
+before it. The whole replay is proved to stop only when no technique applies anywhere. That the page
+then says so is only tested.
 
 **The search only checks what was typed.** The compiler checks that the search is only reached
 through the verdict on the typed puzzle, and that no technique, and nothing else that makes a

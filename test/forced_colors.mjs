@@ -37,7 +37,7 @@ async function isStruck(page, selector) {
   return range(15).every((i) => contrast(level(0.22 + 0.04 * i, 0.78 - 0.04 * i), paper) >= 3);
 }
 
-// The middle of each bar's place in the strip below the timeline.
+// Which of the timeline's bars have a marker under them.
 async function markedBars(page) {
   const timeline = await page.box(".timeline"), y = timeline.bottom + 4;
   const { at } = await page.picture({ ...timeline, height: timeline.height + 12 });
