@@ -19,6 +19,15 @@ pub fn enter(tab: BrowserTab, name: Str, digit: Int) {
   tab.click("Write {digit}")
 }
 
+pub fn tab_to(tab: BrowserTab, target: Str) {
+  for _ in 0..40 {
+    if tab.is_focused(target) { return }
+    tab.press("tab")
+  }
+
+  panic("the Tab key never got to {target}")
+}
+
 // The digits on the grid in reading order, with a dot for a square that has none.
 pub fn digits_shown(tab: BrowserTab) -> Text {
   all_names().map(name => tab.texts(css("[data-square={name}] .digit")).first() else ".").join("")

@@ -1,5 +1,5 @@
 import test_tabs { BrowserTab, css, open_tab }
-import ../page_helpers { all_names, digits_shown, enter, text_of, typed }
+import ../page_helpers { all_names, digits_shown, enter, tab_to, text_of, typed }
 import ../rules/puzzles
 
 with test_tabs
@@ -116,15 +116,6 @@ test "the keys do the same after a click on a tab, whichever tab was chosen befo
   })
 
   expect outcomes[0].starts_with(mode) and outcomes == [outcomes[0], outcomes[0], outcomes[0]]
-}
-
-fn tab_to(tab: BrowserTab, target: Str) {
-  for _ in 0..40 {
-    if tab.is_focused(target) { return }
-    tab.press("tab")
-  }
-
-  panic("the Tab key never got to {target}")
 }
 
 test "Space presses a button that was reached by keyboard, even one that was just clicked" {
