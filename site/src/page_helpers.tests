@@ -19,10 +19,12 @@ pub fn enter(tab: BrowserTab, name: Str, digit: Int) {
   tab.click("Write {digit}")
 }
 
+// Goes the other way round while there's a toast, since a test tab can't get past one to the top.
 pub fn tab_to(tab: BrowserTab, target: Str) {
+  key = if tab.count(css(".toast")) == 0 { "tab" } else { "shift+tab" }
   for _ in 0..40 {
     if tab.is_focused(target) { return }
-    tab.press("tab")
+    tab.press(key)
   }
 
   panic("the Tab key never got to {target}")

@@ -1,4 +1,5 @@
 // What Space does, wherever the focus is.
+import random
 import test_tabs { BrowserTab, css, open_tab }
 import ../page_helpers { digits_shown, squares_with, tab_to, text_of, typed }
 import ../rules/puzzles
@@ -80,7 +81,7 @@ test "Space skips a blank once the button that it pressed has turned off" {
 test "Space skips a blank when the Tab key has only reached the panel" {
   tab = typed("123")
   tab.press("tab")
-  expect tab.is_focused(css("[role=tabpanel]"))
+  expect tab.is_focused(css(panel))
   press_all(tab, ["space", "4"])
   expect first_row(tab) == "123.4...."
 }
@@ -109,4 +110,99 @@ test "in a replay, Space does nothing after a click in the margin, and presses a
   tab.click("Next")
   tab.press("space")
   expect text_of(tab, ".kicker").starts_with("Step 3 of 37")
+}
+
+const buttons = "button:enabled:not(.square, [aria-selected=false], .toast + .toast *)"
+const panel = "[role=tabpanel]"
+
+// Each of Undo and Redo has one change, so they can turn themselves off.
+fn with_undo_and_redo() -> BrowserTab {
+  tab = typed("")
+  tab.reload()
+  press_all(tab, ["1", "2", "ctrl+z"])
+  tab
+}
+
+fn cursor_of(tab: BrowserTab) -> Int? {
+  if tab.count(css(".cursor")) == 0 { return none }
+  tab.attribute(css(".cursor"), "id")?.strip_prefix("square-")?.to_int()
+}
+
+// Everything but the cursor that pressing a button can change.
+fn rest_of(tab: BrowserTab) -> Text {
+  shown = text_of(tab, "[aria-selected=true], [aria-pressed=true], .toast, [role=menu], dialog h2")
+  "{tab.stored(:local, "puzzle") else ""} {shown}"
+}
+
+test "on each button or tab that the Tab key reaches, Space does just what Enter does" {
+  set_time_limit(120s)
+  first = with_undo_and_redo()
+  labels = first.texts(css(buttons))
+  first.close()
+  label = labels[each(0..labels.size)]
+  outcomes = ["space", "enter"].map(key => {
+    tab = with_undo_and_redo()
+    tab_to(tab, css(buttons, text: label))
+    tab.press(key)
+    (label, cursor_of(tab), rest_of(tab))
+  })
+
+  expect outcomes[0] == outcomes[1]
+}
+
+// What a person might do before pressing Space.
+type Step = press(key: Text) | tab_to(target: Text) | click(target: Text) | click_margin | reload
+
+fn draw_step(tab: BrowserTab, edit rng: random.Rng) -> Step {
+  labels = tab.texts(css(buttons))
+  button = css(buttons, text: labels[rng.below(labels.size)])
+  steps: List<Step> = [
+    :press(["7", "ctrl+z", "left"][rng.below(3)]),
+    :press(["space", "enter"][rng.below(2)]),
+    :tab_to(button),
+    :tab_to(css([panel, ".cursor"][rng.below(2)])),
+    :click(button),
+    :click(css(["h1", ".tools + p", "[data-square=E5]"][rng.below(3)])),
+    :click_margin,
+    :reload,
+  ]
+
+  steps[rng.below(steps.size)]
+}
+
+// These keep to what the simulated browser can do, since Chromium is too slow for so many.
+fn take_step(tab: BrowserTab, step: Step) {
+  match step {
+    :press(key) => tab.press(key)
+    :tab_to(target) => {
+      if tab.count(css(":focus:not(:disabled)")) == 0 { tab.focus(css(panel)) }
+      tab.press("tab")
+      tab_to(tab, target)
+    }
+    :click(target) => tab.click(target)
+    :click_margin => tab.paste(css("h1"), "")  // This too just leaves the focus on nothing.
+    :reload => tab.reload()
+  }
+}
+
+test "whatever was done before, Space only skips a blank, unless the Tab key reached a button" {
+  set_time_limit(120s)
+  var rng = random.new(each(0..16))
+  tab = with_undo_and_redo()
+  for _ in 0..20 {
+    var steps: List<Step> = [], has_tabbed = false
+    for _ in 0..=rng.below(4) {
+      step = draw_step(tab, edit rng)
+      take_step(tab, step)
+      steps.push(step)
+      if step is not :press(_) { has_tabbed = step is :tab_to(_) }
+      if tab.count(css("[role=menu], dialog")) > 0 { tab.press("escape") }
+      if not tab.is_visible("Skip") { tab.click("Type it in") }
+    }
+
+    if has_tabbed and tab.count(css("{buttons}:focus")) > 0 { tab.press("7") }
+    skipped = (steps, cursor_of(tab).map(square => min(square + 1, 80)), rest_of(tab))
+    tab.press("space")
+    expect (steps, cursor_of(tab), rest_of(tab)) == skipped
+  }
 }
