@@ -100,9 +100,10 @@ fn type_in(key: KeyEvent) {
   focus_cursor()
 }
 
-// Space skips a blank, unless it's for a button that was reached by keyboard.
+// Space skips a blank, unless it's for a button or a tab that was reached by keyboard.
 fn press_space(key: KeyEvent) {
-  if not @is_after_click and Window.find("#grid:focus-within", "id").is_empty() { return }
+  is_on_button = not Window.find("button:focus:enabled:not(.square)", "id").is_empty()
+  if is_on_button and not @is_after_click { return }
   key.prevent_default()
   editor.move_on()
   focus_cursor()
