@@ -22,6 +22,11 @@ fn click_margin(tab: BrowserTab, x: F64 = 100.0, y: F64 = 500.0) {
   tab.pointer_up()
 }
 
+fn return_by_alt_tab(tab: BrowserTab) {
+  for key in ["alt", "tab"] { tab.key_down(key) }
+  for key in ["alt", "tab"] { tab.key_up(key) }
+}
+
 test "Space skips a blank after a click in any margin, or on the title" {
   set_time_limit(120s)
   tab = typed("123")
@@ -110,6 +115,31 @@ test "in a replay, Space does nothing after a click in the margin, and presses a
   tab.click("Next")
   tab.press("space")
   expect text_of(tab, ".kicker").starts_with("Step 3 of 37")
+}
+
+test "a Tab inside a dialog doesn't make Space press the button that was clicked to open it" {
+  tab = typed("123")
+  for target in ["Open", "Paste a puzzle…"] { tab.click(target) }
+  tab_to(tab, "Cancel")
+  press_all(tab, ["space", "space", "4"])
+  expect first_row(tab) == "123.4...."
+}
+
+test "nor does coming back from another window, with Alt let go before Tab" {
+  tab = typed("123")
+  tab.click("Erase")
+  return_by_alt_tab(tab)
+  press_all(tab, ["space", "4"])
+  expect first_row(tab) == "12.4....."
+}
+
+test "Space skips a blank after the click that closes a dialog which was opened by keyboard" {
+  tab = typed("123")
+  tab_to(tab, "Help")
+  tab.press("space")
+  tab.click("Close")
+  press_all(tab, ["space", "4"])
+  expect first_row(tab) == "123.4...."
 }
 
 const buttons = "button:enabled:not(.square, [aria-selected=false], .toast + .toast *)"
