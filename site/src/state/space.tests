@@ -158,6 +158,8 @@ fn cursor_of(tab: BrowserTab) -> Int? {
   tab.attribute(css(".cursor"), "id")?.strip_prefix("square-")?.to_int()
 }
 
+fn is_covered(tab: BrowserTab) -> Bool { tab.count(css("[role=menu], dialog")) > 0 }
+
 // Everything but the cursor that pressing a button can change.
 fn rest_of(tab: BrowserTab) -> Text {
   shown = text_of(tab, "[aria-selected=true], [aria-pressed=true], .toast, [role=menu], dialog h2")
@@ -178,6 +180,47 @@ test "on each button or tab that the Tab key reaches, Space does just what Enter
   })
 
   expect outcomes[0] == outcomes[1]
+}
+
+// Whichever way a menu or a dialog is left, the focus goes back to the button that opened it.
+test "after a menu or a dialog, Space skips a blank unless it was all done by keyboard" {
+  set_time_limit(120s)
+  routes: List<List<Text>> = [
+    ["Help"],
+    ["Help", "Close"],
+    ["Open"],
+    ["Open", "Paste a puzzle…"],
+    ["Open", "Paste a puzzle…", "Cancel"],
+  ]
+
+  route = routes[each(0..routes.size)]
+  tab = typed("123")
+  var has_clicked = false
+  for target in route {
+    if each(false, true) {
+      tab.click(target)
+      has_clicked = true
+    } else {
+      if tab.count(css("[role=menu]")) > 0 { tab.press("home") } else { tab_to(tab, target) }
+      tab.press("space")
+    }
+  }
+
+  if is_covered(tab) { tab.press("escape") }
+  if each(false, true) { return_by_alt_tab(tab) }
+  expect tab.is_focused(route[0]) and cursor_of(tab) == 3
+  tab.press("space")
+  expect (cursor_of(tab), is_covered(tab))
+    == if has_clicked { (some(4), false) } else { (some(3), true) }
+}
+
+test "Space opens a menu again once Shift+Tab has gone back from it to its button" {
+  tab = typed("123")
+  tab.click("Open")
+  tab.press("shift+tab")
+  expect tab.is_focused("Open") and not is_covered(tab)
+  tab.press("space")
+  expect is_covered(tab) and cursor_of(tab) == 3
 }
 
 // What a person might do before pressing Space.
@@ -219,18 +262,20 @@ test "whatever was done before, Space only skips a blank, unless the Tab key rea
   set_time_limit(120s)
   var rng = random.new(each(0..16))
   tab = with_undo_and_redo()
-  for _ in 0..20 {
+  for round in 0..20 {
     var steps: List<Step> = [], has_tabbed = false
     for _ in 0..=rng.below(4) {
       step = draw_step(tab, edit rng)
       take_step(tab, step)
       steps.push(step)
       if step is not :press(_) { has_tabbed = step is :tab_to(_) }
-      if tab.count(css("[role=menu], dialog")) > 0 { tab.press("escape") }
+      if is_covered(tab) { tab.press("escape") }
       if not tab.is_visible("Skip") { tab.click("Type it in") }
     }
 
+    // Where Space would press a button, a digit first takes the focus back to the grid.
     if has_tabbed and tab.count(css("{buttons}:focus")) > 0 { tab.press("7") }
+    if round % 2 == 1 { return_by_alt_tab(tab) }
     skipped = (steps, cursor_of(tab).map(square => min(square + 1, 80)), rest_of(tab))
     tab.press("space")
     expect (steps, cursor_of(tab), rest_of(tab)) == skipped
