@@ -30,7 +30,9 @@ Help lists the keys of each screen.
 - On "Type it in", whenever a typed digit would go to the grid, Space moves the cursor on as "Skip"
   does. That holds with either pen, whatever was clicked last, and if nothing has been clicked yet.
 - The one exception is a button or a tab that was reached by keyboard, while it still has the focus.
-  Space presses that, and never both presses a button and skips a blank.
+  Space presses that, and never both presses a button and skips a blank. When a menu or a dialog
+  hands the focus back to its button, that only counts if nothing was clicked along the way. Coming
+  back from another window changes nothing.
 - Space skips nothing while a menu or a dialog is open, or on the other two tabs.
 - A click on a tab hands the keys to the grid, even if that tab was already chosen. The arrows move
   between tabs that were reached by keyboard.

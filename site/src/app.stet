@@ -1,3 +1,4 @@
+import browser
 import widgets/tabs
 import widgets/toasts
 import widgets/tooltips
@@ -18,12 +19,7 @@ claim never uses solutions_of except [verdict_on]
 claim never uses verdict_on except [review]
 
 view Page() {
-  <div
-    class="page"
-    on.keydown={keys.press(event)}
-    on.keyup={keys.notice_tab(event)}
-    on.pointerdown={keys.notice_click()}
-  >
+  <div class="page" on.keydown={keys.press(event)} on.mount={keys.watch_focus(element)}>
     <header class="masthead">
       <div>
         <h1>"Sudoku Reasoning Replay"</h1>
@@ -75,7 +71,7 @@ view ModeTabs() {
 }
 
 view BoardArea() {
-  <div class="board-area" on.focusin={keys.notice_grid()}>
+  <div class="board-area">
     <BoardView picture={player.picture} cursor={player.cursor} on.pick={player.pick(value)}/>
   </div>
 }

@@ -1,4 +1,5 @@
 // What the keyboard does.
+import browser
 import widgets/shortcuts { Command }
 import ../rules/grid { Digit }
 import ./editor
@@ -53,17 +54,40 @@ var listener = shortcuts.Listener()
 // Whether the focus is where a click left it, which isn't where the person chose to send the keys.
 var is_after_click = false
 
-pub fn notice_click() { @is_after_click = true }
-pub fn notice_grid() { @is_after_click = false }
+// The focus comes back here from a menu, a dialog, a toast or another window, which isn't a move.
+var last_button: browser.Element? = none
 
-// A Tab from the browser's own bars, or out of a menu, is only heard as it's let go.
-pub fn notice_tab(key: KeyEvent) {
-  if key.key == "Tab" and not (key.ctrl or key.meta or key.alt) { @is_after_click = false }
+// Menus and dialogs keep some events to themselves, so those are heard on their way down.
+pub fn watch_focus(page: HTMLElement) {
+  page.on_pointerdown(event => notice_click(event), capture: true)
+  page.on_focusin(event => notice_focus(event))
+  document.on_keydown(event => notice_tab(event), capture: true)
+}
+
+// Menus and toasts are popovers.
+fn button_of(event: Event) -> browser.Element? {
+  event.target?.as<browser.Element>()?.closest("button:enabled:not(dialog *, [popover] *)")
+}
+
+fn notice_click(event: Event) {
+  @is_after_click = true
+  if button_of(event) is some(button) { @last_button = button }
+}
+
+// The page hears no key when the focus comes by a screen reader, or from the browser's own bars.
+fn notice_focus(event: Event) {
+  button = button_of(event) else return
+  if @last_button != button { @is_after_click = false }
+  @last_button = button
+}
+
+// A Tab reaches even the button that was clicked, unless it's pressed in a dialog.
+fn notice_tab(key: KeyboardEvent) {
+  if key.key != "Tab" or key.ctrl_key or key.meta_key or key.alt_key { return }
+  if Window.find("dialog", "id").is_empty() { @is_after_click = false }
 }
 
 pub fn press(key: KeyEvent) {
-  notice_tab(key)
-
   // A dialog keeps every key to itself, but a menu passes on those that it has no use for.
   if not Window.find("[role=menu]", "role").is_empty() { return }
   if @listener.press(key, @commands) is some(move) {

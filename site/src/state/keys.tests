@@ -138,6 +138,13 @@ test "so it does if a screen reader goes there from the grid, with no Tab" {
   expect digits_shown(tab).starts_with("12.") and tab.is_focused("Erase")
 }
 
+test "or if the focus comes from the browser's own bars, after a click on another button" {
+  tab = typed("123")
+  tab.click("Skip")
+  tab.press_in("Help", "space")
+  expect tab.count(css("dialog.help")) == 1 and tab.attribute(css(".cursor"), "data-square") == "E1"
+}
+
 test "the arrows go on moving between tabs that were reached by keyboard" {
   tab = open_tab("/")
   if each(false, true) { tab.click("Whole puzzle") }
