@@ -1,4 +1,6 @@
 import test_tabs { css, open_tab }
+import ./page_helpers { squares_with, text_of }
+import ./rules/puzzles
 
 with test_tabs
 
@@ -39,4 +41,18 @@ test "saved text that isn't a puzzle gives the example" {
   tab.store(:local, "puzzle", each("\"123\"", "nonsense"))
   tab.reload()
   expect tab.count(css(".board .clue")) == 28
+}
+
+test "clues that couldn't be checked get no replay and no legend, but a way back to them" {
+  set_time_limit(120s)
+  tab = open_tab("/#{puzzles.unsettled}")
+  notice = "These clues couldn't be checked | "
+    + "The search for a solution took too long. A clue is probably missing or mistyped."
+  expect text_of(tab, ".finding > *") == notice and not tab.is_visible("Replay it all")
+  tab.click("Whole puzzle")
+  expect text_of(tab, ".finding > *") == notice and tab.count(css(".legend")) == 0
+  tab.click("Go back to the clues")
+  tab.press("right")
+  expect text_of(tab, "[role=tab][aria-selected=true]") == "Type it in"
+  expect squares_with(tab, ".cursor") == "B1"
 }

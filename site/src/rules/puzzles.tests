@@ -56,6 +56,10 @@ pub const too_hard = Known {
   solution: "471836952285149673693257841932481765147695328856372419724913586519768234368524197",
 }
 
+// The search runs out of trials on these clues.
+pub const unsettled =
+  "93..6.2.......7...............5........7..3...2.6.84..3.2.4............1........6"
+
 pub const all: List<Known> = [
   singles_only, with_triples, with_wings, with_swordfish, with_x_chain, with_xy_chain,
   with_mixed_chain, extreme, too_hard,

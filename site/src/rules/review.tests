@@ -13,8 +13,7 @@ test "clues that can't be completed get no replay" {
 }
 
 test "nor do clues that the search can't settle" {
-  freak = "93..6.2.......7...............5........7..3...2.6.84..3.2.4............1........6"
-  expect review(puzzle_of(freak)) == Review { verdict: :undecided }
+  expect review(puzzle_of(puzzles.unsettled)) == Review { verdict: :undecided }
 }
 
 test "a dead end that most guesses have nothing to do with is still found" {

@@ -171,6 +171,15 @@ test "a long replay can end with another single than the whole replay uses" {
   expect text_of(tab, ".kicker") == "Step 8 of 8 · Hidden single"
 }
 
+// Five singles would do: F6, E6, D8, C1 and B8.
+test "a square that's more than three singles away needn't get the shortest replay" {
+  clues = ".6..432..13.7..9......9..63....8....6....2...9..1...753.....49......4..8...8....."
+  tab = open_tab("/#{clues}")
+  tab.click("Explain one square")
+  click_square(tab, "B8")
+  expect text_of(tab, "h2") == "B8 needs 36 steps"
+}
+
 test "the hardest example has 16 steps, and leaves 40 squares out of reach" {
   tab = opened(:too_hard)
   expect text_of(tab, "h2") == "16 steps, and then the techniques run out"

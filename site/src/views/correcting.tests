@@ -155,6 +155,35 @@ test "the whole replay starts over, its keys still work, and the list stays on e
   expect text_of(tab, ".corrected") == ""
 }
 
+fn corrected_while_playing() -> BrowserTab {
+  tab = open_tab("/#{puzzles.singles_only.clues}")
+  enter(tab, "A1", 2)
+  for target in ["Whole puzzle", "Play"] { tab.click(target) }
+  wait(3s)
+  expect text_of(tab, ".kicker").starts_with("Step 2 of 47") and tab.is_visible("Pause")
+  tab.click("Correct it")
+  tab
+}
+
+test "correcting stops a replay that's playing, and leaves it at its start" {
+  tab = corrected_while_playing()
+  expect text_of(tab, ".corrected") == "Corrected A1 from 2 to 1." and tab.is_visible("Play")
+  wait(6s)
+  expect text_of(tab, ".kicker") == "Before the first step"
+  expect text_of(tab, "h2") == "46 steps to the solution"
+}
+
+test "Ctrl+Z only undoes a correction on “Type it in”" {
+  tab = corrected_while_playing()
+  before = tab.screen()
+  tab.press("ctrl+z")
+  expect tab.screen() == before
+  tab.click("Type it in")
+  tab.press("ctrl+z")
+  expect tab.is_visible("A1, your entry 2, wrong") and text_of(tab, ".corrected") == ""
+  expect text_of(tab, ".finding strong") == "Your entry in A1 is wrong"
+}
+
 test "a square's replay goes back to the choice of square, and its keys still work" {
   tab = with_one_wrong()
   tab.click("One square")
@@ -165,6 +194,16 @@ test "a square's replay goes back to the choice of square, and its keys still wo
   expect tab.is_visible("G4, your entry 5") and tab.count(css("[data-square=G4] .reach")) == 0
   tab.press("enter")
   expect text_of(tab, "h2").starts_with("D9 needs")
+}
+
+// The clue in H2 is 1 on paper. With a 3 there, the clues still have just one solution.
+test "a mistyped clue can get an entry replaced that's right on paper" {
+  clues = puzzles.singles_only.clues
+  tab = open_tab("/#+1{clues[1..16]}3{clues[17..]}")
+  expect tab.is_visible("H2, clue 3")
+  expect text_of(tab, ".finding strong") == "Your entry in A1 is wrong"
+  tab.click("Correct it")
+  expect text_of(tab, ".corrected") == "Corrected A1 from 1 to 3."
 }
 
 test "correcting a full grid leaves nothing to solve" {

@@ -103,6 +103,32 @@ test "playing lingers on a pattern, stops at a move by hand, and starts again fr
   expect kicker(tab) == "Step 1 of 37 · Pointing"
 }
 
+test "P plays and pauses, and Home stops the playing" {
+  tab = open_tab("/")
+  tab.click("Whole puzzle")
+  tab.press("p")
+  expect kicker(tab).starts_with("Step 2 of 37") and tab.is_visible("Pause")
+  tab.press("p")
+  expect tab.is_visible("Play")
+  wait(6s)
+  expect kicker(tab).starts_with("Step 2 of 37")
+  for key in ["p", "home"] { tab.press(key) }
+  expect kicker(tab) == "Before the first step"
+  wait(6s)
+  expect kicker(tab) == "Before the first step"
+}
+
+test "“Replay it all” goes to the whole replay, which keeps its place" {
+  tab = open_tab("/#{easy.clues}")
+  tab.click("Replay it all")
+  expect text_of(tab, "[role=tab][aria-selected=true]") == "Whole puzzle"
+  expect kicker(tab) == "Before the first step" and text_of(tab, "h2") == "47 steps to the solution"
+  tab.press("right")
+  expect kicker(tab).starts_with("Step 1 of 47") and text_of(tab, "h2") == "G7 is 8"
+  for target in ["Type it in", "Replay it all"] { tab.click(target) }
+  expect kicker(tab).starts_with("Step 1 of 47")
+}
+
 test "a change to the puzzle, even from another tab, sends the replay back to its start" {
   tab = open_tab("/")
   tab.click("Play")

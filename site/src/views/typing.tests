@@ -38,6 +38,16 @@ test "Backspace and Erase take back a clue that was retyped, and not the one aft
   expect digits_shown(tab)[..9] == "..25.46.."
 }
 
+test "Backspace still takes back a retyped clue after a look at Help, or copying a link" {
+  tab = open_tab("/#{easy.clues}")
+  tab.click("Clues")
+  click_square(tab, "C1")
+  tab.press("7")
+  for target in each<List<Text>>(["Help", "Close"], ["Copy link"]) { tab.click(target) }
+  tab.press("backspace")
+  expect digits_shown(tab)[..9] == "...5.46.." and squares_with(tab, ".cursor") == "C1"
+}
+
 test "after a click on a square, Backspace erases that square" {
   tab = open_tab("/#{easy.clues}")
   tab.click("Clues")
