@@ -1,5 +1,5 @@
 import test_tabs { css, open_tab }
-import ./page_helpers { squares_with, text_of }
+import ./page_helpers { chosen_tab, cursor_of, modes, text_of }
 import ./rules/puzzles
 
 with test_tabs
@@ -23,7 +23,7 @@ test "the help lists the techniques in order, and its keys don't move the replay
 test "every screen fits a phone" {
   tab = open_tab("/")
   tab.resize(360, 740)
-  for mode in ["Type it in", "One square", "Whole puzzle"] {
+  for mode in modes {
     tab.click(mode)
     expect not tab.overflows_horizontally(css("html"))
   }
@@ -32,7 +32,7 @@ test "every screen fits a phone" {
 test "clicking about at random never breaks the page" {
   set_time_limit(120s)
   tab = open_tab("/")
-  tab.click(each("Type it in", "One square", "Whole puzzle"))
+  tab.click(each(modes))
   tab.run_random_steps(150)
 }
 
@@ -53,6 +53,6 @@ test "clues that couldn't be checked get no replay and no legend, but a way back
   expect text_of(tab, ".finding > *") == notice and tab.count(css(".legend")) == 0
   tab.click("Go back to the clues")
   tab.press("right")
-  expect text_of(tab, "[role=tab][aria-selected=true]") == "Type it in"
-  expect squares_with(tab, ".cursor") == "B1"
+  expect chosen_tab(tab) == "Type it in"
+  expect cursor_of(tab) == "B1"
 }

@@ -1,5 +1,5 @@
 import test_tabs { BrowserTab, css, open_tab }
-import ../page_helpers { click_square, digits_shown, text_of }
+import ../page_helpers { click_square, cursor_of, digits_shown, open_example, press_all, state_of }
 import ../rules/helpers { at }
 import ../rules/puzzles
 
@@ -13,20 +13,10 @@ fn make(tab: BrowserTab, change: Change) {
     :erase => tab.click("Erase")
     :new_puzzle => tab.click("New puzzle")
     :example => {
-      tab.click("Open")
-      tab.click("Tricky: pairs")
+      open_example(tab, "Tricky: pairs")
       tab.click("Type it in")
     }
   }
-}
-
-// The puzzle, and all that decides what the next digit does to it.
-fn state_of(tab: BrowserTab) -> List<Text> {
-  [
-    tab.stored(:local, "puzzle") else "",
-    text_of(tab, ".pens [aria-pressed=true]"),
-    tab.attribute(css(".cursor"), "data-square") else "",
-  ]
 }
 
 test "Undo puts the puzzle, the pen and the cursor back as they were, and so does Redo" {
@@ -64,19 +54,19 @@ test "erasing straight after typing a clue blanks that square, and no other" {
   tab.press(each("1", "0"))
   press_erase(tab, by_key: each(true, false))
   expect digits_shown(tab) == "{before[..at(name)]}.{before[at(name) + 1..]}"
-  expect tab.attribute(css(".cursor"), "data-square") == name
+  expect cursor_of(tab) == name
 }
 
 type Interruption = arrows | skip | click | pen | tabs | undo_and_redo | other_tab | reopen
 
 fn interrupt(tab: BrowserTab, interruption: Interruption) {
   match interruption {
-    :arrows => for key in ["down", "up"] { tab.press(key) }
+    :arrows => press_all(tab, ["down", "up"])
     :skip => tab.press("space")
     :click => click_square(tab, "C1")
     :pen => for pen in ["My entries", "Clues"] { tab.click(pen) }
     :tabs => for mode in ["Whole puzzle", "Type it in"] { tab.click(mode) }
-    :undo_and_redo => for key in ["ctrl+z", "ctrl+shift+z"] { tab.press(key) }
+    :undo_and_redo => press_all(tab, ["ctrl+z", "ctrl+shift+z"])
     :other_tab => open_tab("/#456{"0".repeat(78)}").close()
     :reopen => tab.visit("/#45{"0".repeat(79)}")
   }
@@ -89,16 +79,16 @@ test "once anything else has been done, erasing blanks the cursor's square" {
   tab.press("7")
   interrupt(tab, Interruption.all[each(0..Interruption.all.size)])
   before = digits_shown(tab)
-  square = at(tab.attribute(css(".cursor"), "data-square") else panic("there's a cursor"))
+  square = at(cursor_of(tab) else panic("there's a cursor"))
   press_erase(tab, by_key: each(true, false))
   expect digits_shown(tab) == "{before[..square]}.{before[square + 1..]}"
 }
 
 test "Delete never goes back, and a second Backspace goes back one more" {
   tab = with_clue_pen()
-  for key in ["7", "delete"] { tab.press(key) }
+  press_all(tab, ["7", "delete"])
   expect digits_shown(tab).starts_with("7.34")
-  for key in ["8", "backspace"] { tab.press(key) }
+  press_all(tab, ["8", "backspace"])
   expect digits_shown(tab).starts_with("7.34")
   tab.press("backspace")
   expect digits_shown(tab).starts_with("..34")

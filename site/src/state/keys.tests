@@ -1,25 +1,20 @@
 import test_tabs { BrowserTab, css, open_tab }
-import ../page_helpers { all_names, digits_shown, enter, tab_to, text_of, typed }
+import ../page_helpers {
+  all_names, chosen_tab, cursor_of, digits_shown, enter, has_menu_or_dialog, modes, press_all,
+  state_of, tab_to, text_of, typed,
+}
+import ../rules/helpers { at }
 import ../rules/puzzles
 
 with test_tabs
 
-const modes: List<Text> = ["Type it in", "One square", "Whole puzzle"]
 const buttons = "button:not(.square)"
-
-fn chosen_tab(tab: BrowserTab) -> Text { text_of(tab, "[role=tab][aria-selected=true]") }
-
-// The puzzle, the cursor and the place in the replay.
-fn state_of(tab: BrowserTab) -> Text {
-  cursor = if tab.count(css(".cursor")) == 0 { none } else { tab.attribute(css(".cursor"), "id") }
-  "{tab.stored(:local, "puzzle") else ""} {cursor else ""} {text_of(tab, ".kicker")}"
-}
 
 test "no key reaches the puzzle or the replay while a menu or a dialog is open" {
   set_time_limit(120s)
   tab = open_tab("/#{puzzles.singles_only.clues}")
   enter(tab, "A1", 1)
-  tab.click(each("Type it in", "One square", "Whole puzzle"))
+  tab.click(each(modes))
   before = state_of(tab)
   tab.click(each("Open", "Help"))
   shortcuts = (moving + typing + replaying).map(command => command.keys.replace("mod", "ctrl"))
@@ -42,7 +37,7 @@ test "Space skips a blank after a click, and doesn't press what was clicked" {
   (button, row) = rows[each(0..rows.size)]
   tab = typed("123")
   tab.click(button)
-  for key in ["space", "4"] { tab.press(key) }
+  press_all(tab, ["space", "4"])
   expect digits_shown(tab)[..row.size] == row
 }
 
@@ -58,17 +53,16 @@ test "after a click on the tab that's already chosen, an arrow takes a step" {
 fn with_every_button() -> BrowserTab {
   tab = typed("1")
   tab.visit("/#{puzzles.singles_only.clues}")
-  for key in ["2", "right", "9", "ctrl+z"] { tab.press(key) }
+  press_all(tab, ["2", "right", "9", "ctrl+z"])
   tab
 }
 
 fn expect_space_to_skip(tab: BrowserTab, after: Str) {
   puzzle = tab.stored(:local, "puzzle")
-  square = all_names().find_where(it => it == tab.attribute(css(".cursor"), "data-square"))
+  square = at(cursor_of(tab) else panic("there's a cursor"))
   tab.press("space")
-  expect (after, tab.attribute(css(".cursor"), "data-square"))
-    == (after, all_names()[(square else panic("there's a cursor")) + 1])
-  expect tab.stored(:local, "puzzle") == puzzle and tab.count(css("[role=menu], dialog")) == 0
+  expect (after, cursor_of(tab)) == (after, all_names()[square + 1])
+  expect tab.stored(:local, "puzzle") == puzzle and not has_menu_or_dialog(tab)
 }
 
 test "whichever button is clicked, Space then skips a blank and does nothing else" {
@@ -77,7 +71,7 @@ test "whichever button is clicked, Space then skips a blank and does nothing els
   labels = tab.texts(css(buttons))
   label = labels[each(0..labels.size)]
   tab.click(css(buttons, text: label))
-  if tab.count(css("[role=menu], dialog")) > 0 { tab.press("escape") }
+  if has_menu_or_dialog(tab) { tab.press("escape") }
   if chosen_tab(tab) != "Type it in" { tab.click("Type it in") }
   expect_space_to_skip(tab, after: label)
 }
@@ -106,16 +100,17 @@ test "so it does after the click that closes a menu or a dialog, or one on a dis
 
 test "the keys do the same after a click on a tab, whichever tab was chosen before" {
   set_time_limit(120s)
-  mode = modes[each(0..modes.size)]
+  mode = each(modes)
   key = each("left", "right", "home", "end", "space", "enter")
   outcomes = modes.map(before => {
     tab = open_tab("/", browser: before)
     for target in [before, mode] { tab.click(target) }
     tab.press(key)
-    "{chosen_tab(tab)} {state_of(tab)}"
+    expect chosen_tab(tab) == mode
+    state_of(tab)
   })
 
-  expect outcomes[0].starts_with(mode) and outcomes == [outcomes[0], outcomes[0], outcomes[0]]
+  expect outcomes == [outcomes[0], outcomes[0], outcomes[0]]
 }
 
 test "Space presses a button that was reached by keyboard, even one that was just clicked" {
@@ -142,7 +137,7 @@ test "or if the focus comes from the browser's own bars, after a click on anothe
   tab = typed("123")
   tab.click("Skip")
   tab.press_in("Help", "space")
-  expect tab.count(css("dialog.help")) == 1 and tab.attribute(css(".cursor"), "data-square") == "E1"
+  expect tab.count(css("dialog.help")) == 1 and cursor_of(tab) == "E1"
 }
 
 test "the arrows go on moving between tabs that were reached by keyboard" {

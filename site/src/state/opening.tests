@@ -1,5 +1,5 @@
 import test_tabs { BrowserTab, css, open_tab }
-import ../page_helpers { all_names, digits_shown, enter, typed }
+import ../page_helpers { all_names, digits_shown, enter, open_example, typed }
 import ../rules/puzzles
 
 with test_tabs
@@ -11,10 +11,7 @@ type Replacement = new_puzzle | example | paste | link_here | link_in_new_tab
 fn replace_puzzle(tab: BrowserTab, replacement: Replacement) {
   match replacement {
     :new_puzzle => tab.click("New puzzle")
-    :example => {
-      tab.click("Open")
-      tab.click("Gentle: singles only")
-    }
+    :example => open_example(tab, "Gentle: singles only")
     :paste => {
       tab.click("Open")
       tab.click("Paste a puzzle…")
@@ -64,12 +61,6 @@ test "whatever replaces someone's work, they can have it back on a later visit" 
   expect made.filter(link => not offered.has(link)).is_empty()
 }
 
-fn open_example(tab: BrowserTab, title: Str) {
-  tab.click("Open")
-  tab.click(title)
-  tab.click("Type it in")
-}
-
 test "going back and forth between two puzzles doesn't push out a third" {
   set_time_limit(120s)
   tab = open_tab("/")
@@ -81,6 +72,7 @@ test "going back and forth between two puzzles doesn't push out a third" {
 
   for (title, name, digit) in starts {
     open_example(tab, title)
+    tab.click("Type it in")
     enter(tab, name, digit)
   }
 

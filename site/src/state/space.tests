@@ -1,18 +1,16 @@
 // What Space does, wherever the focus is.
 import random
 import test_tabs { BrowserTab, css, open_tab }
-import ../page_helpers { digits_shown, squares_with, tab_to, text_of, typed }
+import ../page_helpers {
+  State, all_names, cursor_of, digits_shown, first_row, has_menu_or_dialog, open_example, press_all,
+  state_of, tab_to, text_of, type_clues, typed,
+}
+import ../rules/helpers { at }
 import ../rules/puzzles
 
 with test_tabs
 
 const gentle = puzzles.singles_only.clues
-
-fn press_all(tab: BrowserTab, keys: [Text]) {
-  for key in keys { tab.press(key) }
-}
-
-fn first_row(tab: BrowserTab) -> Text { digits_shown(tab)[..9] }
 
 // The window is made wide enough to have an empty margin on every side but the top.
 fn click_margin(tab: BrowserTab, x: F64 = 100.0, y: F64 = 500.0) {
@@ -45,17 +43,14 @@ test "a whole puzzle can be copied after a click in the margin, or a reload" {
   set_time_limit(120s)
   tab = typed("")
   if each(false, true) { tab.reload() } else { click_margin(tab) }
-  for char in gentle.chars {
-    tab.press(if char == '.' { "space" } else { "{char}" })
-  }
-
+  type_clues(tab, gentle)
   expect first_row(tab) == "..25.46.." and digits_shown(tab) == gentle
   expect text_of(tab, ".finding strong") == "This puzzle has one solution"
 }
 
 test "Space skips a blank after a reload with the pen for entries too" {
   tab = open_tab("/")
-  for target in ["Open", "Gentle: singles only"] { tab.click(target) }
+  open_example(tab, "Gentle: singles only")
   tab.reload()
   press_all(tab, ["space", "9"])
   expect first_row(tab) == ".925.46.." and tab.is_visible("B1, your entry 9")
@@ -78,7 +73,7 @@ test "Space skips a blank once the button that it pressed has turned off" {
   tab_to(tab, "Redo")
   tab.press("space")
   expect first_row(tab) == "123......" and tab.is_disabled("Redo")
-  expect squares_with(tab, ".cursor") == "D1"
+  expect cursor_of(tab) == "D1"
   press_all(tab, ["space", "4"])
   expect first_row(tab) == "123.4...."
 }
@@ -96,14 +91,14 @@ test "after a reload, Space opens Help if the Tab key reached it, and skips noth
   tab.reload()
   tab_to(tab, "Help")
   tab.press("space")
-  expect tab.count(css("dialog.help")) == 1 and squares_with(tab, ".cursor") == "A1"
+  expect tab.count(css("dialog.help")) == 1 and cursor_of(tab) == "A1"
 }
 
 test "Space is typed in the box for a pasted puzzle, and skips nothing" {
   tab = typed("123")
   for target in ["Open", "Paste a puzzle…"] { tab.click(target) }
   press_all(tab, ["1", "space", "2"])
-  expect tab.value("Its 81 squares") == "1 2" and squares_with(tab, ".cursor") == "D1"
+  expect tab.value("Its 81 squares") == "1 2" and cursor_of(tab) == "D1"
 }
 
 test "in a replay, Space does nothing after a click in the margin, and presses a clicked button" {
@@ -153,17 +148,15 @@ fn with_undo_and_redo() -> BrowserTab {
   tab
 }
 
-fn cursor_of(tab: BrowserTab) -> Int? {
-  if tab.count(css(".cursor")) == 0 { return none }
-  tab.attribute(css(".cursor"), "id")?.strip_prefix("square-")?.to_int()
+// All that pressing a button can change, which includes what's shown over the page.
+fn outcome_of(tab: BrowserTab) -> (State, Text) {
+  (state_of(tab), text_of(tab, ".toast, [role=menu], dialog h2"))
 }
 
-fn is_covered(tab: BrowserTab) -> Bool { tab.count(css("[role=menu], dialog")) > 0 }
-
-// Everything but the cursor that pressing a button can change.
-fn rest_of(tab: BrowserTab) -> Text {
-  shown = text_of(tab, "[aria-selected=true], [aria-pressed=true], .toast, [role=menu], dialog h2")
-  "{tab.stored(:local, "puzzle") else ""} {shown}"
+// The state that skipping a blank should lead to. The cursor stays in the last square.
+fn after_a_skip(state: State) -> State {
+  square = at(state.cursor else panic("there's a cursor"))
+  State { ..state, cursor: all_names()[min(square + 1, 80)] }
 }
 
 test "on each button or tab that the Tab key reaches, Space does just what Enter does" {
@@ -176,7 +169,7 @@ test "on each button or tab that the Tab key reaches, Space does just what Enter
     tab = with_undo_and_redo()
     tab_to(tab, css(buttons, text: label))
     tab.press(key)
-    (label, cursor_of(tab), rest_of(tab))
+    (label, outcome_of(tab))
   })
 
   expect outcomes[0] == outcomes[1]
@@ -206,21 +199,21 @@ test "after a menu or a dialog, Space skips a blank unless it was all done by ke
     }
   }
 
-  if is_covered(tab) { tab.press("escape") }
+  if has_menu_or_dialog(tab) { tab.press("escape") }
   if each(false, true) { return_by_alt_tab(tab) }
-  expect tab.is_focused(route[0]) and cursor_of(tab) == 3
+  expect tab.is_focused(route[0]) and cursor_of(tab) == "D1"
   tab.press("space")
-  expect (cursor_of(tab), is_covered(tab))
-    == if has_clicked { (some(4), false) } else { (some(3), true) }
+  expect (cursor_of(tab), has_menu_or_dialog(tab))
+    == if has_clicked { (some("E1"), false) } else { (some("D1"), true) }
 }
 
 test "Space opens a menu again once Shift+Tab has gone back from it to its button" {
   tab = typed("123")
   tab.click("Open")
   tab.press("shift+tab")
-  expect tab.is_focused("Open") and not is_covered(tab)
+  expect tab.is_focused("Open") and not has_menu_or_dialog(tab)
   tab.press("space")
-  expect is_covered(tab) and cursor_of(tab) == 3
+  expect has_menu_or_dialog(tab) and cursor_of(tab) == "D1"
 }
 
 // What a person might do before pressing Space.
@@ -269,15 +262,15 @@ test "whatever was done before, Space only skips a blank, unless the Tab key rea
       take_step(tab, step)
       steps.push(step)
       if step is not :press(_) { has_tabbed = step is :tab_to(_) }
-      if is_covered(tab) { tab.press("escape") }
+      if has_menu_or_dialog(tab) { tab.press("escape") }
       if not tab.is_visible("Skip") { tab.click("Type it in") }
     }
 
     // Where Space would press a button, a digit first takes the focus back to the grid.
     if has_tabbed and tab.count(css("{buttons}:focus")) > 0 { tab.press("7") }
     if round % 2 == 1 { return_by_alt_tab(tab) }
-    skipped = (steps, cursor_of(tab).map(square => min(square + 1, 80)), rest_of(tab))
+    (state, popups) = outcome_of(tab)
     tab.press("space")
-    expect (steps, cursor_of(tab), rest_of(tab)) == skipped
+    expect (steps, outcome_of(tab)) == (steps, (after_a_skip(state), popups))
   }
 }

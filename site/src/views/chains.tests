@@ -1,6 +1,6 @@
 // Chains, as the page shows them.
 import test_tabs { BrowserTab, css, open_tab }
-import ../page_helpers { click_square, digits_shown, enter, squares_with, text_of }
+import ../page_helpers { click_square, digits_shown, enter, open_example, squares_with, text_of }
 import ../rules/puzzles { too_hard, with_mixed_chain, with_x_chain, with_xy_chain }
 
 with test_tabs
@@ -99,8 +99,7 @@ test "with four solutions, a chain of five helps to fill just the squares that t
 
 test "the extreme example is solved, with a chain after its first 28 steps" {
   tab = open_tab("/")
-  tab.click("Open")
-  tab.click("Extreme: chains")
+  open_example(tab, "Extreme: chains")
   tab.type("Step", "29")
   expect heading(tab) == "Step 29 of 64 · X-chain: Cross out 2 in F2"
   expect tab.count(css(".walk li")) == 2

@@ -1,6 +1,8 @@
 import test_tabs { BrowserTab, css, open_tab, wait }
 import ../examples { Example }
-import ../page_helpers { all_names, click_square, enter, squares_with, text_of, typed }
+import ../page_helpers {
+  all_names, click_square, enter, open_example, press_all, squares_with, text_of, typed,
+}
 import ../rules/drawn { Kind, draw }
 import ../rules/puzzles
 
@@ -59,7 +61,7 @@ test "a clue or an entry can't be chosen" {
 
 test "a square can be chosen with the keyboard" {
   tab = open_tab("/")
-  for key in ["c", "left", "left", "enter"] { tab.press(key) }
+  press_all(tab, ["c", "left", "left", "enter"])
   expect text_of(tab, "h2") == "H1 needs 7 steps"
 }
 
@@ -83,8 +85,7 @@ test "filling in the chosen square by hand drops the choice" {
 
 fn opened(example: Example) -> BrowserTab {
   tab = open_tab("/")
-  tab.click("Open")
-  tab.click(example.title)
+  open_example(tab, example.title)
   tab
 }
 

@@ -1,12 +1,12 @@
 import test_tabs { BrowserTab, css, open_tab, wait }
-import ../page_helpers { click_square, digits_shown, enter, squares_with, text_of }
+import ../page_helpers {
+  chosen_tab, click_square, digits_shown, enter, modes, squares_with, text_of,
+}
 import ../rules/puzzles
 
 with test_tabs
 
 const nearly_done = puzzles.with_x_chain
-const modes: List<Text> = ["Type it in", "One square", "Whole puzzle"]
-
 const one_left_out = "A search found no solution that has it, so the replay leaves it out."
 
 const all_left_out =
@@ -62,10 +62,10 @@ test "a wrong entry is corrected, and the replay starts from its new digit" {
 test "several are corrected on any tab, as one change for Undo and Redo" {
   tab = with_three_wrong()
   before = saved_puzzle(tab)
-  mode = modes[each(0..modes.size)]
+  mode = each(modes)
   tab.click(mode)
   tab.click("Correct them")
-  expect text_of(tab, "[role=tab][aria-selected=true]") == mode
+  expect chosen_tab(tab) == mode
   expect text_of(tab, ".corrected")
     == "Corrected B1 from 8 to 9, G1 from 9 to 8 and B3 from 9 to 8."
   tab.click("Type it in")
@@ -264,7 +264,7 @@ test "another browser tab sees the corrected digit, and its typing takes the lis
 test "the list is in sight on a short screen, even if the cursor is in the top row" {
   tab = open_tab("/#+2{puzzles.singles_only.clues[1..]}")
   tab.resize(360, 480)
-  tab.click(modes[each(0..modes.size)])
+  tab.click(each(modes))
   tab.click("Correct it")
   list = tab.bounding_box(css(".corrected"))
   expect 0.0 <= list.y and list.y + list.height <= 480.0

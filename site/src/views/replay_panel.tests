@@ -1,5 +1,5 @@
 import test_tabs { BrowserTab, css, open_tab, wait }
-import ../page_helpers { digits_shown, enter, squares_with, text_of, typed }
+import ../page_helpers { chosen_tab, digits_shown, enter, press_all, squares_with, text_of, typed }
 import ../rules/puzzles
 
 with test_tabs
@@ -112,7 +112,7 @@ test "P plays and pauses, and Home stops the playing" {
   expect tab.is_visible("Play")
   wait(6s)
   expect kicker(tab).starts_with("Step 2 of 37")
-  for key in ["p", "home"] { tab.press(key) }
+  press_all(tab, ["p", "home"])
   expect kicker(tab) == "Before the first step"
   wait(6s)
   expect kicker(tab) == "Before the first step"
@@ -121,7 +121,7 @@ test "P plays and pauses, and Home stops the playing" {
 test "“Replay it all” goes to the whole replay, which keeps its place" {
   tab = open_tab("/#{easy.clues}")
   tab.click("Replay it all")
-  expect text_of(tab, "[role=tab][aria-selected=true]") == "Whole puzzle"
+  expect chosen_tab(tab) == "Whole puzzle"
   expect kicker(tab) == "Before the first step" and text_of(tab, "h2") == "47 steps to the solution"
   tab.press("right")
   expect kicker(tab).starts_with("Step 1 of 47") and text_of(tab, "h2") == "G7 is 8"
@@ -140,7 +140,7 @@ test "a change to the puzzle, even from another tab, sends the replay back to it
 test "typing during a replay changes nothing" {
   tab = open_tab("/")
   before = tab.screen()
-  for key in ["5", "backspace", "delete"] { tab.press(key) }
+  press_all(tab, ["5", "backspace", "delete"])
   expect tab.screen() == before
 }
 

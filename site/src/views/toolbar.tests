@@ -1,5 +1,5 @@
 import test_tabs { open_tab }
-import ../page_helpers { digits_shown, enter, text_of, typed }
+import ../page_helpers { digits_shown, enter, open_example, press_all, text_of, typed }
 import ../rules/puzzles
 
 with test_tabs
@@ -8,8 +8,7 @@ const easy = puzzles.singles_only
 
 test "an example opens at its start, and the puzzle that it replaced can be had back" {
   tab = typed("123")
-  tab.click("Open")
-  tab.click("Gentle: singles only")
+  open_example(tab, "Gentle: singles only")
   expect text_of(tab, "h2") == "47 steps to the solution"
   expect tab.is_visible("To get your last puzzle back, choose it under “Open”.")
   tab.click("Type it in")
@@ -64,12 +63,8 @@ test "a puzzle that a link replaced can be had back after the link's tab has clo
 test "earlier puzzles are listed latest first, without blanks, examples or the one on the grid" {
   tab = typed("1")
   tab.click("New puzzle")
-  for key in ["1", "2"] { tab.press(key) }
-  for title in ["Gentle: singles only", "Tricky: pairs"] {
-    tab.click("Open")
-    tab.click(title)
-  }
-
+  press_all(tab, ["1", "2"])
+  for title in ["Gentle: singles only", "Tricky: pairs"] { open_example(tab, title) }
   tab.click("Open")
   expect text_of(tab, ".earlier") == "2 clues, 0 entries | 1 clue, 0 entries"
   tab.click("1 clue, 0 entries")
@@ -80,8 +75,8 @@ test "earlier puzzles are listed latest first, without blanks, examples or the o
 test "Backspace in the Open menu doesn't erase a clue" {
   tab = typed("123")
   tab.click("Open")
-  for key in ["g", "backspace"] { tab.press(key) }
+  press_all(tab, ["g", "backspace"])
   expect digits_shown(tab).starts_with("123.")
-  for key in ["escape", "4"] { tab.press(key) }
+  press_all(tab, ["escape", "4"])
   expect digits_shown(tab).starts_with("1234.")
 }

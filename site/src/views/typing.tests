@@ -1,5 +1,7 @@
 import test_tabs { open_tab }
-import ../page_helpers { click_square, digits_shown, enter, squares_with, text_of, typed }
+import ../page_helpers {
+  click_square, cursor_of, digits_shown, enter, first_row, press_all, squares_with, text_of, typed,
+}
 import ../rules/puzzles
 
 with test_tabs
@@ -33,9 +35,9 @@ test "Backspace and Erase take back a clue that was retyped, and not the one aft
   click_square(tab, "C1")
   tab.press("7")
   if each(false, true) { tab.click("Erase") } else { tab.press("backspace") }
-  expect digits_shown(tab)[..9] == "...5.46.." and squares_with(tab, ".cursor") == "C1"
+  expect first_row(tab) == "...5.46.." and cursor_of(tab) == "C1"
   tab.press("2")
-  expect digits_shown(tab)[..9] == "..25.46.."
+  expect first_row(tab) == "..25.46.."
 }
 
 test "Backspace still takes back a retyped clue after a look at Help, or copying a link" {
@@ -45,7 +47,7 @@ test "Backspace still takes back a retyped clue after a look at Help, or copying
   tab.press("7")
   for target in each<List<Text>>(["Help", "Close"], ["Copy link"]) { tab.click(target) }
   tab.press("backspace")
-  expect digits_shown(tab)[..9] == "...5.46.." and squares_with(tab, ".cursor") == "C1"
+  expect first_row(tab) == "...5.46.." and cursor_of(tab) == "C1"
 }
 
 test "after a click on a square, Backspace erases that square" {
@@ -55,19 +57,19 @@ test "after a click on a square, Backspace erases that square" {
   tab.press("7")
   click_square(tab, "D1")
   tab.press("backspace")
-  expect digits_shown(tab)[..9] == "..7..46.."
+  expect first_row(tab) == "..7..46.."
 }
 
 test "the arrows move the cursor, and wrap round" {
   tab = typed("")
-  for key in ["left", "down", "down", "up"] { tab.press(key) }
-  expect squares_with(tab, ".cursor") == "I2" and tab.is_focused("I2")
+  press_all(tab, ["left", "down", "down", "up"])
+  expect cursor_of(tab) == "I2" and tab.is_focused("I2")
 }
 
 test "a zero blanks a square, and Space leaves it alone" {
   tab = typed("123")
   click_square(tab, "A1")
-  for key in ["space", "0", "ctrl+5"] { tab.press(key) }
+  press_all(tab, ["space", "0", "ctrl+5"])
   expect digits_shown(tab).starts_with("1.3.")
 }
 
