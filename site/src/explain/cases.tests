@@ -33,34 +33,27 @@ fn expect_true_pictures(puzzle: Puzzle, replay: Replay, solution: Puzzle) {
   }
 }
 
+fn expect_true_replays(puzzle: Puzzle, solution: Puzzle, target: Square) {
+  whole = review(puzzle).replay else panic("it has a solution")
+  expect_true_pictures(puzzle, whole, solution)
+  if trim(whole, target) is some(trimmed) { expect_true_pictures(puzzle, trimmed.replay, solution) }
+}
+
 test "with clues added or missing, no picture loses a digit of the solution" (
   pick: u8,
   toggled: List<Square>,
   target: Square,
 ) {
   set_time_limit(120s)
-  known = puzzles.all[Int(pick) % puzzles.all.size]
-  solution = puzzle_of(known.solution)
-  var puzzle = puzzle_of(known.clues)
-  for square in toggled {
-    puzzle.cells[square] = if puzzle.cells[square] is :blank {
-      solution.cells[square]
-    } else {
-      :blank
-    }
-  }
-
+  known = puzzles.picked(pick)
+  puzzle = known.with_toggled(toggled)
   if puzzle.clue_count() < fewest_clues { return }
-  whole = review(puzzle).replay else panic("it has a solution")
-  expect_true_pictures(puzzle, whole, solution)
-  if trim(whole, target) is some(trimmed) { expect_true_pictures(puzzle, trimmed.replay, solution) }
+  expect_true_replays(puzzle, puzzle_of(known.solution), target)
 }
 
 test "nor does any picture of a drawn puzzle" (seed: u64, kind: Kind, target: Square) {
   set_time_limit(120s)
   drawn = draw(seed, kind)
-  (puzzle, solution) = (drawn.puzzle(), puzzle_of(drawn.solution.digits.map(it => "{it}").join("")))
-  whole = review(puzzle).replay else panic("it has a solution")
-  expect_true_pictures(puzzle, whole, solution)
-  if trim(whole, target) is some(trimmed) { expect_true_pictures(puzzle, trimmed.replay, solution) }
+  solution = puzzle_of(drawn.solution.digits.map(it => "{it}").join(""))
+  expect_true_replays(drawn.puzzle(), solution, target)
 }

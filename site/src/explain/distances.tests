@@ -42,7 +42,7 @@ fn ceilings(example: Example) -> List<Int> {
 }
 
 test "each square's count is the length of its replay, and is never over its ceiling" {
-  example = Example.all[each(0..7)]
+  example = each(Example.all)
   whole = review(example.puzzle()).replay else panic("it's proper")
   found = distances(whole).sorted_by(distance => distance.square)
   expect found.size == ceilings(example).size

@@ -24,7 +24,7 @@ fn expect_accounted_for(replay: Replay) {
 
 test "every option that a step lacks is accounted for by something on the board" {
   set_time_limit(120s)
-  whole = solve(Board(grid_of(puzzles.all[each(0..9)].clues)))
+  whole = solve(Board(grid_of(each(puzzles.all).clues)))
   expect_accounted_for(whole)
   for square in all_squares {
     if trim(whole, square) is some(trimmed) { expect_accounted_for(trimmed.replay) }
@@ -39,7 +39,7 @@ test "so is every option that a drawn puzzle's step lacks" (seed: u64, kind: Kin
 }
 
 test "the steps that one builds on are all that it needs directly" {
-  replay = solve(Board(grid_of(puzzles.all[each(0..9)].clues)))
+  replay = solve(Board(grid_of(each(puzzles.all).clues)))
   for i, step in replay.steps {
     var board = copy replay.start()
     for earlier in evidence_for(replay, i).builds_on {

@@ -1,7 +1,7 @@
 import ./board { Board }
 import ./drawn { Drawn, Kind, draw }
 import ./grid { all_squares }
-import ./helpers { at, grid_of, puzzle_of }
+import ./helpers { at, grid_of, puzzle_of, right_digits, with_entries }
 import ./puzzles
 import ./replay { solve }
 import ./review { review }
@@ -22,14 +22,8 @@ test "wrong entries are corrected in reading order, and a right one is left alon
 
 // Reasons from the clues and the right entries alone, to see which squares are within reach.
 fn expect_corrected_within_reach(drawn: Drawn, entries: [(Square, Digit)]) {
-  var puzzle = drawn.puzzle(), trusted = copy drawn.clues
-  for (square, digit) in entries {
-    if puzzle.cells[square] is not :blank { continue }
-    puzzle.cells[square] = :entry(digit)
-    if digit == drawn.solution.digits[square] { trusted[square] = digit }
-  }
-
-  replay = solve(Board(trusted))
+  puzzle = with_entries(drawn.puzzle(), entries)
+  replay = solve(Board(right_digits(puzzle, drawn.solution)))
   var wanted = copy puzzle, beyond = List<Square>()
   for square in all_squares.filter(it => puzzle.cells[it] is :entry(_)) {
     if replay.end().is_open(square) {
@@ -50,17 +44,12 @@ test "a drawn puzzle's entries end up right if they're within reach, unless it h
 ) {
   set_time_limit(120s)
   drawn = draw(seed, kind)
-  if kind != :ambiguous {
+  if kind == :ambiguous {
+    found = review(with_entries(drawn.puzzle(), entries))
+    expect found.corrections.is_empty() and found.out_of_reach().is_empty()
+  } else {
     expect_corrected_within_reach(drawn, entries)
-    return
   }
-
-  var puzzle = drawn.puzzle()
-  for (square, digit) in entries {
-    if puzzle.cells[square] is :blank { puzzle.cells[square] = :entry(digit) }
-  }
-
-  expect review(puzzle).corrections.is_empty() and review(puzzle).out_of_reach().is_empty()
 }
 
 // Few drawn puzzles are too hard for the techniques.

@@ -1,5 +1,5 @@
 import ./board { Board }
-import ./grid { Digit, EitherOr, Mark, PartGrid, Square, all_digits }
+import ./grid { Digit, EitherOr, Mark, PartGrid, Solution, Square, all_digits }
 import ./puzzle { Puzzle, parse_puzzle }
 
 // Reads digits in reading order, with a dot for a blank. Spaces are ignored, and any squares that
@@ -28,4 +28,23 @@ pub fn pencil_marks(board: Board, name: Str) -> List<Digit> { board.candidates(a
 pub fn puzzle_of(text: Str) -> Puzzle {
   squares = text.replace(" ", "").replace("+", "").size
   parse_puzzle(text + ".".repeat(81 - squares)) catch _ { panic("it has 81 squares") }
+}
+
+// Each entry goes in its square, unless a clue or an earlier entry is there.
+pub fn with_entries(take puzzle: Puzzle, entries: [(Square, Digit)]) -> Puzzle {
+  for (square, digit) in entries {
+    if puzzle.cells[square] is :blank { puzzle.cells[square] = :entry(digit) }
+  }
+
+  puzzle
+}
+
+// The clues and entries that agree with the solution.
+pub fn right_digits(puzzle: Puzzle, solution: Solution) -> PartGrid {
+  var digits: PartGrid = [none; 81]
+  for square, cell in puzzle.cells {
+    if cell.digit() == solution.digits[square] { digits[square] = cell.digit() }
+  }
+
+  digits
 }

@@ -1,4 +1,7 @@
 // Puzzles for tests. Their solutions were worked out by a separate program.
+import ./grid { Square }
+import ./helpers { puzzle_of }
+import ./puzzle { Puzzle }
 
 pub data Known { clues: Text, solution: Text }
 
@@ -64,3 +67,18 @@ pub const all: List<Known> = [
   singles_only, with_triples, with_wings, with_swordfish, with_x_chain, with_xy_chain,
   with_mixed_chain, extreme, too_hard,
 ]
+
+// One of them, for a number that a test was given.
+pub fn picked(pick: u8) -> Known { all[Int(pick) % all.size] }
+
+// Each of the squares loses its clue, or gets the solution's if it has none.
+pub fn Known.with_toggled(self, squares: [Square]) -> Puzzle {
+  solution = puzzle_of(@solution)
+  var puzzle = puzzle_of(@clues)
+  for square in squares {
+    edit cell = puzzle.cells[square]
+    cell = if cell is :blank { solution.cells[square] } else { :blank }
+  }
+
+  puzzle
+}

@@ -1,6 +1,6 @@
 import ./drawn { Kind, draw }
 import ./grid { Digit }
-import ./helpers { at, grid_of, puzzle_of }
+import ./helpers { at, grid_of, puzzle_of, right_digits, with_entries }
 import ./puzzles
 
 const easy = puzzles.singles_only
@@ -35,11 +35,7 @@ test "with several solutions, no entry is trusted" {
 }
 
 test "any entries at all still lead to the solution" (entries: List<(Square, Digit)>) {
-  var puzzle = puzzle_of(easy.clues)
-  for (square, digit) in entries {
-    if puzzle.cells[square] is :blank { puzzle.cells[square] = :entry(digit) }
-  }
-
+  puzzle = with_entries(puzzle_of(easy.clues), entries)
   expect review(puzzle).replay?.end().digits == grid_of(easy.solution)
 }
 
@@ -57,19 +53,17 @@ test "a drawn puzzle gets a replay, from its clues and right entries" (
 ) {
   set_time_limit(120s)
   drawn = draw(seed, kind)
-  var puzzle = drawn.puzzle(), start = copy drawn.clues, wrong = List<Square>()
-  for (square, guess) in entries {
-    if puzzle.cells[square] is not :blank { continue }
-    digit = guess else drawn.solution.digits[square]
-    puzzle.cells[square] = :entry(digit)
-    if digit == drawn.solution.digits[square] { start[square] = digit } else { wrong.push(square) }
-  }
 
+  // An entry with no guess is a right one, which chance would seldom give.
+  guesses = entries.map(((square, guess)) => (square, guess else drawn.solution.digits[square]))
+  puzzle = with_entries(drawn.puzzle(), guesses)
+  start = right_digits(puzzle, drawn.solution)
+  wrong = all_squares.filter(it => puzzle.cells[it] is :entry(_) and start[it] is none)
   found = review(puzzle)
   if kind == :ambiguous {
     expect found.verdict == :ambiguous and found.replay?.start().digits == drawn.clues
   } else {
-    expect found.verdict == :proper(wrong.sorted()) and found.replay?.start().digits == start
+    expect found.verdict == :proper(wrong) and found.replay?.start().digits == start
   }
 }
 

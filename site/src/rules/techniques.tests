@@ -41,7 +41,7 @@ fn expect_as_in_textbook(board: Board) {
 
 test "all through a solve, each technique finds just what the textbook says" {
   set_time_limit(120s)
-  puzzle = puzzles.all[each(0..9)]
+  puzzle = each(puzzles.all)
   for board in solve(Board(grid_of(puzzle.clues))).boards { expect_as_in_textbook(board) }
 }
 

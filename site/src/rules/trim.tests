@@ -36,7 +36,7 @@ fn reads_true(start: Board, steps: [Step]) -> Bool {
 
 test "every square's replay stands by itself, and has no step to spare" {
   set_time_limit(120s)
-  whole = solve(Board(grid_of(puzzles.all[each(0..9)].clues)))
+  whole = solve(Board(grid_of(each(puzzles.all).clues)))
   for square in 0..81 {
     steps = (trim(whole, square) else continue).replay.steps
     expect reads_true(whole.start(), steps)
@@ -122,19 +122,12 @@ fn expect_nothing_given_away(start: Board) {
 
 test "no square of a test puzzle gives away more than it needs" {
   set_time_limit(120s)
-  expect_nothing_given_away(Board(grid_of(puzzles.all[each(0..9)].clues)))
+  expect_nothing_given_away(Board(grid_of(each(puzzles.all).clues)))
 }
 
 test "nor does any square when clues are added or missing" (pick: u8, toggled: List<Square>) {
   set_time_limit(120s)
-  known = puzzles.all[Int(pick) % puzzles.all.size]
-  solution = grid_of(known.solution)
-  var digits = grid_of(known.clues)
-  for square in toggled {
-    digits[square] = if digits[square] is none { solution[square] } else { none }
-  }
-
-  expect_nothing_given_away(Board(digits))
+  expect_nothing_given_away(Board(puzzles.picked(pick).with_toggled(toggled).clues()))
 }
 
 test "nor does any square of a drawn puzzle" (seed: u64, kind: Kind) {

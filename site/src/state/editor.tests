@@ -25,7 +25,7 @@ test "Undo puts the puzzle, the pen and the cursor back as they were, and so doe
   tab.click(each("Clues", "My entries"))
   click_square(tab, "B1")
   before = state_of(tab)
-  make(tab, Change.all[each(0..Change.all.size)])
+  make(tab, each(Change.all))
   after = state_of(tab)
   expect after != before
   tab.click("Undo")
@@ -77,7 +77,7 @@ test "once anything else has been done, erasing blanks the cursor's square" {
   tab = with_clue_pen()
   click_square(tab, "B1")
   tab.press("7")
-  interrupt(tab, Interruption.all[each(0..Interruption.all.size)])
+  interrupt(tab, each(Interruption.all))
   before = digits_shown(tab)
   square = at(cursor_of(tab) else panic("there's a cursor"))
   press_erase(tab, by_key: each(true, false))

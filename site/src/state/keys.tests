@@ -34,7 +34,7 @@ test "Space skips a blank after a click, and doesn't press what was clicked" {
     ("Type it in", "123.4."),
   ]
 
-  (button, row) = rows[each(0..rows.size)]
+  (button, row) = each(rows)
   tab = typed("123")
   tab.click(button)
   press_all(tab, ["space", "4"])
@@ -69,7 +69,7 @@ test "whichever button is clicked, Space then skips a blank and does nothing els
   set_time_limit(120s)
   tab = with_every_button()
   labels = tab.texts(css(buttons))
-  label = labels[each(0..labels.size)]
+  label = each(labels)
   tab.click(css(buttons, text: label))
   if has_menu_or_dialog(tab) { tab.press("escape") }
   if chosen_tab(tab) != "Type it in" { tab.click("Type it in") }
@@ -86,7 +86,7 @@ test "so it does after the click that closes a menu or a dialog, or one on a dis
     ["Redo", "Redo"],
   ]
 
-  route = routes[each(0..routes.size)]
+  route = each(routes)
   tab = with_every_button()
   for i, target in route {
     // An open menu has a backdrop over its button, so a second click is just in the same place.

@@ -44,7 +44,7 @@ fn links_on_offer(tab: BrowserTab) -> List<Text> {
 
 test "whatever replaces someone's work, they can have it back on a later visit" {
   set_time_limit(120s)
-  replacement = Replacement.all[each(0..Replacement.all.size)]
+  replacement = each(Replacement.all)
   reloads = each(false, true)
   tab = typed("")
   var made = List<Text>()

@@ -164,7 +164,7 @@ test "on each button or tab that the Tab key reaches, Space does just what Enter
   first = with_undo_and_redo()
   labels = first.texts(css(buttons))
   first.close()
-  label = labels[each(0..labels.size)]
+  label = each(labels)
   outcomes = ["space", "enter"].map(key => {
     tab = with_undo_and_redo()
     tab_to(tab, css(buttons, text: label))
@@ -186,7 +186,7 @@ test "after a menu or a dialog, Space skips a blank unless it was all done by ke
     ["Open", "Paste a puzzle…", "Cancel"],
   ]
 
-  route = routes[each(0..routes.size)]
+  route = each(routes)
   tab = typed("123")
   var has_clicked = false
   for target in route {

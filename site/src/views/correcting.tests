@@ -322,7 +322,7 @@ test "no other notice has the button" {
     ("/#{four_solutions}", "These clues have more than one solution"),
   ]
 
-  (address, headline) = notices[each(0..notices.size)]
+  (address, headline) = each(notices)
   tab = open_tab(address)
   tab.click("Type it in")
   expect text_of(tab, ".finding strong") == headline
