@@ -2,8 +2,8 @@
 import random
 import test_tabs { BrowserTab, css, open_tab }
 import ../page_helpers {
-  State, all_names, cursor_of, digits_shown, first_row, has_menu_or_dialog, open_example, press_all,
-  state_of, tab_to, text_of, type_clues, typed,
+  State, all_names, chosen_tab, cursor_of, digits_shown, first_row, has_menu_or_dialog,
+  open_example, press_all, state_of, tab_to, text_of, type_clues, typed,
 }
 import ../rules/helpers { at }
 import ../rules/puzzles
@@ -11,6 +11,11 @@ import ../rules/puzzles
 with test_tabs
 
 const gentle = puzzles.singles_only.clues
+const panel = "[role=tabpanel]"
+const all_buttons = "button:not(.square)"
+
+// Those that the Tab key can reach.
+const tab_stops = "button:enabled:not(.square, [aria-selected=false], .toast + .toast *)"
 
 // The window is made wide enough to have an empty margin on every side but the top.
 fn click_margin(tab: BrowserTab, x: F64 = 100.0, y: F64 = 500.0) {
@@ -23,6 +28,84 @@ fn click_margin(tab: BrowserTab, x: F64 = 100.0, y: F64 = 500.0) {
 fn return_by_alt_tab(tab: BrowserTab) {
   for key in ["alt", "tab"] { tab.key_down(key) }
   for key in ["alt", "tab"] { tab.key_up(key) }
+}
+
+// All that pressing a button can change, which includes what's shown over the page.
+fn outcome_of(tab: BrowserTab) -> (State, Text) {
+  (state_of(tab), text_of(tab, ".toast, [role=menu], dialog h2"))
+}
+
+// The state that skipping a blank should lead to. The cursor stays in the last square.
+fn after_a_skip(state: State) -> State {
+  square = at(state.cursor else panic("there's a cursor"))
+  State { ..state, cursor: all_names()[min(square + 1, 80)] }
+}
+
+// `after` is what led up to it, which a failure then shows.
+fn expect_space_to_skip(tab: BrowserTab, after: Str) {
+  (state, popups) = outcome_of(tab)
+  tab.press("space")
+  expect (after, outcome_of(tab)) == (after, (after_a_skip(state), popups))
+}
+
+test "Space skips a blank after a click, and doesn't press what was clicked" {
+  rows: List<(Text, Text)> = [
+    ("Erase", "12.4."),
+    ("Undo", "12.4."),
+    ("Write 5", "1235.4."),
+    ("Skip", "123..4."),
+    ("Copy link", "123.4."),
+    ("Type it in", "123.4."),
+  ]
+
+  (button, row) = each(rows)
+  tab = typed("123")
+  tab.click(button)
+  press_all(tab, ["space", "4"])
+  expect digits_shown(tab)[..row.size] == row
+}
+
+// It has a toast, a wrong entry, and a change for each of Undo and Redo.
+fn with_every_button() -> BrowserTab {
+  tab = typed("1")
+  tab.visit("/#{gentle}")
+  press_all(tab, ["2", "right", "9", "ctrl+z"])
+  tab
+}
+
+test "whichever button is clicked, Space then skips a blank and does nothing else" {
+  set_time_limit(120s)
+  tab = with_every_button()
+  labels = tab.texts(css(all_buttons))
+  label = each(labels)
+  tab.click(css(all_buttons, text: label))
+  if has_menu_or_dialog(tab) { tab.press("escape") }
+  if chosen_tab(tab) != "Type it in" { tab.click("Type it in") }
+  expect_space_to_skip(tab, after: label)
+  expect not has_menu_or_dialog(tab)
+}
+
+test "so it does after the click that closes a menu or a dialog, or one on a disabled button" {
+  set_time_limit(120s)
+  routes: List<List<Text>> = [
+    ["Help", "Close"],
+    ["Open", "Open"],
+    ["Open", "Paste a puzzle…", "Cancel"],
+    ["Open", "1 clue, 0 entries"],
+    ["Redo", "Redo"],
+  ]
+
+  route = each(routes)
+  tab = with_every_button()
+  for i, target in route {
+    // An open menu has a backdrop over its button, so a second click is just in the same place.
+    if i == 0 or target != route[i - 1] { tab.point_at(target, 8.0, 8.0) }
+    tab.pointer_down()
+    tab.pointer_up()
+  }
+
+  expect_space_to_skip(tab, after: route.join(", "))
+  expect not has_menu_or_dialog(tab)
 }
 
 test "Space skips a blank after a click in any margin, or on the title" {
@@ -55,6 +138,33 @@ test "Space skips a blank after a reload with the pen for entries too" {
   press_all(tab, ["space", "9"])
   expect first_row(tab) == ".925.46.." and tab.is_visible("B1, your entry 9")
   expect text_of(tab, ".finding p") == "It has 34 clues, and your entry is right."
+}
+
+test "Space presses a button that was reached by keyboard, even one that was just clicked" {
+  tab = typed("123")
+  was_clicked = each(false, true)
+  if was_clicked {
+    tab.click("Erase")
+    tab.press("shift+tab")
+  }
+
+  tab_to(tab, "Erase")
+  tab.press("space")
+  expect digits_shown(tab).starts_with(if was_clicked { "1.." } else { "12." })
+  expect tab.is_focused("Erase")
+}
+
+test "so it does if a screen reader goes there from the grid, with no Tab" {
+  tab = typed("123")
+  tab.press_in("Erase", "space")
+  expect digits_shown(tab).starts_with("12.") and tab.is_focused("Erase")
+}
+
+test "or if the focus comes from the browser's own bars, after a click on another button" {
+  tab = typed("123")
+  tab.click("Skip")
+  tab.press_in("Help", "space")
+  expect tab.count(css("dialog.help")) == 1 and cursor_of(tab) == "E1"
 }
 
 test "Space presses a button that the Tab key reached, until a click in the margin" {
@@ -137,9 +247,6 @@ test "Space skips a blank after the click that closes a dialog which was opened 
   expect first_row(tab) == "123.4...."
 }
 
-const buttons = "button:enabled:not(.square, [aria-selected=false], .toast + .toast *)"
-const panel = "[role=tabpanel]"
-
 // Each of Undo and Redo has one change, so they can turn themselves off.
 fn with_undo_and_redo() -> BrowserTab {
   tab = typed("")
@@ -148,26 +255,15 @@ fn with_undo_and_redo() -> BrowserTab {
   tab
 }
 
-// All that pressing a button can change, which includes what's shown over the page.
-fn outcome_of(tab: BrowserTab) -> (State, Text) {
-  (state_of(tab), text_of(tab, ".toast, [role=menu], dialog h2"))
-}
-
-// The state that skipping a blank should lead to. The cursor stays in the last square.
-fn after_a_skip(state: State) -> State {
-  square = at(state.cursor else panic("there's a cursor"))
-  State { ..state, cursor: all_names()[min(square + 1, 80)] }
-}
-
 test "on each button or tab that the Tab key reaches, Space does just what Enter does" {
   set_time_limit(120s)
   first = with_undo_and_redo()
-  labels = first.texts(css(buttons))
+  labels = first.texts(css(tab_stops))
   first.close()
   label = each(labels)
   outcomes = ["space", "enter"].map(key => {
     tab = with_undo_and_redo()
-    tab_to(tab, css(buttons, text: label))
+    tab_to(tab, css(tab_stops, text: label))
     tab.press(key)
     (label, outcome_of(tab))
   })
@@ -220,8 +316,8 @@ test "Space opens a menu again once Shift+Tab has gone back from it to its butto
 type Step = press(key: Text) | tab_to(target: Text) | click(target: Text) | click_margin | reload
 
 fn draw_step(tab: BrowserTab, edit rng: random.Rng) -> Step {
-  labels = tab.texts(css(buttons))
-  button = css(buttons, text: labels[rng.below(labels.size)])
+  labels = tab.texts(css(tab_stops))
+  button = css(tab_stops, text: labels[rng.below(labels.size)])
   steps: List<Step> = [
     :press(["7", "ctrl+z", "left"][rng.below(3)]),
     :press(["space", "enter"][rng.below(2)]),
@@ -267,10 +363,8 @@ test "whatever was done before, Space only skips a blank, unless the Tab key rea
     }
 
     // Where Space would press a button, a digit first takes the focus back to the grid.
-    if has_tabbed and tab.count(css("{buttons}:focus")) > 0 { tab.press("7") }
+    if has_tabbed and tab.count(css("{tab_stops}:focus")) > 0 { tab.press("7") }
     if round % 2 == 1 { return_by_alt_tab(tab) }
-    (state, popups) = outcome_of(tab)
-    tab.press("space")
-    expect (steps, outcome_of(tab)) == (steps, (after_a_skip(state), popups))
+    expect_space_to_skip(tab, after: "{steps}")
   }
 }

@@ -1,8 +1,6 @@
 import test_tabs { BrowserTab, css, open_tab, wait }
 import ../examples { Example }
-import ../page_helpers {
-  all_names, click_square, enter, open_example, press_all, squares_with, text_of, typed,
-}
+import ../page_helpers { all_names, click_square, enter, open_example, press_all, squares_with, text_of, typed }
 import ../rules/drawn { Kind, draw }
 import ../rules/puzzles
 

@@ -1,7 +1,5 @@
 import test_tabs { BrowserTab, css, open_tab, wait }
-import ../page_helpers {
-  chosen_tab, click_square, digits_shown, enter, modes, squares_with, text_of,
-}
+import ../page_helpers { chosen_tab, click_square, digits_shown, enter, modes, squares_with, text_of }
 import ../rules/puzzles
 
 with test_tabs

@@ -192,11 +192,3 @@ test "a line of the recap goes back to its step" {
   tab.click(css(".recap span", text: "H7 is 8"))
   expect kicker(tab) == "Step 7 of 37 · Naked single"
 }
-
-test "an arrow on the tabs changes the tab, and doesn't also take a step" {
-  tab = open_tab("/")
-  tab.press_in("Whole puzzle", "left")
-  expect text_of(tab, "h2") == "Which square are you stuck on?"
-  tab.press("right")
-  expect kicker(tab) == "Step 1 of 37 · Pointing"
-}

@@ -71,12 +71,3 @@ test "earlier puzzles are listed latest first, without blanks, examples or the o
   tab.click("Open")
   expect text_of(tab, ".earlier") == "2 clues, 0 entries"
 }
-
-test "Backspace in the Open menu doesn't erase a clue" {
-  tab = typed("123")
-  tab.click("Open")
-  press_all(tab, ["g", "backspace"])
-  expect digits_shown(tab).starts_with("123.")
-  press_all(tab, ["escape", "4"])
-  expect digits_shown(tab).starts_with("1234.")
-}

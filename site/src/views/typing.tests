@@ -1,7 +1,5 @@
 import test_tabs { open_tab }
-import ../page_helpers {
-  click_square, cursor_of, digits_shown, enter, first_row, press_all, squares_with, text_of, typed,
-}
+import ../page_helpers { click_square, cursor_of, digits_shown, enter, first_row, press_all, squares_with, text_of, typed }
 import ../rules/puzzles
 
 with test_tabs
