@@ -1,10 +1,7 @@
 // What Space does, wherever the focus is.
 import random
 import test_tabs { BrowserTab, css, open_tab }
-import ../page_helpers {
-  State, all_names, chosen_tab, cursor_of, digits_shown, first_row, has_menu_or_dialog,
-  open_example, press_all, state_of, tab_to, text_of, type_clues, typed,
-}
+import ../page_helpers { State, all_names, chosen_tab, cursor_of, digits_shown, first_row, has_menu_or_dialog, open_example, press_all, state_of, tab_to, text_of, type_clues, typed }
 import ../rules/helpers { at }
 import ../rules/puzzles
 

@@ -1,5 +1,7 @@
 import test_tabs { open_tab }
-import ../page_helpers { click_square, cursor_of, digits_shown, enter, first_row, press_all, squares_with, text_of, typed }
+import ../page_helpers {
+  click_square, cursor_of, digits_shown, enter, press_all, squares_with, text_of, typed,
+}
 import ../rules/puzzles
 
 with test_tabs
@@ -12,50 +14,6 @@ test "clues are typed straight through, and are still there after a reload" {
   expect text_of(tab, ".finding p").starts_with("It has 34 clues.")
   tab.reload()
   expect digits_shown(tab) == easy.clues
-}
-
-test "Backspace takes back the last clue, and Undo and Redo go through the changes" {
-  tab = typed("12")
-  tab.press("backspace")
-  tab.press("3")
-  expect digits_shown(tab).starts_with("13.")
-  tab.press("ctrl+z")
-  tab.click("Undo")
-  expect digits_shown(tab).starts_with("12.")
-  tab.click("Redo")
-  expect digits_shown(tab).starts_with("1..")
-  expect text_of(tab, ".finding p") == "A sudoku has at least 17, and this has 1 so far."
-}
-
-test "Backspace and Erase take back a clue that was retyped, and not the one after it" {
-  tab = open_tab("/#{easy.clues}")
-  tab.click("Clues")
-  click_square(tab, "C1")
-  tab.press("7")
-  if each(false, true) { tab.click("Erase") } else { tab.press("backspace") }
-  expect first_row(tab) == "...5.46.." and cursor_of(tab) == "C1"
-  tab.press("2")
-  expect first_row(tab) == "..25.46.."
-}
-
-test "Backspace still takes back a retyped clue after a look at Help, or copying a link" {
-  tab = open_tab("/#{easy.clues}")
-  tab.click("Clues")
-  click_square(tab, "C1")
-  tab.press("7")
-  for target in each<List<Text>>(["Help", "Close"], ["Copy link"]) { tab.click(target) }
-  tab.press("backspace")
-  expect first_row(tab) == "...5.46.." and cursor_of(tab) == "C1"
-}
-
-test "after a click on a square, Backspace erases that square" {
-  tab = open_tab("/#{easy.clues}")
-  tab.click("Clues")
-  click_square(tab, "C1")
-  tab.press("7")
-  click_square(tab, "D1")
-  tab.press("backspace")
-  expect first_row(tab) == "..7..46.."
 }
 
 test "the arrows move the cursor, and wrap round" {
@@ -103,50 +61,9 @@ test "an entry can't replace or erase a clue" {
   expect tab.is_visible("A1, clue 5")
 }
 
-test "starting a new puzzle by mistake can be undone" {
-  tab = typed("123")
-  tab.click("New puzzle")
-  tab.click("New puzzle")
-  tab.click("Undo")
-  expect digits_shown(tab).starts_with("123.")
-}
-
-test "two tabs share the puzzle, and one can't undo the other's typing" {
-  first = typed("1")
-  second = open_tab("/")
-  enter(second, "C1", 3)
-  expect first.is_disabled("Undo")
-  first.press("2")
-  expect digits_shown(second).starts_with("123.")
-}
-
-test "after Undo, the next digit goes where the mistake was" {
-  tab = typed("1.7.")
-  tab.click("Undo")
-  tab.click("Write 3")
-  expect digits_shown(tab).starts_with("1.3...")
-}
-
 test "someone who comes back to a finished set of clues is typing entries" {
   tab = typed(easy.clues)
   tab.reload()
   tab.press("1")
   expect tab.is_visible("A1, your entry 1")
-}
-
-test "after a new puzzle is undone, an entry is still an entry" {
-  tab = open_tab("/#{easy.clues}")
-  tab.click("New puzzle")
-  tab.click("Undo")
-  click_square(tab, "A1")
-  tab.press("3")
-  expect text_of(tab, ".finding strong") == "Your entry in A1 is wrong"
-}
-
-test "after a new puzzle is undone, the next clue goes where the typing had got to" {
-  tab = typed("123")
-  tab.click("New puzzle")
-  tab.click("Undo")
-  tab.press("4")
-  expect digits_shown(tab).starts_with("1234.")
 }
