@@ -51,7 +51,11 @@ test "with clues added or missing, no picture loses a digit of the solution" (
   expect_true_replays(puzzle, puzzle_of(known.solution), target)
 }
 
-test "nor does any picture of a drawn puzzle" (seed: u64, kind: Kind, target: Square) {
+test "no picture of a drawn puzzle loses a digit of the solution" (
+  seed: u64,
+  kind: Kind,
+  target: Square,
+) {
   set_time_limit(120s)
   drawn = draw(seed, kind)
   solution = puzzle_of(drawn.solution.digits.map(it => "{it}").join(""))

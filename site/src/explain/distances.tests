@@ -52,10 +52,7 @@ test "each square's count is the length of its replay, and is never over its cei
   }
 }
 
-test "on a drawn puzzle too, the counts are those of the replays, nearest first" (
-  seed: u64,
-  kind: Kind,
-) {
+test "a drawn puzzle's counts are those of its replays, nearest first" (seed: u64, kind: Kind) {
   set_time_limit(120s)
   whole = solve(Board(draw(seed, kind).clues))
   lengths =

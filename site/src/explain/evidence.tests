@@ -31,7 +31,11 @@ test "every option that a step lacks is accounted for by something on the board"
   }
 }
 
-test "so is every option that a drawn puzzle's step lacks" (seed: u64, kind: Kind, target: Square) {
+test "every option that a drawn puzzle's step lacks is accounted for on the board" (
+  seed: u64,
+  kind: Kind,
+  target: Square,
+) {
   set_time_limit(120s)
   whole = solve(Board(draw(seed, kind).clues))
   expect_accounted_for(whole)

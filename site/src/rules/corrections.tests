@@ -53,7 +53,9 @@ test "a drawn puzzle's entries end up right if they're within reach, unless it h
 }
 
 // Few drawn puzzles are too hard for the techniques.
-test "so do those of a puzzle that's too hard" (entries: List<(Square, Digit)>) {
+test "in a puzzle that's too hard, just the entries within reach end up right" (
+  entries: List<(Square, Digit)>,
+) {
   set_time_limit(120s)
   clues = grid_of(puzzles.too_hard.clues)
   if solutions_of(clues) is not :one(solution) { panic("it has one solution") }

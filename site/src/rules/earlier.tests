@@ -6,7 +6,7 @@ data Kept { puzzle: Int, entry: Int }
 
 fn Kept.to_text(self) -> Text { puzzle_of("+{@entry}{".".repeat(@puzzle)}1").to_text() }
 
-test "the one to go is the oldest that has a later copy, or else the oldest of all" (seed: u64) {
+test "the earlier puzzle to go is the oldest with a later copy, or else the oldest" (seed: u64) {
   var rng = random.new(seed), earlier = Earlier {}, oldest_first = List<Kept>()
   puzzle_count = 1 + rng.below(14)
   for _ in 0..40 {

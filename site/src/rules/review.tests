@@ -12,7 +12,7 @@ test "clues that can't be completed get no replay" {
   expect review(puzzle_of("9{easy.clues[1..]}")) == Review { verdict: :unsolvable }
 }
 
-test "nor do clues that the search can't settle" {
+test "clues that the search can't settle get no replay" {
   expect review(puzzle_of(puzzles.unsettled)) == Review { verdict: :undecided }
 }
 

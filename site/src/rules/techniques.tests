@@ -67,7 +67,7 @@ test "a drawn puzzle's steps are the textbook's easiest, until it too runs out" 
   }
 }
 
-test "on a thinned board too, each technique finds just what the textbook says" (seed: u64) {
+test "on a thinned board, each technique finds just what the textbook says" (seed: u64) {
   set_time_limit(120s)
   expect_as_in_textbook(thinned_board(seed))
 }

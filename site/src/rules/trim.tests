@@ -125,12 +125,15 @@ test "no square of a test puzzle gives away more than it needs" {
   expect_nothing_given_away(Board(grid_of(each(puzzles.all).clues)))
 }
 
-test "nor does any square when clues are added or missing" (pick: u8, toggled: List<Square>) {
+test "with clues added or missing, no square gives away more than it needs" (
+  pick: u8,
+  toggled: List<Square>,
+) {
   set_time_limit(120s)
   expect_nothing_given_away(Board(puzzles.picked(pick).with_toggled(toggled).clues()))
 }
 
-test "nor does any square of a drawn puzzle" (seed: u64, kind: Kind) {
+test "no square of a drawn puzzle gives away more than it needs" (seed: u64, kind: Kind) {
   set_time_limit(120s)
   expect_nothing_given_away(Board(draw(seed, kind).clues))
 }

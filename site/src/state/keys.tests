@@ -1,5 +1,7 @@
 import test_tabs { BrowserTab, css, open_tab }
-import ../page_helpers { chosen_tab, digits_shown, enter, modes, press_all, state_of, tab_to, text_of, typed }
+import ../page_helpers {
+  chosen_tab, digits_shown, enter, modes, press_all, state_of, tab_to, text_of, typed,
+}
 import ../rules/puzzles
 
 with test_tabs

@@ -1,7 +1,10 @@
 // What Space does, wherever the focus is.
 import random
 import test_tabs { BrowserTab, css, open_tab }
-import ../page_helpers { State, all_names, chosen_tab, cursor_of, digits_shown, first_row, has_menu_or_dialog, open_example, press_all, state_of, tab_to, text_of, type_clues, typed }
+import ../page_helpers {
+  State, all_names, chosen_tab, cursor_of, digits_shown, first_row, has_menu_or_dialog,
+  open_example, press_all, state_of, tab_to, text_of, type_clues, typed,
+}
 import ../rules/helpers { at }
 import ../rules/puzzles
 
@@ -82,7 +85,7 @@ test "whichever button is clicked, Space then skips a blank and does nothing els
   expect not has_menu_or_dialog(tab)
 }
 
-test "so it does after the click that closes a menu or a dialog, or one on a disabled button" {
+test "Space skips a blank after a click that closes a menu or a dialog, or on a disabled button" {
   set_time_limit(120s)
   routes: List<List<Text>> = [
     ["Help", "Close"],
@@ -151,13 +154,13 @@ test "Space presses a button that was reached by keyboard, even one that was jus
   expect tab.is_focused("Erase")
 }
 
-test "so it does if a screen reader goes there from the grid, with no Tab" {
+test "Space presses a button that a screen reader went to from the grid, with no Tab" {
   tab = typed("123")
   tab.press_in("Erase", "space")
   expect digits_shown(tab).starts_with("12.") and tab.is_focused("Erase")
 }
 
-test "or if the focus comes from the browser's own bars, after a click on another button" {
+test "Space presses a button that was reached from the browser's own bars, after a click on another" {
   tab = typed("123")
   tab.click("Skip")
   tab.press_in("Help", "space")
@@ -227,7 +230,7 @@ test "a Tab inside a dialog doesn't make Space press the button that was clicked
   expect first_row(tab) == "123.4...."
 }
 
-test "nor does coming back from another window, with Alt let go before Tab" {
+test "coming back by Alt+Tab, with Alt let go first, doesn't make Space press a clicked button" {
   tab = typed("123")
   tab.click("Erase")
   return_by_alt_tab(tab)

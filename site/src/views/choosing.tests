@@ -1,6 +1,8 @@
 import test_tabs { BrowserTab, css, open_tab, wait }
 import ../examples { Example }
-import ../page_helpers { all_names, click_square, enter, open_example, press_all, squares_with, text_of, typed }
+import ../page_helpers {
+  all_names, click_square, enter, open_example, press_all, squares_with, text_of, typed,
+}
 import ../rules/drawn { Kind, draw }
 import ../rules/puzzles
 
@@ -118,7 +120,7 @@ test "a hidden single doesn't say that naked singles found nothing, when one was
     == "This square still has several candidates, so it takes a hidden single."
 }
 
-test "a hidden single of the whole replay does say so" {
+test "a hidden single of the whole replay says that naked singles found nothing" {
   tab = open_tab("/")
   click_square(tab, "E5")
   tab.click("Whole puzzle")

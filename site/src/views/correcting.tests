@@ -1,5 +1,7 @@
 import test_tabs { BrowserTab, css, open_tab, wait }
-import ../page_helpers { chosen_tab, click_square, digits_shown, enter, modes, squares_with, text_of }
+import ../page_helpers {
+  chosen_tab, click_square, digits_shown, enter, modes, squares_with, text_of,
+}
 import ../rules/puzzles
 
 with test_tabs
@@ -57,7 +59,7 @@ test "a wrong entry is corrected, and the replay starts from its new digit" {
   expect text_of(tab, ".tally li") == "Naked single × 25"
 }
 
-test "several are corrected on any tab, as one change for Undo and Redo" {
+test "several entries are corrected on any tab, as one change for Undo and Redo" {
   tab = with_three_wrong()
   before = saved_puzzle(tab)
   mode = each(modes)
@@ -131,7 +133,7 @@ test "the notice names each entry that's out of reach" {
   expect text_of(tab, ".finding button") == ""
 }
 
-test "the whole replay starts over, its keys still work, and the list stays on every tab" {
+test "correcting starts the whole replay over, its keys still work, and every tab lists the change" {
   tab = open_tab("/#{puzzles.singles_only.clues}")
   enter(tab, "A1", 2)
   tab.click("Whole puzzle")
@@ -182,7 +184,7 @@ test "Ctrl+Z only undoes a correction on “Type it in”" {
   expect text_of(tab, ".finding strong") == "Your entry in A1 is wrong"
 }
 
-test "a square's replay goes back to the choice of square, and its keys still work" {
+test "correcting in a square's replay goes back to the choice of square, whose keys still work" {
   tab = with_one_wrong()
   tab.click("One square")
   expect tab.count(css("[data-square=G4] .reach")) == 1
@@ -236,7 +238,7 @@ test "a corrected digit is an entry in a link and after a reload, even with the 
   expect tab.is_visible("G4, your entry 5") and text_of(tab, ".corrected") == ""
 }
 
-test "the list outlasts whatever leaves the puzzle as it is" {
+test "the list of corrections outlasts whatever leaves the puzzle as it is" {
   tab = with_one_wrong()
   tab.click("Correct it")
   enter(tab, "G4", 5)
@@ -259,7 +261,7 @@ test "another browser tab sees the corrected digit, and its typing takes the lis
   expect text_of(first, ".corrected") == "" and first.is_disabled("Undo")
 }
 
-test "the list is in sight on a short screen, even if the cursor is in the top row" {
+test "the list of corrections is in sight on a short screen, even with the cursor in the top row" {
   tab = open_tab("/#+2{puzzles.singles_only.clues[1..]}")
   tab.resize(360, 480)
   tab.click(each(modes))
@@ -300,7 +302,7 @@ test "correcting adds no earlier puzzle" {
   expect earlier_puzzles(tab) == "1 clue, 0 entries"
 }
 
-test "nor does it take away one that was kept before" {
+test "correcting doesn't take away an earlier puzzle that was already kept" {
   tab = with_one_wrong()
   tab.click("New puzzle")
   tab.click("Undo")
@@ -309,7 +311,7 @@ test "nor does it take away one that was kept before" {
   expect tab.stored(:local, "earlier") == kept and earlier_puzzles(tab) == "55 clues, 1 entry"
 }
 
-test "no other notice has the button" {
+test "only the notice that names wrong entries has a button to correct them" {
   four_solutions =
     "+9923.57....6....323.82...5.965..3217731692845284571396...9.65.1...1.4...619758423"
   notices: List<(Text, Text)> = [
@@ -330,7 +332,7 @@ test "no other notice has the button" {
   }
 }
 
-test "the help says what the button does" {
+test "the help says what correcting does" {
   tab = open_tab("/")
   tab.click("Help")
   expect tab.has_text(css("dialog"), "“Correct them” replaces each wrong entry with the digit that")
