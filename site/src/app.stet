@@ -5,6 +5,7 @@ import widgets/tooltips
 import ./rules/review { review, verdict_on }
 import ./rules/search { solutions_of }
 import ./state/editor
+import ./state/focus
 import ./state/keys
 import ./state/player { Mode }
 import ./views/board_view { BoardView }
@@ -19,7 +20,7 @@ claim never uses solutions_of except [verdict_on]
 claim never uses verdict_on except [review]
 
 view Page() {
-  <div class="page" on.keydown={keys.press(event)} on.mount={keys.watch_focus(element)}>
+  <div class="page" on.keydown={keys.press(event)} on.mount={focus.watch(element)}>
     <header class="masthead">
       <div>
         <h1>"Sudoku Reasoning Replay"</h1>
@@ -38,32 +39,14 @@ view Page() {
   </div>
 }
 
-// The arrows go from tab to tab while one has the focus, so a click hands the focus on.
 view ModeTabs() {
-  var is_clicking = false
-
-  // A click on the tab that's already chosen selects nothing, and doesn't bubble.
-  fn release() {
-    @is_clicking = true
-    keys.focus_mode()
-  }
-
-  fn select(mode: Mode) {
-    if @is_clicking { keys.switch_to(mode) } else { player.show(mode) }
-  }
-
-  <div
-    class="tabs"
-    on.keydown={keys.press_on_control(event)}
-    on.mouseup={release()}
-    on.focusin={@is_clicking = false}
-  >
+  <div class="tabs" on.keydown={keys.press_on_control(event)} on.mouseup={focus.release_on_tabs()}>
     <tabs.Tabs
       id="modes"
       aria-label="What to do"
       items={Mode.all}
       selected={player.mode}
-      on.select={select(value)}
+      on.select={focus.select_tab(value)}
     >
       view label(mode) { {mode.title} }
     </tabs.Tabs>
@@ -90,7 +73,7 @@ view PanelContent() {
         target={if player.mode == :one_square { player.target } else { none }}
       />
     } else {
-      <button on.click={keys.switch_to(:typing)}>"Go back to the clues"</button>
+      <button on.click={focus.switch_to(:typing)}>"Go back to the clues"</button>
     }
   }
 }

@@ -1,9 +1,9 @@
-// What the keyboard does.
-import browser
+// What each key does.
 import widgets/shortcuts { Command }
 import ../rules/grid { Digit }
 import ./editor
-import ./player { Mode }
+import ./focus
+import ./player
 
 pub type Move =
   | cursor(across: Int, down: Int)
@@ -51,42 +51,6 @@ pub live commands = if player.mode == :typing {
 
 var listener = shortcuts.Listener()
 
-// Whether the focus is where a click left it, which isn't where the person chose to send the keys.
-var is_after_click = false
-
-// The focus comes back here from a menu, a dialog, a toast or another window, which isn't a move.
-var last_button: browser.Element? = none
-
-// Menus and dialogs keep some events to themselves, so those are heard on their way down.
-pub fn watch_focus(page: HTMLElement) {
-  page.on_pointerdown(event => notice_click(event), capture: true)
-  page.on_focusin(event => notice_focus(event))
-  document.on_keydown(event => notice_tab(event), capture: true)
-}
-
-// Menus and toasts are popovers.
-fn button_of(event: Event) -> browser.Element? {
-  event.target?.as<browser.Element>()?.closest("button:enabled:not(dialog *, [popover] *)")
-}
-
-fn notice_click(event: Event) {
-  @is_after_click = true
-  if button_of(event) is some(button) { @last_button = button }
-}
-
-// The page hears no key when the focus comes by a screen reader, or from the browser's own bars.
-fn notice_focus(event: Event) {
-  button = button_of(event) else return
-  if @last_button != button { @is_after_click = false }
-  @last_button = button
-}
-
-// A Tab reaches even the button that was clicked, unless it's pressed in a dialog.
-fn notice_tab(key: KeyboardEvent) {
-  if key.key != "Tab" or key.ctrl_key or key.meta_key or key.alt_key { return }
-  if Window.find("dialog", "id").is_empty() { @is_after_click = false }
-}
-
 pub fn press(key: KeyEvent) {
   // A dialog keeps every key to itself, but a menu passes on those that it has no use for.
   if not Window.find("[role=menu]", "role").is_empty() { return }
@@ -112,7 +76,7 @@ pub fn make(move: Move) {
     :choose => player.choose_again()
   }
 
-  focus_mode()
+  focus.hand_to_grid()
 }
 
 // A zero or a dot is a blank, as it is in a puzzle's text.
@@ -121,30 +85,18 @@ fn type_in(key: KeyEvent) {
   number = (if key.key == "." { some(0) } else { key.key.to_int() }) else return
   key.prevent_default()
   editor.write(Digit.of(number))
-  focus_cursor()
+  focus.hand_to_cursor()
 }
 
 // Space skips a blank, unless it's for a button or a tab that was reached by keyboard.
 fn press_space(key: KeyEvent) {
-  is_on_button = not Window.find("button:focus:enabled:not(.square)", "id").is_empty()
-  if is_on_button and not @is_after_click { return }
+  if focus.is_on_button_by_keyboard() { return }
   key.prevent_default()
   editor.move_on()
-  focus_cursor()
+  focus.hand_to_cursor()
 }
 
 // The tabs and the slider have their own use for these keys.
 pub fn press_on_control(key: KeyEvent) {
   if key.key is "ArrowLeft" | "ArrowRight" | "Home" | "End" { key.stop_propagation() }
 }
-
-pub fn switch_to(mode: Mode) {
-  player.show(mode)
-  focus_mode()
-}
-
-pub fn focus_mode() {
-  if player.mode == :typing or player.is_choosing { focus_cursor() } else { Window.focus("grid") }
-}
-
-pub fn focus_cursor() { Window.focus("square-{editor.cursor}") }

@@ -4,12 +4,12 @@ import router
 import widgets/toasts
 import ../rules/puzzle { Puzzle, parse_puzzle }
 import ./editor
-import ./keys
+import ./focus
 import ./player { Mode }
 
 pub fn open_puzzle(puzzle: Puzzle, mode: Mode) {
   editor.open(puzzle)
-  keys.switch_to(mode)
+  focus.switch_to(mode)
 }
 
 pub action copy_link() {

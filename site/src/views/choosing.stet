@@ -2,6 +2,7 @@
 import icons { Icon }
 import ../explain/names { square_name }
 import ../rules/grid { Square }
+import ../state/focus
 import ../state/keys
 import ../state/player
 
@@ -31,7 +32,7 @@ pub view ChoosingPanel() {
           <button
             on.click={
               player.pick(near.square)
-              keys.focus_mode()
+              focus.hand_to_grid()
             }
           >
             "{square_name(near.square)} · {near.steps.with_noun("step", "steps")}"

@@ -2,12 +2,13 @@ import icons { Icon }
 import ../explain/verdicts { finding, what_was_corrected }
 import ../rules/grid { all_digits }
 import ../state/editor { Pen }
+import ../state/focus
 import ../state/keys
 import ../state/player
 
 fn take_up(pen: Pen) {
   editor.use_pen(pen)
-  keys.focus_cursor()
+  focus.hand_to_cursor()
 }
 
 pub view TypingPanel() {
@@ -25,7 +26,7 @@ pub view TypingPanel() {
   if editor.reviewed.replay is not none {
     <div class="onward">
       <button class="primary" on.click={keys.make(:choose)}>"Explain one square"</button>
-      <button on.click={keys.switch_to(:whole)}>"Replay it all"</button>
+      <button on.click={focus.switch_to(:whole)}>"Replay it all"</button>
     </div>
   }
 }
@@ -69,7 +70,7 @@ pub view FindingView() {
   fn correct() {
     editor.correct_entries()
     player.start_over()
-    keys.focus_mode()
+    focus.hand_to_grid()
 
     // On a phone, going to the grid can scroll the list off the screen.
     Window.scroll_into_view("corrected")
