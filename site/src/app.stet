@@ -4,16 +4,16 @@ import widgets/toasts
 import widgets/tooltips
 import ./rules/review { review, verdict_on }
 import ./rules/search { solutions_of }
-import ./state/editor
 import ./state/focus
 import ./state/keys
 import ./state/player { Mode }
 import ./views/board_view { BoardView }
 import ./views/choosing { ChoosingPanel }
-import ./views/help { Legend }
+import ./views/findings { Findings }
+import ./views/legend { Legend }
 import ./views/replay_panel { ReplayPanel }
 import ./views/toolbar { Toolbar }
-import ./views/typing { CorrectedList, FindingView, TypingPanel }
+import ./views/typing { TypingPanel }
 
 // The search guesses, so all that it may give is the review's verdict on what was typed.
 claim never uses solutions_of except [verdict_on]
@@ -63,8 +63,7 @@ view PanelContent() {
   if player.mode == :typing {
     <TypingPanel/>
   } else {
-    <CorrectedList/>
-    if editor.reviewed.verdict is not :proper([]) { <FindingView/> }
+    <Findings/>
     if player.is_choosing {
       <ChoosingPanel/>
     } else if player.replay is some(replay) {

@@ -119,10 +119,7 @@ fn move_to(wanted: Int) {
 task follow_puzzle {
   restart on editor.puzzle
 
-  if not editor.is_first_visit { start_over() }
-}
-
-pub fn start_over() {
+  if editor.is_first_visit { return }
   (@whole_position, @trimmed_position) = (0, 0)
   @target = none
   @supposed = []

@@ -1,10 +1,9 @@
 import icons { Icon }
-import ../explain/verdicts { finding, what_was_corrected }
 import ../rules/grid { all_digits }
 import ../state/editor { Pen }
 import ../state/focus
 import ../state/keys
-import ../state/player
+import ./findings { Findings }
 
 fn take_up(pen: Pen) {
   editor.use_pen(pen)
@@ -21,8 +20,7 @@ pub view TypingPanel() {
     </button>
   </div>
   <Keypad/>
-  <CorrectedList/>
-  <FindingView/>
+  <Findings/>
   if editor.reviewed.replay is not none {
     <div class="onward">
       <button class="primary" on.click={keys.make(:choose)}>"Explain one square"</button>
@@ -59,35 +57,4 @@ view Keypad() {
       :entry => "Choose a square, and type the digit that you wrote there."
     }
   </p>
-}
-
-pub view FindingView() {
-  live found = finding(editor.reviewed, editor.puzzle)
-  live correctable = editor.reviewed.corrections.size
-
-  // The button is about to go, so it hands the focus on. Where that belongs depends on the replay,
-  // which wouldn't start over by itself until afterward.
-  fn correct() {
-    editor.correct_entries()
-    player.start_over()
-    focus.hand_to_grid()
-
-    // On a phone, going to the grid can scroll the list off the screen.
-    Window.scroll_into_view("corrected")
-  }
-
-  <div class="finding" data-tone={@found.tone.name} role="status">
-    <strong>{@found.headline}</strong>
-    <p>{@found.detail}</p>
-    if @correctable > 0 {
-      <button on.click={correct()}>
-        if @correctable == 1 { "Correct it" } else { "Correct them" }
-      </button>
-    }
-  </div>
-}
-
-pub view CorrectedList() {
-  if editor.just_corrected.is_empty() { return }
-  <p id="corrected" class="corrected" role="status">{what_was_corrected(editor.just_corrected)}</p>
 }
