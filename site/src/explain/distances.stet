@@ -2,7 +2,7 @@
 import ../rules/grid { Square, all_squares }
 import ../rules/puzzle { Puzzle }
 import ../rules/replay { Replay, is_by_the_book }
-import ../rules/trim { openings_of, route_to, trim }
+import ../rules/trim { head_starts_of, route_to, trim }
 import ./picture { Picture, board_picture }
 
 pub data Distance { key square: Square, steps: Int }
@@ -16,28 +16,28 @@ pub fn distances(whole: Replay) -> List<Distance> {
   }
 
   claim if is_by_the_book(whole) {
-    every distance in result { is_true_of(distance, whole) }
+    every distance in result { is_replay_length(distance, whole) }
   }
 
   claim every i in 1..result.size { result[i - 1].steps <= result[i].steps }
   claim terminates
   claim never panics except ["deep recursion"]
 
-  openings = openings_of(whole)
+  head_starts = head_starts_of(whole)
   var found = List<Distance>()
   for i, step in whole.steps {
     invariant if is_by_the_book(whole) {
-      every distance in found { is_true_of(distance, whole) }
+      every distance in found { is_replay_length(distance, whole) }
     }
 
     placed = step.deduction.placed else continue
-    found.push(Distance { square: placed.square, steps: route_to(whole, i, openings).size })
+    found.push(Distance { square: placed.square, steps: route_to(whole, i, head_starts).size })
   }
 
   found.sorted_by(distance => (distance.steps, distance.square))
 }
 
-spec fn is_true_of(distance: Distance, whole: Replay) -> Bool {
+spec fn is_replay_length(distance: Distance, whole: Replay) -> Bool {
   if trim(whole, distance.square) returns some(trimmed) {
     trimmed.replay.steps.size == distance.steps
   }

@@ -66,7 +66,7 @@ pub fn typed_picture(puzzle: Puzzle, wrong: [Square]) -> Picture {
 pub fn board_picture(puzzle: Puzzle, replay: Replay, steps_done: Int) -> Picture {
   claim result.squares.size == 81
   claim every square in 0..81 {
-    has_marks_of(result.squares[square], replay.boards[steps_done], square)
+    shows_candidates(result.squares[square], replay.boards[steps_done], square)
   }
 
   prove every square in 0..81 { all_squares[square] == square }
@@ -84,7 +84,7 @@ pub fn board_picture(puzzle: Puzzle, replay: Replay, steps_done: Int) -> Picture
   }
 }
 
-spec fn has_marks_of(shown: SquarePicture, board: Board, square: Square) -> Bool {
+spec fn shows_candidates(shown: SquarePicture, board: Board, square: Square) -> Bool {
   shown.square == square and every digit: Digit {
     (any mark in shown.marks { mark.digit == digit }) == board.is_penciled(Mark { square, digit })
   }

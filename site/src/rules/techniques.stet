@@ -4,7 +4,7 @@ import ./chains { ChainKind, kinds_are_as_defined, shortest_chain }
 import ./deduction { Deduction, Pattern }
 import ./definitions { is_chain, is_lost_to_chain, technique_of, yields, yields_nothing }
 import ./grid { EitherOr, Mark, Square, clash }
-import ./patterns { are_singles, cross_out, has_lone_candidate, place, place_nothing }
+import ./patterns { all_clear_rivals, cross_out, has_lone_candidate, place, place_nothing }
 
 // From the easiest to the hardest.
 pub table Technique | title: Str {
@@ -79,7 +79,7 @@ pub spec fn Step.is_easiest_on(self, board: Board) -> Bool {
 // There are too many chains to list, so `find` searches for those.
 pub fn Technique.patterns(self, board: Board) -> List<Pattern> {
   proved require @chain_kind() is none
-  claim if @is_single() { are_singles(result, board) } else { place_nothing(result, board) }
+  claim if @is_single() { all_clear_rivals(result, board) } else { place_nothing(result, board) }
   claim if board.is_tidy() {
     every mark: Mark {
       yields(self, board, mark)

@@ -65,9 +65,9 @@ pub fn trim(whole: Replay, square: Square) -> Trimmed? {
 
   // So the steps can be counted without building the replay.
   claim if is_by_the_book(whole) and result is some(trimmed) {
-    openings_of(whole) returns _ and every i in 0..whole.steps.size {
+    head_starts_of(whole) returns _ and every i in 0..whole.steps.size {
       if whole.steps[i].fills(square) {
-        trimmed.replay.steps.size == route_to(whole, i, openings_of(whole)).size
+        trimmed.replay.steps.size == route_to(whole, i, head_starts_of(whole)).size
       }
     }
   }
@@ -78,7 +78,7 @@ pub fn trim(whole: Replay, square: Square) -> Trimmed? {
 
   goal = try whole.steps.find_where(step => step.fills(square))
   proof fills_once(whole, goal)
-  origins = route_to(whole, goal, openings_of(whole))
+  origins = route_to(whole, goal, head_starts_of(whole))
   var replay = Replay(whole.start())
   for i, origin in origins {
     // The rest of the route still follows from here, and has nothing to spare.
@@ -92,7 +92,7 @@ pub fn trim(whole: Replay, square: Square) -> Trimmed? {
     }
 
     proof stops_in_time(replay.end(), whole.steps, origins[i..])
-    spec planned = after(replay.end(), whole.steps[origin])
+    spec planned = board_after_step(replay.end(), whole.steps[origin])
     replay.add(argued_on(replay.end(), whole.steps[origin]))
     proof still_follows(planned, replay.end(), whole.steps, origins[i + 1..])
     proof had_no_spare(replay.end(), planned, whole.steps, origins[i + 1..])
@@ -123,12 +123,12 @@ pub proof fn takes_the_fewest_singles(whole: Replay, run: [Mark], square: Square
   require run.size <= 3
   claim if trim(whole, square) returns some(trimmed) { trimmed.replay.steps.size <= run.size }
 
-  if not (openings_of(whole) returns _) { return }
+  if not (head_starts_of(whole) returns _) { return }
   places_by_singles(whole, run)
   answer = run[run.size - 1]
   goal = whole.steps.find_where(step => step.deduction.placed == answer) else never
-  openings = openings_of(whole)
-  some_opening_leads_to(whole, openings, openings[0], run, goal)
+  head_starts = head_starts_of(whole)
+  some_head_start_leads_to(whole, head_starts, head_starts[0], run, goal)
 }
 
 // A square's replay has other pencil marks than the whole replay, but its chains are there to see.
@@ -165,7 +165,7 @@ fn argued_on(board: Board, step: Step) -> Step {
   claim result.deduction.follows_from(board) and is_justified(result, board)
   claim stands_for(result, step) and is_rightly_named(result, board)
   claim every mark: Mark {
-    result.deduction.applied_to(board).has(mark) == after(board, step).has(mark)
+    result.deduction.applied_to(board).has(mark) == board_after_step(board, step).has(mark)
   }
 
   mark = step.deduction.placed else return step
@@ -177,23 +177,23 @@ fn argued_on(board: Board, step: Step) -> Step {
 }
 
 // Which of the whole replay's steps to take, to end with the one at `goal`.
-pub fn route_to(whole: Replay, goal: Int, openings: [Opening]) -> List<Int> {
+pub fn route_to(whole: Replay, goal: Int, head_starts: [HeadStart]) -> List<Int> {
   require whole.steps.get(goal)?.deduction.placed is not none
-  proved require every opening in openings { opens(opening, whole) }
+  proved require every head_start in head_starts { is_head_start(head_start, whole) }
   claim result.last() == goal and are_in(result, whole.steps)
-  claim are_rising(result, 0, goal + 1) or are_singles(result, whole.steps)
+  claim are_ordered_within(result, 0, goal + 1) or picks_only_singles(result, whole.steps)
   claim can_follow(whole.start(), whole.steps, result)
   claim has_no_spare(whole.start(), whole.steps, result)
 
-  claim if are_shortest_first(openings) {
-    every opening in openings {
-      if can_take(opening.board, whole.steps[goal]) { result.size <= opening.route.size + 1 }
+  claim if are_shortest_first(head_starts) {
+    every head_start in head_starts {
+      if can_take(head_start.board, whole.steps[goal]) { result.size <= head_start.route.size + 1 }
     }
   }
 
-  if openings.first_where(it => can_take(it.board, whole.steps[goal])) is some(opening) {
-    route = opening.route + [goal]
-    proof one_more_follows(whole.start(), whole.steps, opening.route, goal, route)
+  if head_starts.first_where(it => can_take(it.board, whole.steps[goal])) is some(head_start) {
+    route = head_start.route + [goal]
+    proof one_more_follows(whole.start(), whole.steps, head_start.route, goal, route)
     return without_spares(whole.start(), whole.steps, route)
   }
 
@@ -203,41 +203,42 @@ pub fn route_to(whole: Replay, goal: Int, openings: [Opening]) -> List<Int> {
 }
 
 // Some singles that a replay could begin with, and the board after them.
-pub type Opening { route: List<Int>, board: Board }
+pub type HeadStart { route: List<Int>, board: Board }
 
-// Every opening of up to two singles, with the shortest first. All of the squares can share these.
-pub fn openings_of(whole: Replay) -> List<Opening> {
-  claim every opening in result { opens(opening, whole) }
-  claim are_shortest_first(result) and are_all_openings(result, whole)
+// Every head start of up to two singles, with the shortest first. All of the squares can share
+// these.
+pub fn head_starts_of(whole: Replay) -> List<HeadStart> {
+  claim every head_start in result { is_head_start(head_start, whole) }
+  claim are_shortest_first(result) and are_all_head_starts(result, whole)
   claim never panics
 
-  empty = Opening { route: [], board: whole.start() }
+  empty = HeadStart { route: [], board: whole.start() }
   ones = with_one_more(whole, empty)
-  twos = ones.flat_map(opening => with_one_more(whole, opening))
+  twos = ones.flat_map(head_start => with_one_more(whole, head_start))
   spec all = [empty] + ones + twos
   proof still_go_on(ones, all, empty, whole.steps)
-  prove every opening in ones { go_on_from(all, opening, whole.steps) } by {
-    still_go_on(with_one_more(whole, opening), all, opening, whole.steps)
+  prove every head_start in ones { go_on_from(all, head_start, whole.steps) } by {
+    still_go_on(with_one_more(whole, head_start), all, head_start, whole.steps)
   }
 
   [empty] + ones + twos
 }
 
-fn with_one_more(whole: Replay, opening: Opening) -> List<Opening> {
-  proved require opens(opening, whole)
+fn with_one_more(whole: Replay, head_start: HeadStart) -> List<HeadStart> {
+  proved require is_head_start(head_start, whole)
   claim every found in result {
-    opens(found, whole) and found.route.size == opening.route.size + 1
+    is_head_start(found, whole) and found.route.size == head_start.route.size + 1
   }
 
-  claim go_on_from(result, opening, whole.steps)
+  claim go_on_from(result, head_start, whole.steps)
 
-  var longer = List<Opening>()
+  var longer = List<HeadStart>()
   for i, step in whole.steps {
     mark = step.deduction.placed else continue
-    if opening.board.is_open(mark.square) and can_take(opening.board, step) {
-      route = opening.route + [i]
-      proof one_more_follows(whole.start(), whole.steps, opening.route, i, route)
-      longer.push(Opening { route, board: after(opening.board, step) })
+    if head_start.board.is_open(mark.square) and can_take(head_start.board, step) {
+      route = head_start.route + [i]
+      proof one_more_follows(whole.start(), whole.steps, head_start.route, i, route)
+      longer.push(HeadStart { route, board: board_after_step(head_start.board, step) })
     }
   }
 
@@ -253,13 +254,13 @@ fn without_spares(board: Board, steps: [Step], route: [Int]) -> List<Int> {
   claim result.last() == route.last() and every position in result { route.has(position) }
   claim every from: Int {
     every to: Int {
-      if are_rising(route, from, to) { are_rising(result, from, to) }
+      if are_ordered_within(route, from, to) { are_ordered_within(result, from, to) }
     }
   }
 
   if route.size <= 1 { return route }
-  later = without_spares(after(board, steps[route[0]]), steps, route[1..])
-  proof had_no_spare(board, after(board, steps[route[0]]), steps, later)
+  later = without_spares(board_after_step(board, steps[route[0]]), steps, route[1..])
+  proof had_no_spare(board, board_after_step(board, steps[route[0]]), steps, later)
   if can_follow(board, steps, later) { later } else { [route[0]] + later }
 }
 
@@ -267,7 +268,8 @@ fn can_follow(board: Board, steps: [Step], route: [Int]) -> Bool {
   proved require are_in(route, steps)
 
   next = route.first() else return true
-  can_take(board, steps[next]) and can_follow(after(board, steps[next]), steps, route[1..])
+  can_take(board, steps[next])
+    and can_follow(board_after_step(board, steps[next]), steps, route[1..])
 }
 
 // For a step that fills a square, any single that fills it will do.
@@ -282,7 +284,7 @@ fn can_take(board: Board, step: Step) -> Bool {
   }
 }
 
-fn after(take board: Board, step: Step) -> Board {
+fn board_after_step(take board: Board, step: Step) -> Board {
   claim every mark: Mark {
     result.has(mark) == ((old board).has(mark) and not removes(step, mark))
   }
@@ -295,14 +297,14 @@ fn after(take board: Board, step: Step) -> Board {
 // a step only if that's the earliest to cross out a mark that the kept steps still need gone.
 fn steps_behind(whole: Replay, goal: Int) -> List<Int> {
   require 0 <= goal < whole.steps.size
-  claim result.last() == goal and are_rising(result, 0, goal + 1)
+  claim result.last() == goal and are_ordered_within(result, 0, goal + 1)
   claim every mark: Mark {
     if rely_on(whole.steps, result, mark) { not whole.start().has(mark) }
   }
 
   var kept: List<Int> = [goal], in_the_way = whole.steps[goal].deduction.relies_on
   for i in reverse 0..goal {
-    invariant kept.last() == goal and are_rising(kept, i, goal + 1)
+    invariant kept.last() == goal and are_ordered_within(kept, i, goal + 1)
     invariant every mark: Mark {
       if rely_on(whole.steps, kept, mark) { in_the_way.has(mark) }
     }
@@ -336,7 +338,7 @@ spec fn is_justified(step: Step, board: Board) -> Bool {
 
 spec fn are_justified(steps: [Step], board: Board) -> Bool {
   first = steps.first() else return true
-  is_justified(first, board) and are_justified(steps[1..], after(board, first))
+  is_justified(first, board) and are_justified(steps[1..], board_after_step(board, first))
 }
 
 spec fn removes(step: Step, mark: Mark) -> Bool {
@@ -349,7 +351,7 @@ spec fn removes(step: Step, mark: Mark) -> Bool {
 
 spec fn is_excerpt(part: [Step], whole: [Step], positions: [Int]) -> Bool {
   part.size == positions.size
-    and (are_rising(positions, 0, whole.size) or has_only_singles(part))
+    and (are_ordered_within(positions, 0, whole.size) or has_only_singles(part))
     and every i in 0..part.size { stands_for(part[i], whole[positions[i]]) }
 }
 
@@ -372,7 +374,7 @@ spec fn is_rightly_named(step: Step, board: Board) -> Bool {
     == if board.leaves_only(mark, :digit_for(mark.square)) { :naked_single } else { :hidden_single }
 }
 
-spec fn are_rising(positions: [Int], from: Int, to: Int) -> Bool {
+spec fn are_ordered_within(positions: [Int], from: Int, to: Int) -> Bool {
   (every position in positions { from <= position < to })
     and every i in 1..positions.size { positions[i - 1] < positions[i] }
 }

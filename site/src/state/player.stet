@@ -100,7 +100,7 @@ pub fn choose_again() {
 
 // Any move by hand stops the playing.
 pub fn go_to(wanted: Int) {
-  move_to(wanted.clamp(0, @last_position))
+  set_position(wanted.clamp(0, @last_position))
   @is_playing = false
 }
 
@@ -110,7 +110,7 @@ pub fn suppose(marks: List<Mark>) {
   @is_playing = false
 }
 
-fn move_to(wanted: Int) {
+fn set_position(wanted: Int) {
   @supposed = []
   if @mode == :whole { @whole_position = wanted } else { @trimmed_position = wanted }
 }
@@ -127,7 +127,7 @@ task follow_puzzle {
 }
 
 pub fn toggle_playing() {
-  if @scene == :ending { move_to(0) }
+  if @scene == :ending { set_position(0) }
   @is_playing = not @is_playing
 }
 
@@ -135,7 +135,7 @@ task play {
   run while @is_playing
 
   loop {
-    move_to(@position + 1)
+    set_position(@position + 1)
     if @scene == :ending { break }
     await sleep(reading_time())
   }

@@ -4,7 +4,7 @@ import widgets/menus
 import ../examples { Example }
 import ../rules/puzzle { Puzzle, parse_puzzle }
 import ../state/editor
-import ../state/opening { open_puzzle }
+import ../state/transfer { open_puzzle }
 import ./help { HelpDialog }
 
 pub view Toolbar() {
@@ -26,7 +26,7 @@ pub view Toolbar() {
       }
       <EarlierPuzzles/>
     </menus.Menu>
-    <button class="ghost" on.click={opening.copy_link()}>"Copy link"</button>
+    <button class="ghost" on.click={transfer.copy_link()}>"Copy link"</button>
     <button class="ghost" on.click={@shows_help = true}>"Help"</button>
   </div>
   if @shows_help { <HelpDialog on.close={@shows_help = false}/> }

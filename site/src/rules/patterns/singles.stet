@@ -18,7 +18,7 @@ pub fn naked_singles(board: Board) -> List<Pattern> {
     every mark: Mark { place(result, board, mark) == is_naked_single(board, mark) }
   }
 
-  claim are_singles(result, board)
+  claim all_clear_rivals(result, board)
 
   prove every need: Need { square_needs.has(need) == (need is :digit_for(_)) } by {
     need_is_listed(need)
@@ -36,7 +36,7 @@ pub fn hidden_singles(board: Board) -> List<Pattern> {
     every mark: Mark { place(result, board, mark) == is_hidden_single(board, mark) }
   }
 
-  claim are_singles(result, board)
+  claim all_clear_rivals(result, board)
 
   prove every need: Need { house_needs.has(need) == (need is :home_in(_, _)) } by {
     need_is_listed(need)
@@ -57,7 +57,7 @@ pub spec fn place(patterns: [Pattern], board: Board, mark: Mark) -> Bool {
 }
 
 // Each one places a digit, and aims at all of that digit's rivals.
-pub spec fn are_singles(patterns: [Pattern], board: Board) -> Bool {
+pub spec fn all_clear_rivals(patterns: [Pattern], board: Board) -> Bool {
   every pattern in patterns { clears_rivals(pattern, board) }
 }
 
@@ -74,7 +74,7 @@ fn singles(board: Board, needs: [Need]) -> List<Pattern> {
     }
   }
 
-  claim are_singles(result, board)
+  claim all_clear_rivals(result, board)
 
   needs.filter_map(need => single(board, need))
 }

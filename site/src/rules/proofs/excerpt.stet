@@ -4,7 +4,8 @@ part of trim
 
 proof fn excerpt_has_its_chain(whole: Replay, part: Replay, origins: [Int], at: Int) {
   require is_by_the_book(whole) and part.start() == whole.start()
-  require are_rising(origins, 0, whole.steps.size) and is_excerpt(part.steps, whole.steps, origins)
+  require are_ordered_within(origins, 0, whole.steps.size)
+    and is_excerpt(part.steps, whole.steps, origins)
   require 0 <= at < part.steps.size
   claim has_its_chain(part.steps[at].deduction, part.boards[at])
 
@@ -22,7 +23,8 @@ spec fn has_marks_of(wide: Board, narrow: Board) -> Bool {
 
 proof fn keeps_its_marks(whole: Replay, part: Replay, origins: [Int], at: Int) {
   require is_by_the_book(whole) and part.start() == whole.start()
-  require are_rising(origins, 0, whole.steps.size) and is_excerpt(part.steps, whole.steps, origins)
+  require are_ordered_within(origins, 0, whole.steps.size)
+    and is_excerpt(part.steps, whole.steps, origins)
   require 0 <= at < part.steps.size
   claim has_marks_of(part.boards[at], whole.boards[origins[at]])
 

@@ -66,65 +66,68 @@ proof fn no_rival_is_right(board: Board, mark: Mark, solution: Solution) {
   if board.need_forcing(mark) is some(need) { options_are_exact(board, need) }
 }
 
-spec fn are_shortest_first(openings: [Opening]) -> Bool {
-  every later in 0..openings.size {
-    every earlier in 0..later { openings[earlier].route.size <= openings[later].route.size }
+spec fn are_shortest_first(head_starts: [HeadStart]) -> Bool {
+  every later in 0..head_starts.size {
+    every earlier in 0..later {
+      head_starts[earlier].route.size <= head_starts[later].route.size
+    }
   }
 }
 
-spec fn are_all_openings(openings: [Opening], whole: Replay) -> Bool {
-  openings.first() is some(empty)
+spec fn are_all_head_starts(head_starts: [HeadStart], whole: Replay) -> Bool {
+  head_starts.first() is some(empty)
     and empty.route.is_empty()
     and empty.board == whole.start()
-    and every opening in openings {
-      if opening.route.size < 2 { go_on_from(openings, opening, whole.steps) }
+    and every head_start in head_starts {
+      if head_start.route.size < 2 { go_on_from(head_starts, head_start, whole.steps) }
     }
 }
 
-spec fn go_on_from(openings: [Opening], opening: Opening, steps: [Step]) -> Bool {
+spec fn go_on_from(head_starts: [HeadStart], head_start: HeadStart, steps: [Step]) -> Bool {
   opaque
 
-  every step in steps { go_on_with(openings, opening, step) }
+  every step in steps { go_on_with(head_starts, head_start, step) }
 }
 
-// If the step could come next in the opening, one of the others takes it there.
-spec fn go_on_with(openings: [Opening], opening: Opening, step: Step) -> Bool {
+// If the step could come next in the head start, one of the others takes it there.
+spec fn go_on_with(head_starts: [HeadStart], head_start: HeadStart, step: Step) -> Bool {
   if step.deduction.placed is some(mark)
-      and opening.board.is_open(mark.square)
-      and can_take(opening.board, step) {
-    any longer in openings {
-      longer.route.size == opening.route.size + 1 and longer.board == after(opening.board, step)
+      and head_start.board.is_open(mark.square)
+      and can_take(head_start.board, step) {
+    any longer in head_starts {
+      longer.route.size == head_start.route.size + 1
+        and longer.board == board_after_step(head_start.board, step)
     }
   }
 }
 
-proof fn still_go_on(some_of: [Opening], all: [Opening], opening: Opening, steps: [Step]) {
-  require go_on_from(some_of, opening, steps) and every it in some_of { all.has(it) }
-  claim go_on_from(all, opening, steps)
+proof fn still_go_on(some_of: [HeadStart], all: [HeadStart], head_start: HeadStart, steps: [Step]) {
+  require go_on_from(some_of, head_start, steps) and every it in some_of { all.has(it) }
+  claim go_on_from(all, head_start, steps)
 }
 
-proof fn some_opening_leads_to(
+proof fn some_head_start_leads_to(
   whole: Replay,
-  openings: [Opening],
-  from: Opening,
+  head_starts: [HeadStart],
+  from: HeadStart,
   run: [Mark],
   goal: Int,
 ) {
-  require are_all_openings(openings, whole) and openings.has(from) and from.board.is_tidy()
+  require are_all_head_starts(head_starts, whole) and head_starts.has(from) and from.board.is_tidy()
   require are_singles_in_turn(run, from.board) and 1 <= run.size <= 3 - from.route.size
   require every mark in run { is_placed_by_singles(mark, whole) }
   require 0 <= goal < whole.steps.size and whole.steps[goal].deduction.placed == run.last()
-  claim any opening in openings {
-    opening.route.size == from.route.size + run.size - 1
-      and can_take(opening.board, whole.steps[goal])
+  claim any head_start in head_starts {
+    head_start.route.size == from.route.size + run.size - 1
+      and can_take(head_start.board, whole.steps[goal])
   }
 
   a_single_has_no_rival(from.board, run[0])
   if run.size == 1 { return }
   step = whole.steps.first_where(it => it.deduction.placed == run[0]) else never
-  prove go_on_with(openings, from, step) and can_take(from.board, step)
-  next = openings.first_where(
-    it => it.route.size == from.route.size + 1 and it.board == after(from.board, step)
+  prove go_on_with(head_starts, from, step) and can_take(from.board, step)
+  next = head_starts.first_where(
+    it => it.route.size == from.route.size + 1 and it.board == board_after_step(from.board, step)
   ) else never
-  some_opening_leads_to(whole, openings, next, run[1..], goal)
+  some_head_start_leads_to(whole, head_starts, next, run[1..], goal)
 }

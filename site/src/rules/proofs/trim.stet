@@ -5,7 +5,7 @@ spec fn are_in(route: [Int], steps: [Step]) -> Bool {
   every position in route { 0 <= position < steps.size }
 }
 
-spec fn are_singles(route: [Int], steps: [Step]) -> Bool {
+spec fn picks_only_singles(route: [Int], steps: [Step]) -> Bool {
   every position in route { steps.get(position)?.deduction.placed is not none }
 }
 
@@ -13,19 +13,19 @@ spec fn has_no_spare(board: Board, steps: [Step], route: [Int]) -> Bool {
   if route.size <= 1 { return true }
   are_in(route, steps)
     and not can_follow(board, steps, route[1..])
-    and has_no_spare(after(board, steps[route[0]]), steps, route[1..])
+    and has_no_spare(board_after_step(board, steps[route[0]]), steps, route[1..])
 }
 
-spec fn board_after(board: Board, steps: [Step], route: [Int]) -> Board {
+spec fn board_after_route(board: Board, steps: [Step], route: [Int]) -> Board {
   next = route.first() else return board
   step = steps.get(next) else return board
-  board_after(after(board, step), steps, route[1..])
+  board_after_route(board_after_step(board, step), steps, route[1..])
 }
 
-spec fn opens(opening: Opening, whole: Replay) -> Bool {
-  are_singles(opening.route, whole.steps)
-    and can_follow(whole.start(), whole.steps, opening.route)
-    and opening.board == board_after(whole.start(), whole.steps, opening.route)
+spec fn is_head_start(head_start: HeadStart, whole: Replay) -> Bool {
+  picks_only_singles(head_start.route, whole.steps)
+    and can_follow(whole.start(), whole.steps, head_start.route)
+    and head_start.board == board_after_route(whole.start(), whole.steps, head_start.route)
 }
 
 spec fn narrows_to(wide: Board, narrow: Board) -> Bool {
@@ -41,7 +41,12 @@ proof fn still_follows(wide: Board, narrow: Board, steps: [Step], route: [Int]) 
   if route.first() is some(next) {
     // Fewer marks mean fewer rivals.
     prove if can_take(wide, steps[next]) { can_take(narrow, steps[next]) }
-    still_follows(after(wide, steps[next]), after(narrow, steps[next]), steps, route[1..])
+    still_follows(
+      board_after_step(wide, steps[next]),
+      board_after_step(narrow, steps[next]),
+      steps,
+      route[1..],
+    )
   }
 }
 
@@ -51,7 +56,12 @@ proof fn had_no_spare(wide: Board, narrow: Board, steps: [Step], route: [Int]) {
 
   if route.first() is some(next) {
     still_follows(wide, narrow, steps, route[1..])
-    had_no_spare(after(wide, steps[next]), after(narrow, steps[next]), steps, route[1..])
+    had_no_spare(
+      board_after_step(wide, steps[next]),
+      board_after_step(narrow, steps[next]),
+      steps,
+      route[1..],
+    )
   }
 }
 
@@ -61,7 +71,7 @@ proof fn stops_in_time(board: Board, steps: [Step], route: [Int]) {
   claim if route.size > 1 { not can_take(board, steps[route[route.size - 1]]) }
 
   if route.size > 2 {
-    stops_in_time(after(board, steps[route[0]]), steps, route[1..])
+    stops_in_time(board_after_step(board, steps[route[0]]), steps, route[1..])
   }
 }
 
@@ -85,19 +95,20 @@ proof fn excerpt_follows(board: Board, steps: [Step], route: [Int]) {
 
   if route.first() is some(next) {
     can_take_what_follows(board, steps[next])
-    excerpt_follows(after(board, steps[next]), steps, route[1..])
+    excerpt_follows(board_after_step(board, steps[next]), steps, route[1..])
   }
 }
 
 proof fn one_more_follows(board: Board, steps: [Step], route: [Int], last: Int, longer: [Int]) {
   require longer == route + [last] and are_in(route, steps) and 0 <= last < steps.size
   require can_follow(board, steps, route)
-  require can_take(board_after(board, steps, route), steps[last])
+  require can_take(board_after_route(board, steps, route), steps[last])
   claim can_follow(board, steps, longer)
-  claim board_after(board, steps, longer) == after(board_after(board, steps, route), steps[last])
+  claim board_after_route(board, steps, longer)
+    == board_after_step(board_after_route(board, steps, route), steps[last])
 
   if route.first() is some(next) {
-    one_more_follows(after(board, steps[next]), steps, route[1..], last, longer[1..])
+    one_more_follows(board_after_step(board, steps[next]), steps, route[1..], last, longer[1..])
   }
 }
 
@@ -111,6 +122,6 @@ proof fn justified_steps_follow(board: Board, shown: [Step], steps: [Step], rout
   claim are_justified(shown, board) == can_follow(board, steps, route)
 
   if route.first() is some(next) {
-    justified_steps_follow(after(board, steps[next]), shown[1..], steps, route[1..])
+    justified_steps_follow(board_after_step(board, steps[next]), shown[1..], steps, route[1..])
   }
 }
