@@ -66,41 +66,6 @@ proof fn no_rival_is_right(board: Board, mark: Mark, solution: Solution) {
   if board.need_forcing(mark) is some(need) { options_are_exact(board, need) }
 }
 
-spec fn are_shortest_first(head_starts: [HeadStart]) -> Bool {
-  every later in 0..head_starts.size {
-    every earlier in 0..later {
-      head_starts[earlier].route.size <= head_starts[later].route.size
-    }
-  }
-}
-
-spec fn are_all_head_starts(head_starts: [HeadStart], whole: Replay) -> Bool {
-  head_starts.first() is some(empty)
-    and empty.route.is_empty()
-    and empty.board == whole.start()
-    and every head_start in head_starts {
-      if head_start.route.size < 2 { go_on_from(head_starts, head_start, whole.steps) }
-    }
-}
-
-spec fn go_on_from(head_starts: [HeadStart], head_start: HeadStart, steps: [Step]) -> Bool {
-  opaque
-
-  every step in steps { go_on_with(head_starts, head_start, step) }
-}
-
-// If the step could come next in the head start, one of the others takes it there.
-spec fn go_on_with(head_starts: [HeadStart], head_start: HeadStart, step: Step) -> Bool {
-  if step.deduction.placed is some(mark)
-      and head_start.board.is_open(mark.square)
-      and can_take(head_start.board, step) {
-    any longer in head_starts {
-      longer.route.size == head_start.route.size + 1
-        and longer.board == board_after_step(head_start.board, step)
-    }
-  }
-}
-
 proof fn still_go_on(some_of: [HeadStart], all: [HeadStart], head_start: HeadStart, steps: [Step]) {
   require go_on_from(some_of, head_start, steps) and every it in some_of { all.has(it) }
   claim go_on_from(all, head_start, steps)

@@ -1,33 +1,6 @@
 // These rest on one idea: crossing out more marks never stops a step from following.
 part of trim
 
-spec fn are_in(route: [Int], steps: [Step]) -> Bool {
-  every position in route { 0 <= position < steps.size }
-}
-
-spec fn picks_only_singles(route: [Int], steps: [Step]) -> Bool {
-  every position in route { steps.get(position)?.deduction.placed is not none }
-}
-
-spec fn has_no_spare(board: Board, steps: [Step], route: [Int]) -> Bool {
-  if route.size <= 1 { return true }
-  are_in(route, steps)
-    and not can_follow(board, steps, route[1..])
-    and has_no_spare(board_after_step(board, steps[route[0]]), steps, route[1..])
-}
-
-spec fn board_after_route(board: Board, steps: [Step], route: [Int]) -> Board {
-  next = route.first() else return board
-  step = steps.get(next) else return board
-  board_after_route(board_after_step(board, step), steps, route[1..])
-}
-
-spec fn is_head_start(head_start: HeadStart, whole: Replay) -> Bool {
-  picks_only_singles(head_start.route, whole.steps)
-    and can_follow(whole.start(), whole.steps, head_start.route)
-    and head_start.board == board_after_route(whole.start(), whole.steps, head_start.route)
-}
-
 spec fn narrows_to(wide: Board, narrow: Board) -> Bool {
   every mark: Mark {
     if narrow.has(mark) { wide.has(mark) }
