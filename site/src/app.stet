@@ -2,8 +2,9 @@ import browser
 import widgets/tabs
 import widgets/toasts
 import widgets/tooltips
-import ./rules/review { review, verdict_on }
+import ./rules/review { review }
 import ./rules/search { solutions_of }
+import ./rules/verdict { verdict_on }
 import ./state/focus
 import ./state/keys
 import ./state/player { Mode }

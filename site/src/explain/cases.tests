@@ -2,8 +2,9 @@ import ../rules/drawn { Kind, draw }
 import ../rules/grid { Square }
 import ../rules/helpers { puzzle_of }
 import ../rules/puzzles
-import ../rules/review { fewest_clues, review }
+import ../rules/review { review }
 import ../rules/trim { trim }
+import ../rules/verdict { fewest_clues }
 
 fn shows_ruling_out(picture: Picture, mark: Mark, gone: Mark) -> Bool {
   clash(mark, gone)

@@ -2,7 +2,8 @@
 import ../rules/corrections { Correction }
 import ../rules/grid { Square }
 import ../rules/puzzle { Puzzle }
-import ../rules/review { Review, Verdict, fewest_clues }
+import ../rules/review { Review }
+import ../rules/verdict { Verdict, fewest_clues }
 import ./names { listed, square_name, square_names }
 
 pub type Tone = neutral | success | warning | danger

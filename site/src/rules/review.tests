@@ -1,5 +1,5 @@
 import ./drawn { Kind, draw }
-import ./grid { Digit }
+import ./grid { Digit, all_squares }
 import ./helpers { at, grid_of, puzzle_of, right_digits, with_entries }
 import ./puzzles
 
