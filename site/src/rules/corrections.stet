@@ -2,6 +2,8 @@
 import ./grid { Digit, Solution, Square, is_rising }
 import ./puzzle { Puzzle }
 import ./replay { Replay }
+import ./review { Review, review }
+import ./verdict { named_entries }
 
 pub data Correction { square: Square, from: Digit, to: Digit }
 
@@ -49,4 +51,64 @@ pub fn corrected(puzzle: Puzzle, corrections: [Correction]) -> Puzzle {
   var changed = copy puzzle
   for correction in corrections { changed.cells[correction.square] = :entry(correction.to) }
   changed
+}
+
+// What a review offers to correct.
+pub proof fn corrections_are_right(puzzle: Puzzle) {
+  spec found = review(puzzle)
+
+  // There's a correction for each wrong entry that's within reach, in reading order, and no other.
+  claim every square: Square {
+    found.corrections.any(it => it.square == square) == can_correct(found, square)
+  }
+
+  claim is_rising(found.corrections.map(it => it.square))
+  claim every solution: Solution {
+    if solution.completes(puzzle.clues()) { puts_right(found.corrections, puzzle, solution) }
+  }
+
+  // The only digits that are kept outside the replay are those that its steps placed.
+  claim every it in found.corrections {
+    found.replay is some(replay) and replay.has_reasoned_out(it.square, it.to)
+  }
+}
+
+// What correcting does to the puzzle, square by square.
+pub proof fn correcting_does_no_harm(puzzle: Puzzle, solution: Solution, square: Square) {
+  spec found = review(puzzle)
+  spec before = puzzle.cells[square]
+  spec after = corrected(puzzle, found.corrections).cells[square]
+
+  // Just the squares that were named and are within reach change, and a clue never does.
+  claim (after != before) == can_correct(found, square)
+  claim if before is not :entry(_) { after == before }
+
+  // No guess is written.
+  claim if after != before {
+    after is :entry(digit)
+      and found.replay is some(replay)
+      and replay.has_reasoned_out(square, digit)
+  }
+
+  // No wrong digit is written, and with one solution, none is left within reach.
+  claim if solution.completes(puzzle.clues()) {
+    if after != before
+        or (before is :entry(_) and found.verdict is :proper(_) and is_in_reach(found, square)) {
+      after == :entry(solution.digits[square])
+    }
+  }
+}
+
+spec fn is_in_reach(found: Review, square: Square) -> Bool {
+  found.replay is some(replay) and any step in replay.steps { step.fills(square) }
+}
+
+spec fn can_correct(found: Review, square: Square) -> Bool {
+  named_entries(found.verdict).has(square) and is_in_reach(found, square)
+}
+
+spec fn puts_right(corrections: [Correction], puzzle: Puzzle, solution: Solution) -> Bool {
+  every it in corrections {
+    puzzle.cells[it.square] == :entry(it.from) and it.to == solution.digits[it.square]
+  }
 }
