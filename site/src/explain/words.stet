@@ -26,10 +26,9 @@ pub fn argument(step: Step, board: Board) -> Text {
 
   match step.technique {
     :naked_single =>
-      "Every other digit has been ruled out of {squares}, so {digits} is its only " + "candidate."
+      "Every other digit has been ruled out of {squares}, so {digits} is its only candidate."
     :hidden_single =>
-      "The {digits} has to go somewhere in {here}, and {squares} is the only place left "
-        + "for it."
+      "The {digits} has to go somewhere in {here}, and {squares} is the only place left for it."
     :pointing | :claiming =>
       "In {here}, the only places for {digits} are {squares}. They lie in {there}, so "
         + "whichever it is, the rest of {there} can't have one."

@@ -86,7 +86,7 @@ expect walked(with_xy_chain.clues, "E3:2 E3:6, E7:6 E7:8, D8:8 D8:6, A8:6 A8:2")
   "E7 is 6 or 8. E7 sees the 6 in E3, so E7 is 8.",
   "D8 is 8 or 6. D8 sees the 8 in E7, so D8 is 6.",
   "A8 is 6 or 2. A8 sees the 6 in D8, so A8 is 2.",
-  "So at least one end is true: E3 is 2, or A8 is 2. " + "A3 sees both, and can't be 2 either way.",
+  "So at least one end is true: E3 is 2, or A8 is 2. A3 sees both, and can't be 2 either way.",
 ]
 
 // Only A1 and B1 can take the 1 or the 2 of their box.

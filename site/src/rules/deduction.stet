@@ -141,15 +141,7 @@ pub fn Deduction.new(board: Board, pattern: Pattern) -> Deduction {
 
   Pattern { needs, targets } = pattern
   reasons = needs.map(need => Reason { need, options: board.options(need) })
-  relies_on = needs.flat_map(need => lost_options(board, need))
-
-  // A solution meets every need, so if it has none of the lost options, it has one that's left.
-  prove every solution: Solution {
-    if has_none_of(solution, relies_on) { meets(solution, reasons) }
-  } by {
-    prove every need in needs { has_none_of(solution, lost_options(board, need)) }
-  }
-
+  relies_on = left_out_by(board, reasons)
   prove every i in 0..needs.size {
     every mark: Mark {
       reasons[i].options.has(mark) == (needs[i].is_met_by(mark) and board.has(mark))
@@ -213,6 +205,7 @@ fn reason_for(board: Board, either_or: EitherOr) -> Reason {
   Reason { need, options: board.options(need) }
 }
 
+// A solution meets every need, so if it has none of these lost options, it has one that's left.
 fn left_out_by(board: Board, reasons: [Reason]) -> List<Mark> {
   proved require every reason in reasons { reason.options == board.options(reason.need) }
   claim every mark in result { not board.has(mark) }

@@ -107,6 +107,7 @@ pub fn Technique.patterns(self, board: Board) -> List<Pattern> {
 pub fn Technique.find(self, board: Board) -> Deduction? {
   claim if result is some(found) { found.follows_from(board) and found.is_news(board) }
 
+  // Unlike the next claim, this holds even if the board isn't tidy.
   claim if self == :naked_single and has_lone_candidate(board) { result is not none }
 
   claim if board.is_tidy() {
@@ -187,6 +188,7 @@ pub fn next_step(board: Board) -> Step? {
   }
 
   // Nobody is shown anything harder, or told that it's hopeless, while a square has one candidate.
+  // Unlike the last claim, this holds even if the board isn't tidy.
   claim if has_lone_candidate(board) { result?.technique == :naked_single }
 
   for technique in Technique.all {

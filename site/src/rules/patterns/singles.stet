@@ -1,6 +1,8 @@
 // Naked and hidden singles.
 part of patterns
 
+// The claims that use this hold on any board. Those by the techniques' definitions look as if they
+// cover them, but only speak of tidy boards.
 pub spec fn has_lone_candidate(board: Board) -> Bool {
   any square in 0..81 { is_forced(board, :digit_for(square)) }
 }
