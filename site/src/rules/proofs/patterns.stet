@@ -26,6 +26,7 @@ proof fn locks_out(
   claim pattern.crosses_out(board, mark)
     == (mark.digit == digit and is_locked_out(board, mark, house, other))
 
+  // Whichever place the digit takes, it's in the other house too, and so clashes with the mark.
   prove every way: List<Mark> {
     if pattern.can_be_met_by(way, board) and pattern.aims_at(mark) { clash(way[0], mark) }
   }
