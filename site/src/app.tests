@@ -1,5 +1,5 @@
 import test_tabs { css, open_tab }
-import ./page_helpers { chosen_tab, cursor_of, modes, text_of }
+import ./page_helpers { chosen_tab, click_square, cursor_of, modes, paste_puzzle, text_of }
 import ./rules/puzzles
 
 with test_tabs
@@ -8,6 +8,37 @@ test "a first visit shows a half-done puzzle, with its clues and entries told ap
   tab = open_tab("/")
   expect tab.count(css(".board .clue")) == 28 and tab.count(css(".board .entry")) == 19
   expect tab.is_visible("A1, clue 4") and tab.is_visible("E1, your entry 6")
+}
+
+test "README.md's first example explains H5 in three steps" {
+  tab = open_tab("/")
+  tab.click("One square")
+  click_square(tab, "H5")
+  expect text_of(tab, "h2") == "H5 needs 3 steps"
+  for step in ["Cross out 4 in D2 and E2", "E5 is 4", "H5 is 1"] {
+    tab.click("Next")
+    expect text_of(tab, "h2") == step
+  }
+}
+
+const readme_puzzle = """
+  +2 . 2  5 . 4  6 . .
+   . 4 6  . . .  . 1 .
+   . 8 .  . 1 3  2 4 .
+   4 . 7  . 9 .  . . .
+   8 . .  4 . 6  . . 1
+   . . .  . 3 .  9 . 4
+   . 2 3  7 4 .  . 9 .
+   . 7 .  . . .  1 5 .
+   . . 8  3 . 9  4 . .
+  """
+
+test "README.md's puzzle can be pasted, and its wrong entry corrected" {
+  tab = open_tab("/")
+  paste_puzzle(tab, readme_puzzle)
+  expect text_of(tab, ".finding strong") == "Your entry in A1 is wrong"
+  tab.click("Correct it")
+  expect text_of(tab, ".corrected") == "Corrected A1 from 2 to 1."
 }
 
 test "the help lists the techniques in order, and its keys don't move the replay" {

@@ -24,6 +24,13 @@ pub fn open_example(tab: BrowserTab, title: Str) {
   tab.click(title)
 }
 
+pub fn paste_puzzle(tab: BrowserTab, text: Str) {
+  tab.click("Open")
+  tab.click("Paste a puzzle…")
+  tab.type("Its 81 squares", text)
+  tab.click("Open it")
+}
+
 pub fn press_all(tab: BrowserTab, keys: [Text]) {
   for key in keys { tab.press(key) }
 }

@@ -1,6 +1,8 @@
 // Open: examples, pasted puzzles and earlier ones.
 import test_tabs { BrowserTab, css, open_tab }
-import ../page_helpers { all_names, digits_shown, enter, open_example, press_all, text_of, typed }
+import ../page_helpers {
+  all_names, digits_shown, enter, open_example, paste_puzzle, press_all, text_of, typed,
+}
 import ../rules/puzzles
 
 with test_tabs
@@ -59,12 +61,7 @@ fn replace_puzzle(tab: BrowserTab, replacement: Replacement) {
   match replacement {
     :new_puzzle => tab.click("New puzzle")
     :example => open_example(tab, "Gentle: singles only")
-    :paste => {
-      tab.click("Open")
-      tab.click("Paste a puzzle…")
-      tab.type("Its 81 squares", easy.clues)
-      tab.click("Open it")
-    }
+    :paste => paste_puzzle(tab, easy.clues)
     :link_here => tab.visit("/#{easy.clues}")
     :link_in_new_tab => open_tab("/#{easy.clues}").close()
   }
